@@ -1,0 +1,16 @@
+# Notes
+
+## Open questions
+- **Does the reserve bind later slots too?** Taken as yes. Optional activity at dusk is refused if essential use would then take the store below its reserve before dawn.
+- **Which activity is optional?** Everything above level 0. Level 0 is essential, may cost nothing, and may draw on the reserve.
+- **What is "steadiest"?** The weakest slot is made as high as it can be, and what's left raises the others one level at a time. The number of changes of level isn't minimized.
+- **What should be left when a plan ends?** The spec doesn't say, but a plan that ends at the reserve leaves nothing for a lean stretch that wasn't forecast. So a plan saves toward a carry-over that the user can set. It's a fixed amount, since "as much as there is now" would break rule 4.
+- **When in a slot does income arrive?** Taken as alongside use, so the capacity and the reserve apply at the ends of slots.
+
+## Rules that must always hold
+1. No unit appears or vanishes: the planned store equals its previous level plus income, minus use, losses and spill.
+2. The store is never below empty or above its capacity. It spills only when full, and runs short only when empty.
+3. Optional activity never takes the store below its reserve, in its own slot or a later one, and never causes or worsens a shortage.
+4. A fuller store never lowers the plan's weakest slot.
+5. The plan's weakest slot is at the highest level that the device could keep up throughout.
+6. The plan is never stale: after each report, it starts from what's in the store and uses the latest forecast.
