@@ -1,0 +1,41 @@
+// A finished plan, and what it predicts.
+
+must only panic explicitly
+
+import ./storage { Amount, Flow }
+
+pub data Slot { level: Size, flow: Flow }
+
+// `slots[0]` is the slot that's about to run.
+pub data Plan { slots: List<Slot> }
+
+// A spill or a shortage that's expected in `plan.slots[slots_ahead]`.
+pub data Prediction { slots_ahead: Size, amount: Amount }
+
+// The lowest level in the plan, or none if it has no slots.
+pub fn Plan.weakest_level(self) -> Size? {
+  claim (result is none) == @slots.is_empty()
+  claim if result is some(level) {
+    @slots.all(slot => slot.level >= level) and @slots.any(slot => slot.level == level)
+  }
+
+  @slots.min_by(slot => slot.level)?.level
+}
+
+pub fn Plan.levels(self) -> List<Size> { @slots.map(slot => slot.level) }
+
+// The slots in which income will overflow the store, soonest first.
+pub fn Plan.spills(self) -> List<Prediction> { @predictions(flow => flow.spill) }
+
+// The slots in which even the essential level can't be paid for, soonest first.
+pub fn Plan.shortages(self) -> List<Prediction> { @predictions(flow => flow.shortage) }
+
+fn Plan.predictions(self, amount_of: fn(Flow) -> Amount) -> List<Prediction> {
+  var predictions = List<Prediction>()
+  for slots_ahead, slot in @slots {
+    amount = amount_of(slot.flow)
+    if amount > 0 { predictions.push(Prediction { slots_ahead, amount }) }
+  }
+
+  predictions
+}
