@@ -3,6 +3,9 @@
 
 pub module
 
+import ./src/devices
+import ./src/planning
+import ./src/plans
 import ./src/storage
 
 pub type Amount = storage.Amount
@@ -10,3 +13,18 @@ pub type Ppm = storage.Ppm
 pub type Losses = storage.Losses
 pub type Store = storage.Store
 pub type Flow = storage.Flow
+
+pub type Device = devices.Device
+pub type DeviceError = devices.DeviceError
+pub type OverCapacity = devices.OverCapacity
+
+pub type Plan = plans.Plan
+pub type Slot = plans.Slot
+pub type Prediction = plans.Prediction
+
+// Plans once, from a forecast of your own, with a slot for each of `incomes`. Optional activity
+// leaves the reserve in the store throughout, and `carry_over` at the end.
+pub fn plan(device: Device, stored: Amount, incomes: [Amount], carry_over: Amount = 0) -> Plan
+    fails OverCapacity {
+  planning.plan(device, stored, incomes, carry_over)
+}

@@ -19,3 +19,52 @@ test "a store can't start with more than it holds" {
   device = Device.new(Store { capacity: 10 }, [1])
   expect plan(device, 11, [0]) fails OverCapacity { amount: 11, capacity: 10 }
 }
+
+test "a day's income is spread evenly through the night" {
+  device = Device.new(Store { capacity: 100, reserve: 10 }, [1, 5, 10, 20])
+  expect plan(device, 10, [30, 30, 0, 0, 0, 0]).levels() == [2, 2, 2, 2, 2, 2]
+}
+
+test "what can't be shared evenly is spent last" {
+  device = Device.new(Store { capacity: 100 }, [0, 1, 2, 3])
+  expect plan(device, 6, [0, 0, 0, 0]).levels() == [1, 1, 2, 2]
+}
+
+test "income that would spill is used" {
+  device = Device.new(Store { capacity: 10 }, [1, 5, 10, 20])
+  planned = plan(device, 10, [22, 10, 0, 0])
+  expect planned.levels() == [3, 2, 1, 1]
+  expect planned.spills() == [Prediction { slots_ahead: 0, amount: 2 }]
+}
+
+test "income isn't spent before it arrives" {
+  device = Device.new(Store { capacity: 100 }, [1, 5, 10])
+  expect plan(device, 10, [0, 0, 50, 0]).levels() == [1, 1, 2, 2]
+}
+
+test "nothing optional runs now if essential use will need the reserve later" {
+  device = Device.new(Store { capacity: 100, reserve: 10 }, [4, 5])
+  planned = plan(device, 20, [0, 0, 0, 30])
+  expect planned.levels() == [0, 0, 0, 1]
+  expect planned.slots.map(slot => slot.flow.after) == [16, 12, 8, 33]
+}
+
+test "a spill is still used when a shortage will follow, since saving it wouldn't help" {
+  device = Device.new(Store { capacity: 10, reserve: 2 }, [4, 8])
+  planned = plan(device, 10, [8, 0, 0, 0])
+  expect planned.levels() == [1, 0, 0, 0]
+  expect planned.shortages() == [Prediction { slots_ahead: 3, amount: 2 }]
+}
+
+test "a store that's below its reserve is refilled first" {
+  device = Device.new(Store { capacity: 100, reserve: 10 }, [1, 2])
+  expect plan(device, 0, [5, 5, 5, 5]).levels() == [0, 0, 1, 1]
+}
+
+test "the carry-over can be borrowed from, as long as it's back by the end" {
+  device = Device.new(Store { capacity: 100 }, [0, 10, 20])
+  planned = plan(device, 50, [0, 0, 0, 40], carry_over: 50)
+  expect planned.slots.map(slot => slot.flow.after) == [40, 30, 20, 50]
+  expect plan(device, 50, [0, 0, 0, 40], carry_over: 100).levels() == [0, 0, 0, 0]
+  expect plan(device, 50, [0], carry_over: 101) fails OverCapacity { amount: 101, capacity: 100 }
+}

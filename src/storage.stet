@@ -4,9 +4,14 @@ must only panic explicitly
 
 const million = 1_000_000
 
-// Whole units of supply, such as millijoules or milliliters. The limit lets an amount be multiplied
-// by a share in 64 bits.
-pub type Amount = Int where 0 <= it <= 1_000_000_000_000
+// This lets an amount be multiplied by a share in 64 bits.
+const max_amount = 1_000_000_000_000
+
+// Whole units of supply, such as millijoules or milliliters.
+pub type Amount = Int where 0 <= it <= max_amount
+
+// A balance to reach. One below 0 allows a shortage of that much.
+internal type Goal = Int where -max_amount <= it <= max_amount
 
 // A share in parts per million, so 10_000 is 1%.
 pub type Ppm = Int where 0 <= it <= million
@@ -72,8 +77,19 @@ pub spec fn Store.is_sound(self, flow: Flow) -> Bool {
 
 // Where a slot would leave a store that had no top or bottom. Below 0 is a shortage, and above the
 // capacity is a spill.
-pub fn Store.balance(self, before: Amount, income: Amount, demand: Amount) -> Int {
+internal fn Store.balance(self, before: Amount, income: Amount, demand: Amount) -> Int {
   @losses.left_of(before) + @losses.gain(income, demand)
+}
+
+// The least that a slot can start with and still have a balance of `goal`, or none if even a full
+// store isn't enough.
+internal fn Store.least_before(self, income: Amount, demand: Amount, goal: Goal) -> Amount? {
+  wanted = goal - @losses.gain(income, demand)
+  if wanted <= 0 { return 0 }
+  if @losses.leak_ppm == million { return none }
+
+  least = ((wanted + @losses.drain) * million).ceil_div(million - @losses.leak_ppm)
+  if least <= @capacity { least } else { none }
 }
 
 // What remains of a stored amount after one slot's leak and drain.

@@ -34,3 +34,14 @@ test "the losses are the ones that were given" (
   store = Store { capacity: before, losses }
   expect store.flow(before, income, demand).lost == standing + charging
 }
+
+test "least_before is the smallest start that reaches the goal" (losses: Losses) {
+  store = Store { capacity: 20, losses }
+  starts = List.filled_by(21, before => before)
+  for income in 0..8 {
+    for goal in -5..=20 {
+      expect store.least_before(income, 4, goal)
+        == starts.find_where(before => store.balance(before, income, 4) >= goal)
+    }
+  }
+}
