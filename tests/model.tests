@@ -1,0 +1,148 @@
+// Compares plans with a slow model that's written from the spec, and calls nothing of the package.
+
+import harvest { Amount, Device, Losses, Plan, Store }
+import random
+
+data World {
+  store: Store,
+  costs: List<Amount>,
+  stored: Int,
+  incomes: List<Amount>,
+  carry_over: Int,
+}
+
+data Outcome { after: Int, lost: Int, spill: Int, shortage: Int }
+
+// Amounts go up to `scale`. A small one makes ties and rounding matter.
+fn random_world(edit rng: random.Rng, scale: Int, max_slots: Int) -> World {
+  shares = [0, 0, 0, 1, 30_000, 250_000, rng.below(1_000_000), 999_999, 1_000_000]
+  losses = Losses {
+    charging_ppm: shares[rng.below(shares.size)],
+    leak_ppm: shares[rng.below(shares.size)],
+    drain: often_zero(edit rng, scale / 10),
+  }
+
+  capacity = rng.below(scale + 1)
+  World {
+    store: Store { capacity, reserve: often_zero(edit rng, capacity), losses },
+    costs: List.filled_by(1 + rng.below(4), _ => Amount(rng.below(scale / 3))).sorted(),
+    stored: rng.below(capacity + 1),
+    incomes: List.filled_by(1 + rng.below(max_slots), _ => often_zero(edit rng, scale)),
+    carry_over: often_zero(edit rng, capacity),
+  }
+}
+
+fn often_zero(edit rng: random.Rng, most: Int) -> Amount {
+  if rng.below(2) == 0 { 0 } else { rng.below(most + 1) }
+}
+
+fn World.real_plan(self) -> Plan {
+  harvest.plan(Device.new(@store, @costs), @stored, @incomes, @carry_over)
+}
+
+fn World.outcomes(self, levels: [Size]) -> List<Outcome> {
+  var outcomes = List<Outcome>(), stored = @stored
+  for at, level in levels {
+    surplus = @incomes[at] - @costs[level]
+    lost = min((stored * @store.losses.leak_ppm).ceil_div(1_000_000) + @store.losses.drain, stored)
+      + (max(surplus, 0) * @store.losses.charging_ppm).ceil_div(1_000_000)
+
+    stored += surplus - lost
+    spill = max(stored - @store.capacity, 0)
+    shortage = max(-stored, 0)
+    stored += shortage - spill
+    outcomes.push(Outcome { after: stored, lost, spill, shortage })
+  }
+
+  outcomes
+}
+
+// A slot may only end badly if it does nothing optional, and would have ended just as badly with
+// nothing optional before it.
+fn World.is_affordable(self, levels: [Size]) -> Bool {
+  frugal = @outcomes(List.filled(levels.size, Size(0)))
+  for at, outcome in @outcomes(levels) {
+    ends_badly = outcome.shortage > 0
+      or outcome.after < @store.reserve
+      or (at == levels.size - 1 and outcome.after < @carry_over)
+
+    is_worse = outcome.after < frugal[at].after or outcome.shortage > frugal[at].shortage
+    if ends_badly and (levels[at] > 0 or is_worse) { return false }
+  }
+
+  true
+}
+
+// Tries each raise by running the whole plan again.
+fn World.slow_levels(self) -> List<Size> {
+  var levels = List.filled(@incomes.size, Size(0))
+  for level in 1..@costs.size {
+    for at in reverse 0..levels.size {
+      previous = replace(edit levels[at], level)
+      if not @is_affordable(levels) { levels[at] = previous }
+    }
+  }
+
+  levels
+}
+
+fn World.every_schedule(self) -> List<List<Size>> {
+  List.filled_by(@costs.size.pow(@incomes.size), number => {
+    List.filled_by(@incomes.size, at => Size(number / @costs.size.pow(at) % @costs.size))
+  })
+}
+
+test "plans have the model's levels and accounts" {
+  scale = each(12, 60, 1_000_000_000_000)
+  var rng = random.new(1)
+  for _ in 0..3000 {
+    world = random_world(edit rng, scale, 12)
+    plan = world.real_plan()
+    expect plan.levels() == world.slow_levels()
+    for at, outcome in world.outcomes(plan.levels()) {
+      flow = plan.slots[at].flow
+      expect outcome == Outcome {
+        after: flow.after,
+        lost: flow.lost,
+        spill: flow.spill,
+        shortage: flow.shortage,
+      }
+    }
+  }
+}
+
+test "no affordable schedule has a better weakest slot, or lifts a slot at no cost to weaker ones" {
+  var rng = random.new(2)
+  for _ in 0..2000 {
+    world = random_world(edit rng, 30, 5)
+    levels = world.real_plan().levels()
+    expect world.is_affordable(levels)
+    for rival in world.every_schedule().filter(schedule => world.is_affordable(schedule)) {
+      expect rival.sorted()[0] <= levels.sorted()[0]
+      for at, level in levels {
+        if rival[at] > level { expect lowers_a_slot_to(level, levels, rival) }
+      }
+    }
+  }
+}
+
+// Whether the rival lowers some slot to `level` or less.
+fn lowers_a_slot_to(level: Size, levels: [Size], rival: [Size]) -> Bool {
+  for at, lowered in rival {
+    if lowered < levels[at] and lowered <= level { return true }
+  }
+
+  false
+}
+
+test "a fuller store never lowers the weakest slot" {
+  var rng = random.new(3)
+  for _ in 0..1000 {
+    world = random_world(edit rng, 60, 8)
+    weakest = List.filled_by(world.store.capacity + 1, stored => {
+      World { ..world, stored }.real_plan().weakest_level() else panic("a world has slots")
+    })
+
+    expect weakest.is_sorted()
+  }
+}
