@@ -4,6 +4,7 @@
 pub module
 
 import ./src/devices
+import ./src/forecasting
 import ./src/planning
 import ./src/plans
 import ./src/storage
@@ -21,6 +22,10 @@ pub type OverCapacity = devices.OverCapacity
 pub type Plan = plans.Plan
 pub type Slot = plans.Slot
 pub type Prediction = plans.Prediction
+
+pub type Count = forecasting.Count
+pub type Learning = forecasting.Learning
+pub type Forecaster = forecasting.Forecaster
 
 // Plans once, from a forecast of your own, with a slot for each of `incomes`. Optional activity
 // leaves the reserve in the store throughout, and `carry_over` at the end.

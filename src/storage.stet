@@ -5,7 +5,7 @@ must only panic explicitly
 const million = 1_000_000
 
 // This lets an amount be multiplied by a share in 64 bits.
-const max_amount = 1_000_000_000_000
+internal const max_amount = 1_000_000_000_000
 
 // Whole units of supply, such as millijoules or milliliters.
 pub type Amount = Int where 0 <= it <= max_amount

@@ -1,0 +1,103 @@
+// Learns the usual income of each slot in a cycle, and scales it by recent conditions.
+//
+// Averages are floats, since one kept in whole units stops moving once it's within a few units of
+// the truth. Forecasts leave here in whole units.
+
+must only panic explicitly
+
+import ./storage { Amount, max_amount }
+
+pub type Count = Int where 1 <= it <= 1 << 56
+
+pub data Learning {
+  // A slot's usual income is its plain average until it has been seen this many times. From then
+  // on, each cycle has a weight of one in this many, so the pattern follows the seasons.
+  memory_cycles: Count = 10,
+  // About how many past slots make up recent conditions. By default, a quarter of a cycle.
+  recent_slots: Count? = none,
+  // About how many slots conditions take to fade back to usual. By default, a cycle.
+  lasting_slots: Count? = none,
+  // How far above usual good conditions may lift a forecast. Without a limit, one cloudburst would
+  // promise a flood.
+  max_boost_percent: Size = 100,
+}
+
+// `cycles` is how many observations `income` stands for, up to `memory_cycles`.
+type Usual { income: F64 = 0.0, cycles: Size = 0 }
+
+pub type Forecaster {
+  learning: Learning,
+  pattern: List<Usual>,
+  // The place in the cycle of the next slot to be recorded.
+  pub readonly slot: Size = 0,
+  // Fading totals of what recent slots brought, and of what they usually bring. Comparing totals,
+  // and not each slot's ratio, keeps the night and a dim dawn from counting as much as noon.
+  recent_income: F64 = 0.0,
+  recent_usual: F64 = 0.0,
+} where slot < pattern.size
+
+// Starts at slot 0 of the cycle. A slot is expected to bring nothing until it has been recorded.
+pub fn Forecaster.new(slots_per_cycle: Count, learning: Learning = Learning {}) -> Forecaster {
+  Forecaster { learning, pattern: List.filled(slots_per_cycle, Usual {}) }
+}
+
+pub fn Forecaster.slots_per_cycle(self) -> Count { @pattern.size }
+
+// The usual income of each slot, from slot 0 of the cycle.
+pub fn Forecaster.usual_incomes(self) -> List<F64> { @pattern.map(usual => usual.income) }
+
+// Learns from the slot that has just ended, and moves on to the next.
+pub fn Forecaster.record(edit self, income: Amount) {
+  slot = @slot
+  @skip(1)
+
+  edit usual = @pattern[slot]
+  if usual.cycles > 0 {
+    @recent_income += F64(income)
+    @recent_usual += usual.income
+  }
+
+  usual.cycles = min(usual.cycles + 1, @learning.memory_cycles)
+  usual.income += (F64(income) - usual.income) / F64(usual.cycles)
+}
+
+// Moves past slots whose income isn't known, without learning from them.
+pub fn Forecaster.skip(edit self, slots: Size) {
+  recent_slots = @learning.recent_slots else @pattern.size.ceil_div(4)
+  weight = kept_each_slot(recent_slots).pow(F64(slots))
+  @recent_income *= weight
+  @recent_usual *= weight
+  @slot = (@slot + slots) % @pattern.size
+}
+
+// Recent income as a multiple of the usual, so 0.5 means half as much.
+pub fn Forecaster.conditions(self) -> F64 {
+  // Evidence that's worth less than an average slot only counts in part, so that what was seen
+  // before a long night doesn't rule the next morning.
+  average_slot = @pattern.sum(usual => usual.income) / F64(@pattern.size)
+  evidence = max(@recent_usual, average_slot)
+  if evidence == 0.0 { return 1.0 }
+
+  1.0 + min((@recent_income - @recent_usual) / evidence, F64(@learning.max_boost_percent) / 100.0)
+}
+
+// The expected income of each of the coming slots. Parts of a unit are carried forward, so that a
+// trickle adds up, and no unit is promised early.
+pub fn Forecaster.forecast(self, slots: Size) -> List<Amount> {
+  claim result.size == slots
+
+  fade = kept_each_slot(@learning.lasting_slots else @pattern.size)
+  var incomes = List<Amount>(), departure = @conditions() - 1.0, fraction = 0.0
+  for ahead in 0..slots {
+    expected = @pattern[(@slot + ahead) % @pattern.size].income * (1.0 + departure) + fraction
+    whole = expected.floor()
+    incomes.push(whole.to_int_clamped(0, max_amount))  // No slot can be reported as bringing more.
+    fraction = expected - whole
+    departure *= fade
+  }
+
+  incomes
+}
+
+// The share that's left after one slot, of something that lasts about `slots`.
+fn kept_each_slot(slots: Count) -> F64 { 1.0 - 1.0 / F64(slots) }

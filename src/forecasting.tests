@@ -1,0 +1,79 @@
+fn Forecaster.record_all(edit self, incomes: [Amount], times: Int = 1) {
+  for _ in 0..times {
+    for income in incomes { @record(income) }
+  }
+}
+
+test "a slot that hasn't been seen is expected to bring nothing" {
+  var forecaster = Forecaster.new(3)
+  expect forecaster.forecast(3) == [0, 0, 0]
+  forecaster.record(7)
+  expect forecaster.forecast(6) == [0, 0, 7, 0, 0, 7]
+}
+
+test "a cycle that repeats is forecast exactly" (cycle: List<Amount>, learning: Learning) {
+  if cycle.is_empty() { return }
+  var forecaster = Forecaster.new(cycle.size, learning)
+  forecaster.record_all(cycle, times: 3)
+  expect forecaster.forecast(2 * cycle.size) == cycle + cycle
+}
+
+test "the usual income is a plain average at first, and then favors later cycles" {
+  var forecaster = Forecaster.new(1, Learning { memory_cycles: 4 })
+  forecaster.record_all([10, 20, 30, 60])
+  expect forecaster.usual_incomes() == [30.0]
+  forecaster.record(70)
+  expect forecaster.usual_incomes() == [40.0]
+}
+
+test "a dull morning lowers the forecast, and less so further ahead" {
+  var forecaster = Forecaster.new(4, Learning { lasting_slots: 2 })
+  forecaster.record_all([800, 800, 800, 800, 400])
+  expect forecaster.conditions() == 0.5
+  expect forecaster.forecast(3) == [400, 600, 700]
+}
+
+test "a cloudburst lifts the forecast only as far as it's allowed to" {
+  (max_boost_percent, expected) = each((Size(0), 10), (Size(100), 20))
+  var forecaster = Forecaster.new(8, Learning { max_boost_percent })
+  forecaster.record_all([10], times: 8)
+  forecaster.record(5000)
+  expect forecaster.forecast(1)[0] == expected
+}
+
+test "a glimmer at dawn says little about noon" {
+  var forecaster = Forecaster.new(4)
+  forecaster.record_all([0, 1, 1000, 0, 0, 3])
+  expect forecaster.forecast(1) == [1007]
+}
+
+test "a trickle of less than a unit a slot still adds up" {
+  var forecaster = Forecaster.new(1, Learning { max_boost_percent: 0 })
+  forecaster.record_all([0, 0, 0, 1])
+  expect forecaster.forecast(8) == [0, 0, 0, 1, 0, 0, 0, 1]
+}
+
+test "skipped slots keep the pattern and the place in the cycle, and conditions lapse" {
+  var forecaster = Forecaster.new(4, Learning { recent_slots: 3 })
+  forecaster.record_all([80, 20, 30, 40, 0])
+  forecaster.skip(4_000_000_001)
+  expect forecaster.slot == 2
+  expect forecaster.forecast(4) == [30, 40, 40, 20]
+}
+
+test "conditions stay between nothing and the boost's limit" (incomes: List<Amount>) {
+  var forecaster = Forecaster.new(each(1, 2, 5))
+  for income in incomes {
+    forecaster.record(income)
+    expect 0.0 <= forecaster.conditions() <= 2.0
+  }
+}
+
+test "income is learned again after a drought long enough to wipe out the pattern" {
+  var forecaster = Forecaster.new(2)
+  forecaster.record_all([max_amount, 0])
+  forecaster.record_all([0, 0], times: 10_000)
+  expect forecaster.forecast(2) == [0, 0]
+  forecaster.record_all([0, 100], times: 60)
+  expect forecaster.forecast(2) == [0, 99]
+}
