@@ -5,6 +5,7 @@ pub module
 
 import ./src/devices
 import ./src/forecasting
+import ./src/planner
 import ./src/planning
 import ./src/plans
 import ./src/storage
@@ -27,9 +28,14 @@ pub type Count = forecasting.Count
 pub type Learning = forecasting.Learning
 pub type Forecaster = forecasting.Forecaster
 
+pub type Horizon = planner.Horizon
+pub type Planner = planner.Planner
+
 // Plans once, from a forecast of your own, with a slot for each of `incomes`. Optional activity
 // leaves the reserve in the store throughout, and `carry_over` at the end.
 pub fn plan(device: Device, stored: Amount, incomes: [Amount], carry_over: Amount = 0) -> Plan
     fails OverCapacity {
+  devices.check_fits(device.store, stored)
+  devices.check_fits(device.store, carry_over)
   planning.plan(device, stored, incomes, carry_over)
 }

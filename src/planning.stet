@@ -3,7 +3,7 @@
 // Levels rise as water does: every slot that can afford level 1 gets it before any gets level 2,
 // and so on. Each round takes one pass back and one forward, whatever the size of the store.
 
-import ./devices { Device, OverCapacity, check_fits }
+import ./devices { Device }
 import ./plans { Plan, Slot }
 import ./storage { Amount }
 
@@ -13,10 +13,9 @@ type Problem { device: read Device, stored: Amount, incomes: [Amount], carry_ove
 
 // Plans a slot for each of `incomes`, starting with `stored` in the store. Optional activity leaves
 // the reserve in the store throughout, and `carry_over` at the end.
-pub fn plan(device: Device, stored: Amount, incomes: [Amount], carry_over: Amount = 0) -> Plan
-    fails OverCapacity {
-  check_fits(device.store, stored)
-  check_fits(device.store, carry_over)
+pub fn plan(device: Device, stored: Amount, incomes: [Amount], carry_over: Amount = 0) -> Plan {
+  require stored <= device.store.capacity, carry_over <= device.store.capacity
+
   Plan { slots: Problem { device, stored, incomes, carry_over }.solve() }
 }
 

@@ -15,11 +15,6 @@ test "an empty forecast has an empty plan" {
   expect planned.levels() == [] and planned.weakest_level() is none
 }
 
-test "a store can't start with more than it holds" {
-  device = Device.new(Store { capacity: 10 }, [1])
-  expect plan(device, 11, [0]) fails OverCapacity { amount: 11, capacity: 10 }
-}
-
 test "a day's income is spread evenly through the night" {
   device = Device.new(Store { capacity: 100, reserve: 10 }, [1, 5, 10, 20])
   expect plan(device, 10, [30, 30, 0, 0, 0, 0]).levels() == [2, 2, 2, 2, 2, 2]
@@ -66,5 +61,4 @@ test "the carry-over can be borrowed from, as long as it's back by the end" {
   planned = plan(device, 50, [0, 0, 0, 40], carry_over: 50)
   expect planned.slots.map(slot => slot.flow.after) == [40, 30, 20, 50]
   expect plan(device, 50, [0, 0, 0, 40], carry_over: 100).levels() == [0, 0, 0, 0]
-  expect plan(device, 50, [0], carry_over: 101) fails OverCapacity { amount: 101, capacity: 100 }
 }

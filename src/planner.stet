@@ -1,0 +1,77 @@
+// Joins the forecaster to the plan: it takes each slot's report, and plans again.
+
+import ./devices { Device, OverCapacity, check_fits }
+import ./forecasting { Count, Forecaster }
+import ./planning
+import ./plans { Plan }
+import ./storage { Amount, Flow }
+
+// Where each plan ends, and what it leaves for the time after.
+pub data Horizon {
+  // A plan covers the rest of this cycle and this many more. A surplus or a deficit is spread over
+  // that time, so make it about as long as the lean stretches that the store is meant to bridge.
+  cycles_ahead: Count = 6,
+  // What a plan saves toward. By default it's halfway from the reserve to the capacity, which
+  // leaves as much room for a good stretch as supply for a lean one.
+  carry_over: Amount? = none,
+}
+
+pub type Planner {
+  pub readonly device: Device,
+  pub readonly forecaster: Forecaster,
+  pub readonly cycles_ahead: Count,
+  pub readonly carry_over: Amount,
+  pub readonly stored: Amount,
+  pub readonly plan: Plan,
+}
+
+// The forecaster may be new, or may already have learned from past income.
+pub fn Planner.new(
+  take device: Device,
+  take forecaster: Forecaster,
+  stored: Amount,
+  horizon: Horizon = Horizon {},
+) -> Planner fails OverCapacity {
+  store = device.store
+  cycles_ahead = horizon.cycles_ahead
+  carry_over = horizon.carry_over else Amount((store.reserve + store.capacity) / 2)
+  check_fits(store, stored)
+  check_fits(store, carry_over)
+
+  plan = planning.plan(device, stored, outlook(forecaster, cycles_ahead), carry_over)
+  Planner { device, forecaster, cycles_ahead, carry_over, stored, plan }
+}
+
+// The level to run in the coming slot.
+pub fn Planner.level(self) -> Size { @plan.slots[0].level }
+
+// Ends a slot with what really came in and was used, which needn't be what was planned, and plans
+// again. Returns the slot's accounts, in which any use that the store can't explain is a shortage.
+pub fn Planner.report(edit self, income: Amount, used: Amount) -> ignorable Flow {
+  flow = @device.store.flow(@stored, income, used)
+  @forecaster.record(income)
+  @replan(flow.after)
+  flow
+}
+
+// Replaces the amount that's thought to be in the store, as after reading a gauge or topping it up,
+// and plans again.
+pub fn Planner.set_stored(edit self, stored: Amount) fails OverCapacity { @resume(0, stored) }
+
+// Picks up after slots that went unreported, as when the device was off, and plans again.
+pub fn Planner.resume(edit self, missed_slots: Size, stored: Amount) fails OverCapacity {
+  check_fits(@device.store, stored)
+  @forecaster.skip(missed_slots)
+  @replan(stored)
+}
+
+fn Planner.replan(edit self, stored: Amount) {
+  @stored = stored
+  @plan = planning.plan(@device, stored, outlook(@forecaster, @cycles_ahead), @carry_over)
+}
+
+// The incomes to plan for. They always stop at the end of a cycle, since a carry-over that was due
+// now at dusk and now at dawn would make the levels swing.
+fn outlook(forecaster: Forecaster, cycles_ahead: Count) -> List<Amount> {
+  forecaster.forecast((cycles_ahead + 1) * forecaster.slots_per_cycle() - forecaster.slot)
+}

@@ -1,0 +1,86 @@
+import harvest { Amount, Device, Forecaster, Horizon, OverCapacity, Planner, Prediction, Store }
+
+const day: List<Amount> = [0, 20, 20, 0]
+
+fn sensor() -> Device {
+  Device.new(Store { capacity: 210, reserve: 10 }, [1, 5, 10, 20])
+}
+
+// It has seen one usual day.
+fn trained(stored: Amount, horizon: Horizon = Horizon {}) -> Planner {
+  var forecaster = Forecaster.new(day.size)
+  for income in day { forecaster.record(income) }
+  Planner.new(sensor(), forecaster, stored, horizon)
+}
+
+// Runs each slot at its planned level, and returns those levels.
+fn follow(edit planner: Planner, incomes: [Amount], days: Int = 1) -> List<Size> {
+  var levels = List<Size>()
+  for _ in 0..days {
+    for income in incomes {
+      levels.push(planner.level())
+      planner.report(income, planner.device.costs[planner.level()])
+    }
+  }
+
+  levels
+}
+
+test "usual days run at one level, day and night" {
+  var planner = trained(110)
+  expect follow(edit planner, day, days: 30).all(level => level == 2)
+  expect planner.stored == 110
+}
+
+test "a device that starts empty and knows nothing works up to the level that it can keep" {
+  var planner = Planner.new(sensor(), Forecaster.new(4), 0)
+  expect planner.level() == 0
+  _ = follow(edit planner, day, days: 20)
+  expect follow(edit planner, day) == [2, 2, 2, 2]
+}
+
+test "a plan covers the rest of this cycle and the cycles ahead" {
+  var planner = trained(110, Horizon { cycles_ahead: 2 })
+  for size in [12, 11, 10, 9, 12] {
+    expect planner.plan.slots.size == size
+    planner.report(0, 0)
+  }
+}
+
+test "the store follows what was really used, and the plan is cut to match" {
+  var planner = trained(110)
+  expect planner.report(income: 0, used: 90).after == 20
+  expect planner.stored == 20 and planner.plan.slots[0].flow.before == 20
+  expect planner.level() == 1
+}
+
+test "use that the store can't explain empties it, and comes back as a shortage" {
+  var planner = trained(5)
+  expect planner.report(income: 0, used: 8).shortage == 3
+  expect planner.stored == 0
+}
+
+test "a gauge's reading replaces the store's level, and may bring a warning" {
+  var planner = trained(110)
+  expect planner.plan.shortages() == []
+  planner.set_stored(0)
+  expect planner.plan.shortages() == [Prediction { slots_ahead: 0, amount: 1 }]
+}
+
+test "a device that was off resumes at the right slot" {
+  var planner = trained(110)
+  planner.resume(missed_slots: 6, stored: 30)
+  expect planner.stored == 30
+  expect planner.plan.slots[..4].map(slot => slot.flow.income) == [20, 0, 0, 20]
+}
+
+test "more than the store holds is refused, and changes nothing" {
+  expect trained(211) fails OverCapacity { amount: 211, capacity: 210 }
+  expect trained(0, Horizon { carry_over: 211 }) fails OverCapacity { amount: 211, capacity: 210 }
+  expect harvest.plan(sensor(), 211, [0]) fails OverCapacity { amount: 211, capacity: 210 }
+  expect harvest.plan(sensor(), 0, [0], 211) fails OverCapacity { amount: 211, capacity: 210 }
+
+  var planner = trained(210)
+  expect planner.resume(1, 211) fails OverCapacity { amount: 211, capacity: 210 }
+  expect planner.stored == 210 and planner.forecaster.slot == 0
+}
