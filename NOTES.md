@@ -4,7 +4,7 @@
 - **Does the reserve bind later slots too?** Taken as yes. Optional activity at dusk is refused if essential use would then take the store below its reserve before dawn.
 - **Which activity is optional?** Everything above level 0. Level 0 is essential, may cost nothing, and may draw on the reserve.
 - **What is "steadiest"?** The weakest slot is made as high as it can be, and what's left raises the others one level at a time. The number of changes of level isn't minimized.
-- **What should be left when a plan ends?** The spec doesn't say, but a plan that ends at the reserve leaves nothing for a lean stretch that wasn't forecast. So a plan saves toward a carry-over that the user can set. It's a fixed amount, since "as much as there is now" would break rule 4.
+- **What should be left when a plan ends?** The spec doesn't say, but a plan that ends at the reserve leaves nothing for a lean stretch that wasn't forecast. So a plan saves toward a carry-over that the user can set. It's a fixed amount, since "as much as there is now" would break rule 4. By default level 1 may spend it, so a device never stops work just to save.
 - **When in a slot does income arrive?** Taken as alongside use, so the capacity and the reserve apply at the ends of slots.
 
 ## Rules that must always hold

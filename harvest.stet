@@ -20,6 +20,7 @@ pub type Device = devices.Device
 pub type DeviceError = devices.DeviceError
 pub type OverCapacity = devices.OverCapacity
 
+pub type CarryOver = planning.CarryOver
 pub type Plan = plans.Plan
 pub type Slot = plans.Slot
 pub type Prediction = plans.Prediction
@@ -31,11 +32,14 @@ pub type Forecaster = forecasting.Forecaster
 pub type Horizon = planner.Horizon
 pub type Planner = planner.Planner
 
-// Plans once, from a forecast of your own, with a slot for each of `incomes`. Optional activity
-// leaves the reserve in the store throughout, and `carry_over` at the end.
-pub fn plan(device: Device, stored: Amount, incomes: [Amount], carry_over: Amount = 0) -> Plan
-    fails OverCapacity {
+// Plans once, from a forecast of your own: a slot for each of `incomes`, starting with `stored`.
+pub fn plan(
+  device: Device,
+  stored: Amount,
+  incomes: [Amount],
+  carry_over: CarryOver = CarryOver {},
+) -> Plan fails OverCapacity {
   devices.check_fits(device.store, stored)
-  devices.check_fits(device.store, carry_over)
+  devices.check_fits(device.store, carry_over.amount)
   planning.plan(device, stored, incomes, carry_over)
 }

@@ -2,7 +2,7 @@
 
 import ./devices { Device, OverCapacity, check_fits }
 import ./forecasting { Count, Forecaster }
-import ./planning
+import ./planning { CarryOver }
 import ./plans { Plan }
 import ./storage { Amount, Flow }
 
@@ -11,16 +11,16 @@ pub data Horizon {
   // A plan covers the rest of this cycle and this many more. A surplus or a deficit is spread over
   // that time, so make it about as long as the lean stretches that the store is meant to bridge.
   cycles_ahead: Count = 6,
-  // What a plan saves toward. By default it's halfway from the reserve to the capacity, which
-  // leaves as much room for a good stretch as supply for a lean one.
-  carry_over: Amount? = none,
+  // By default this is halfway from the reserve to the capacity, which leaves as much room for a
+  // good stretch as supply for a lean one, and level 1 may spend it.
+  carry_over: CarryOver? = none,
 }
 
 pub type Planner {
   pub readonly device: Device,
   pub readonly forecaster: Forecaster,
   pub readonly cycles_ahead: Count,
-  pub readonly carry_over: Amount,
+  pub readonly carry_over: CarryOver,
   pub readonly stored: Amount,
   pub readonly plan: Plan,
 }
@@ -34,9 +34,10 @@ pub fn Planner.new(
 ) -> Planner fails OverCapacity {
   store = device.store
   cycles_ahead = horizon.cycles_ahead
-  carry_over = horizon.carry_over else Amount((store.reserve + store.capacity) / 2)
+  carry_over = horizon.carry_over
+    else CarryOver { amount: (store.reserve + store.capacity) / 2, spend_up_to_level: 1 }
   check_fits(store, stored)
-  check_fits(store, carry_over)
+  check_fits(store, carry_over.amount)
 
   plan = planning.plan(device, stored, outlook(forecaster, cycles_ahead), carry_over)
   Planner { device, forecaster, cycles_ahead, carry_over, stored, plan }

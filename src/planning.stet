@@ -7,14 +7,25 @@ import ./devices { Device }
 import ./plans { Plan, Slot }
 import ./storage { Amount }
 
-// All that a plan depends on.
-type Problem { device: read Device, stored: Amount, incomes: [Amount], carry_over: Amount }
-  where stored <= device.store.capacity and carry_over <= device.store.capacity
+// What a plan saves for the time after its end.
+pub data CarryOver {
+  amount: Amount = 0,
+  // Levels up to this one may spend it, so that the device doesn't stop work just to save.
+  spend_up_to_level: Size = 0,
+}
 
-// Plans a slot for each of `incomes`, starting with `stored` in the store. Optional activity leaves
-// the reserve in the store throughout, and `carry_over` at the end.
-pub fn plan(device: Device, stored: Amount, incomes: [Amount], carry_over: Amount = 0) -> Plan {
-  require stored <= device.store.capacity, carry_over <= device.store.capacity
+// All that a plan depends on.
+type Problem { device: read Device, stored: Amount, incomes: [Amount], carry_over: CarryOver }
+  where stored <= device.store.capacity and carry_over.amount <= device.store.capacity
+
+// Plans a slot for each of `incomes`, starting with `stored` in the store.
+pub fn plan(
+  device: Device,
+  stored: Amount,
+  incomes: [Amount],
+  carry_over: CarryOver = CarryOver {},
+) -> Plan {
+  require stored <= device.store.capacity, carry_over.amount <= device.store.capacity
 
   Plan { slots: Problem { device, stored, incomes, carry_over }.solve() }
 }
@@ -34,13 +45,13 @@ fn Problem.raise_to(self, level: Size, slots: [Slot]) -> List<Slot> {
   var needed_later: Amount = 0  // What this slot must leave for the ones after it.
   for at, slot in reverse slots {
     flow = slot.flow
-    floor = @floor(at)
+    floor = @floor(at, level)
     needed_to_rise = store.least_before(flow.income, @device.costs[level], max(floor, needed_later))
     if needed_to_rise is some(least) and least <= flow.before {
       levels[at] = level
       needed_later = least
     } else {
-      // A slot that essential use already takes below its floor mustn't be made any worse.
+      // A slot that already ends below its floor mustn't be made any worse.
       goal = max(min(floor, flow.after), needed_later) - flow.shortage
       needed_later = store.least_before(flow.income, @device.costs[slot.level], goal)
         else panic("a slot that isn't raised already meets its goal")
@@ -50,10 +61,10 @@ fn Problem.raise_to(self, level: Size, slots: [Slot]) -> List<Slot> {
   @run(levels)
 }
 
-// What optional activity has to leave in the store at the end of a slot.
-fn Problem.floor(self, at: Int) -> Amount {
-  reserve = @device.store.reserve
-  if at == @incomes.size - 1 { max(reserve, @carry_over) } else { reserve }
+// What activity at `level`, in this slot or an earlier one, has to leave at the end of this slot.
+fn Problem.floor(self, at: Int, level: Int) -> Amount {
+  is_saving = at == @incomes.size - 1 and level > @carry_over.spend_up_to_level
+  max(@device.store.reserve, if is_saving { @carry_over.amount } else { 0 })
 }
 
 // Works out each slot's accounts at the given levels.

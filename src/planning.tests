@@ -58,7 +58,15 @@ test "a store that's below its reserve is refilled first" {
 
 test "the carry-over can be borrowed from, as long as it's back by the end" {
   device = Device.new(Store { capacity: 100 }, [0, 10, 20])
-  planned = plan(device, 50, [0, 0, 0, 40], carry_over: 50)
+  planned = plan(device, 50, [0, 0, 0, 40], CarryOver { amount: 50 })
   expect planned.slots.map(slot => slot.flow.after) == [40, 30, 20, 50]
-  expect plan(device, 50, [0, 0, 0, 40], carry_over: 100).levels() == [0, 0, 0, 0]
+  expect plan(device, 50, [0, 0, 0, 40], CarryOver { amount: 100 }).levels() == [0, 0, 0, 0]
+}
+
+test "the levels that may spend the carry-over still leave the reserve" {
+  device = Device.new(Store { capacity: 100, reserve: 10 }, [0, 10, 20])
+  carry_over = CarryOver { amount: 50, spend_up_to_level: 1 }
+  expect plan(device, 100, [0, 0, 0, 0], carry_over).levels() == [1, 1, 1, 2]
+  expect plan(device, 70, [0, 0, 0, 0], carry_over).levels() == [1, 1, 1, 1]
+  expect plan(device, 40, [0, 0, 0, 0], carry_over).levels() == [0, 1, 1, 1]
 }

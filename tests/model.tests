@@ -1,6 +1,6 @@
 // Compares plans with a slow model that's written from the spec, and calls nothing of the package.
 
-import harvest { Amount, Device, Losses, Plan, Store }
+import harvest { Amount, CarryOver, Device, Losses, Plan, Store }
 import random
 
 data World {
@@ -8,7 +8,7 @@ data World {
   costs: List<Amount>,
   stored: Int,
   incomes: List<Amount>,
-  carry_over: Int,
+  carry_over: CarryOver,
 }
 
 data Outcome { after: Int, lost: Int, spill: Int, shortage: Int }
@@ -28,7 +28,10 @@ fn random_world(edit rng: random.Rng, scale: Int, max_slots: Int) -> World {
     costs: List.filled_by(1 + rng.below(4), _ => Amount(rng.below(scale / 3))).sorted(),
     stored: rng.below(capacity + 1),
     incomes: List.filled_by(1 + rng.below(max_slots), _ => often_zero(edit rng, scale)),
-    carry_over: often_zero(edit rng, capacity),
+    carry_over: CarryOver {
+      amount: often_zero(edit rng, capacity),
+      spend_up_to_level: rng.below(3),
+    },
   }
 }
 
@@ -57,20 +60,30 @@ fn World.outcomes(self, levels: [Size]) -> List<Outcome> {
   outcomes
 }
 
+fn World.is_affordable(self, levels: [Size]) -> Bool {
+  @spares_reserve(levels) and @spares_carry_over(levels)
+}
+
 // A slot may only end badly if it does nothing optional, and would have ended just as badly with
 // nothing optional before it.
-fn World.is_affordable(self, levels: [Size]) -> Bool {
+fn World.spares_reserve(self, levels: [Size]) -> Bool {
   frugal = @outcomes(List.filled(levels.size, Size(0)))
   for at, outcome in @outcomes(levels) {
-    ends_badly = outcome.shortage > 0
-      or outcome.after < @store.reserve
-      or (at == levels.size - 1 and outcome.after < @carry_over)
-
+    ends_badly = outcome.shortage > 0 or outcome.after < @store.reserve
     is_worse = outcome.after < frugal[at].after or outcome.shortage > frugal[at].shortage
     if ends_badly and (levels[at] > 0 or is_worse) { return false }
   }
 
   true
+}
+
+// The carry-over may only be missed if the levels that mustn't spend it had no part in that.
+fn World.spares_carry_over(self, levels: [Size]) -> Bool {
+  last = levels.size - 1
+  capped: List<Size> = levels.map(level => min(level, @carry_over.spend_up_to_level))
+  left = @outcomes(levels)[last].after
+  left >= @carry_over.amount
+    or (levels[last] == capped[last] and left == @outcomes(capped)[last].after)
 }
 
 // Tries each raise by running the whole plan again.

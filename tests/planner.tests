@@ -1,4 +1,6 @@
-import harvest { Amount, Device, Forecaster, Horizon, OverCapacity, Planner, Prediction, Store }
+import harvest {
+  Amount, CarryOver, Device, Forecaster, Horizon, OverCapacity, Planner, Prediction, Store,
+}
 
 const day: List<Amount> = [0, 20, 20, 0]
 
@@ -39,6 +41,12 @@ test "a device that starts empty and knows nothing works up to the level that it
   expect follow(edit planner, day) == [2, 2, 2, 2]
 }
 
+test "optional work carries on through a lean stretch that nobody forecast" {
+  var planner = trained(110)
+  _ = follow(edit planner, day, days: 10)
+  expect follow(edit planner, [0, 4, 4, 0], days: 5).min() == 1
+}
+
 test "a plan covers the rest of this cycle and the cycles ahead" {
   var planner = trained(110, Horizon { cycles_ahead: 2 })
   for size in [12, 11, 10, 9, 12] {
@@ -75,10 +83,14 @@ test "a device that was off resumes at the right slot" {
 }
 
 test "more than the store holds is refused, and changes nothing" {
+  carry_over = CarryOver { amount: 211 }
   expect trained(211) fails OverCapacity { amount: 211, capacity: 210 }
-  expect trained(0, Horizon { carry_over: 211 }) fails OverCapacity { amount: 211, capacity: 210 }
+  expect trained(0, Horizon { carry_over }) fails OverCapacity { amount: 211, capacity: 210 }
   expect harvest.plan(sensor(), 211, [0]) fails OverCapacity { amount: 211, capacity: 210 }
-  expect harvest.plan(sensor(), 0, [0], 211) fails OverCapacity { amount: 211, capacity: 210 }
+  expect harvest.plan(sensor(), 0, [0], carry_over) fails OverCapacity {
+    amount: 211,
+    capacity: 210,
+  }
 
   var planner = trained(210)
   expect planner.resume(1, 211) fails OverCapacity { amount: 211, capacity: 210 }
