@@ -3,8 +3,7 @@
 // Averages are floats, since one kept in whole units stops moving once it's within a few units of
 // the truth. Forecasts leave here in whole units.
 
-must only panic explicitly
-
+import bytes { Bytes }
 import ./storage { Amount, max_amount }
 
 pub type Count = Int where 1 <= it <= 1 << 56
@@ -22,8 +21,12 @@ pub data Learning {
   max_boost_percent: Size = 100,
 }
 
+// These ranges refuse a saved forecaster whose numbers would spoil every later forecast.
+type Average = F64 where 0.0 <= it <= F64(max_amount)
+type Total = F64 where 0.0 <= it <= F64.max_value()
+
 // `cycles` is how many observations `income` stands for, up to `memory_cycles`.
-type Usual { income: F64 = 0.0, cycles: Size = 0 }
+data Usual { income: Average = 0.0, cycles: Size = 0 }
 
 pub type Forecaster {
   learning: Learning,
@@ -32,9 +35,12 @@ pub type Forecaster {
   pub readonly slot: Size = 0,
   // Fading totals of what recent slots brought, and of what they usually bring. Comparing totals,
   // and not each slot's ratio, keeps the night and a dim dawn from counting as much as noon.
-  recent_income: F64 = 0.0,
-  recent_usual: F64 = 0.0,
+  recent_income: Total = 0.0,
+  recent_usual: Total = 0.0,
 } where slot < pattern.size
+
+// A device that may lose power can save what it has learned.
+pub Forecaster is Bytes
 
 // Starts at slot 0 of the cycle. A slot is expected to bring nothing until it has been recorded.
 pub fn Forecaster.new(slots_per_cycle: Count, learning: Learning = Learning {}) -> Forecaster {

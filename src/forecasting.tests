@@ -77,3 +77,16 @@ test "income is learned again after a drought long enough to wipe out the patter
   forecaster.record_all([0, 100], times: 60)
   expect forecaster.forecast(2) == [0, 99]
 }
+
+// Saves a forecaster, overwrites its one usual income, and reads it back.
+fn restored_with(usual_income: F64) -> Forecaster? {
+  var forecaster = Forecaster.new(1)
+  forecaster.record(9)
+  saved = bytes.encode(forecaster).replace(F64(9).bits().le_bytes(), usual_income.bits().le_bytes())
+  bytes.try_decode<Forecaster>(saved)
+}
+
+test "a saved forecaster with an impossible income is refused" {
+  expect restored_with(8.0) is some(restored) and restored.forecast(1) == [8]
+  expect restored_with(each(-1.0, 2e12, F64.infinity(), 0.0 / 0.0)) is none
+}

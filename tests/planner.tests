@@ -1,3 +1,4 @@
+import bytes
 import harvest {
   Amount, CarryOver, Device, Forecaster, Horizon, OverCapacity, Planner, Prediction, Store,
 }
@@ -80,6 +81,18 @@ test "a device that was off resumes at the right slot" {
   planner.resume(missed_slots: 6, stored: 30)
   expect planner.stored == 30
   expect planner.plan.slots[..4].map(slot => slot.flow.income) == [20, 0, 0, 20]
+}
+
+test "a planner that's rebuilt from a saved forecaster carries on as before" {
+  var planner = trained(110)
+  _ = follow(edit planner, [0, 7])
+
+  saved = bytes.encode(planner.forecaster)
+  forecaster = bytes.try_decode<Forecaster>(saved) else panic("it was just saved")
+  var restored = Planner.new(sensor(), forecaster, planner.stored)
+  expect restored.plan == planner.plan
+  expect follow(edit restored, day, days: 3) == follow(edit planner, day, days: 3)
+  expect bytes.try_decode<Forecaster>(saved[..saved.size - 1]) is none
 }
 
 test "more than the store holds is refused, and changes nothing" {
