@@ -3,6 +3,8 @@
 // Levels rise as water does: every slot that can afford level 1 gets it before any gets level 2,
 // and so on. Each round takes one pass back and one forward, whatever the size of the store.
 
+part proofs/planning
+
 import ./devices { Device }
 import ./plans { Plan, Slot }
 import ./storage { Amount }
@@ -31,8 +33,18 @@ pub fn plan(
 }
 
 fn Problem.solve(self) -> List<Slot> {
+  claim @adds_up(result)
+  claim @spares_reserve(result)
+
   var slots = @run(List.filled(@incomes.size, Size(0)))
-  for level in 1..@device.costs.size { slots = @raise_to(level, slots) }
+  proof lower_levels_leave_more(self, slots, 0, slots.size)
+  for level in 1..@device.costs.size {
+    invariant @adds_up(slots)
+    invariant @spares_reserve(slots)
+
+    slots = @raise_to(level, slots)
+  }
+
   slots
 }
 
@@ -40,10 +52,28 @@ fn Problem.solve(self) -> List<Slot> {
 // can't be shared evenly is spent late, and is still in the store if the forecast proves too
 // hopeful. That order also means that a slot's `before` is still right when its turn comes.
 fn Problem.raise_to(self, level: Size, slots: [Slot]) -> List<Slot> {
+  proved require level < @device.costs.size and @adds_up(slots)
+
+  claim @adds_up(result)
+  claim every at, slot in slots {
+    (result[at].level == level and result[at].flow.net() >= @floor(at, level))
+      or (result[at].level == slot.level
+        and result[at].flow.net() >= min(@floor(at, level), slot.flow.net()))
+  }
+
   store = @device.store
   var levels = slots.map(slot => slot.level)
   var needed_later: Amount = 0  // What this slot must leave for the ones after it.
+  spec var needs: [Amount] = slots.map(_ => Amount(0)) + [0]
   for at, slot in reverse slots {
+    invariant levels.size == slots.size and needs.size == slots.size + 1
+    invariant needs[at] == needed_later
+    invariant needed_later <= @stored_before(slots, at)
+    invariant every i in 0..at { levels[i] == slots[i].level }
+    invariant every i in at..slots.size {
+      @is_safe_choice(i, slots[i], level, levels[i], needs[i], needs[i + 1])
+    }
+
     flow = slot.flow
     floor = @floor(at, level)
     needed_to_rise = store.least_before(flow.income, @device.costs[level], max(floor, needed_later))
@@ -56,9 +86,13 @@ fn Problem.raise_to(self, level: Size, slots: [Slot]) -> List<Slot> {
       needed_later = store.least_before(flow.income, @device.costs[slot.level], goal)
         else panic("a slot that isn't raised already meets its goal")
     }
+
+    spec needs[at] = needed_later
   }
 
-  @run(levels)
+  raised = @run(levels)
+  proof needs_are_met(self, raised, needs, slots.size)
+  raised
 }
 
 // What activity at `level`, in this slot or an earlier one, has to leave at the end of this slot.
@@ -69,13 +103,72 @@ fn Problem.floor(self, at: Int, level: Int) -> Amount {
 
 // Works out each slot's accounts at the given levels.
 fn Problem.run(self, levels: [Size]) -> List<Slot> {
+  proved require levels.size == @incomes.size
+  proved require every level in levels { level < @device.costs.size }
+
+  claim @adds_up(result)
+  claim every at, level in levels { result[at].level == level }
+
   var slots = List<Slot>(), stored = @stored
   slots.reserve(levels.size)
   for at, level in levels {
+    invariant slots.size == at and stored == @stored_before(slots, at)
+    invariant every i in 0..at { slots[i].level == levels[i] and @slot_adds_up(slots, i) }
+
     flow = @device.store.flow(stored, @incomes[at], @device.costs[level])
     slots.push(Slot { level, flow })
     stored = flow.after
   }
 
   slots
+}
+
+// The claims above are written in these terms.
+
+// There's a slot for each income, which starts where the last one ended and has sound accounts.
+spec fn Problem.adds_up(self, slots: [Slot]) -> Bool {
+  slots.size == @incomes.size and every at in 0..slots.size { @slot_adds_up(slots, at) }
+}
+
+spec fn Problem.slot_adds_up(self, slots: [Slot], at: Int) -> Bool {
+  require 0 <= at < slots.size <= @incomes.size
+
+  slot = slots[at]
+  slot.level < @device.costs.size
+    and slot.flow.before == @stored_before(slots, at)
+    and slot.flow.income == @incomes[at]
+    and @device.store.is_sound(slot.flow, @device.costs[slot.level])
+}
+
+spec fn Problem.stored_before(self, slots: [Slot], at: Int) -> Amount {
+  require 0 <= at <= slots.size
+
+  if at == 0 { @stored } else { slots[at - 1].flow.after }
+}
+
+// A slot ends short or below the reserve only if it does nothing optional, and would have ended no
+// better with nothing optional before it.
+spec fn Problem.spares_reserve(self, slots: [Slot]) -> Bool {
+  slots.size == @incomes.size and every at, slot in slots {
+    slot.flow.net() >= @device.store.reserve
+      or (slot.level == 0 and slot.flow.net() >= @steady_balance(0, at))
+  }
+}
+
+// What's in the store as a slot starts, if every slot runs at `level`.
+spec fn Problem.steady_store(self, level: Int, at: Int) -> Amount {
+  require 0 <= level < @device.costs.size, 0 <= at <= @incomes.size
+
+  claim result <= @device.store.capacity
+
+  if at == 0 { return @stored }
+  store = @device.store
+  store.balance(@steady_store(level, at - 1), @incomes[at - 1], @device.costs[level])
+    .clamp(0, store.capacity)
+}
+
+spec fn Problem.steady_balance(self, level: Int, at: Int) -> Int {
+  require 0 <= level < @device.costs.size, 0 <= at < @incomes.size
+
+  @device.store.balance(@steady_store(level, at), @incomes[at], @device.costs[level])
 }

@@ -48,9 +48,7 @@ pub fn Store.flow(self, before: Amount, income: Amount, demand: Amount) -> Flow 
   require before <= @capacity
 
   claim result.before == before and result.income == income
-  claim result.used + result.shortage == demand
-  claim result.after + result.spill - result.shortage == @balance(before, income, demand)
-  claim @is_sound(result)
+  claim @is_sound(result, demand)
 
   left = @losses.left_of(before)
   gain = @losses.gain(income, demand)
@@ -68,12 +66,18 @@ pub fn Store.flow(self, before: Amount, income: Amount, demand: Amount) -> Flow 
 }
 
 // No unit appears or vanishes, only a full store spills, and only an empty one runs short.
-pub spec fn Store.is_sound(self, flow: Flow) -> Bool {
+pub spec fn Store.is_sound(self, flow: Flow, demand: Amount) -> Bool {
   flow.after == flow.before + flow.income - flow.used - flow.lost - flow.spill
+    and flow.used + flow.shortage == demand
+    and flow.after + flow.spill - flow.shortage == @balance(flow.before, flow.income, demand)
+    and flow.before <= @capacity
     and flow.after <= @capacity
     and (flow.spill == 0 or flow.after == @capacity)
-    and (flow.shortage == 0 or flow.after == 0)
+    and (flow.shortage == 0 or flow.after + flow.spill == 0)
 }
+
+// How well a slot ends: what it leaves in the store, or below 0, how far it runs short.
+pub spec fn Flow.net(self) -> Int { @after - @shortage }
 
 // Where a slot would leave a store that had no top or bottom. Below 0 is a shortage, and above the
 // capacity is a spill.
@@ -84,6 +88,13 @@ internal fn Store.balance(self, before: Amount, income: Amount, demand: Amount) 
 // The least that a slot can start with and still have a balance of `goal`, or none if even a full
 // store isn't enough.
 internal fn Store.least_before(self, income: Amount, demand: Amount, goal: Goal) -> Amount? {
+  claim if result is some(least) { least <= @capacity }
+  claim every before: Amount {
+    if before <= @capacity {
+      (@balance(before, income, demand) >= goal) == (result is some(least) and least <= before)
+    }
+  }
+
   wanted = goal - @losses.gain(income, demand)
   if wanted <= 0 { return 0 }
   if @losses.leak_ppm == million { return none }
