@@ -3,7 +3,7 @@
 // Levels rise as water does: every slot that can afford level 1 gets it before any gets level 2,
 // and so on. Each round takes one pass back and one forward, whatever the size of the store.
 
-part proofs/planning
+part proofs/planning, proofs/rules
 
 import ./devices { Device }
 import ./plans { Plan, Slot }
@@ -35,14 +35,29 @@ pub fn plan(
 fn Problem.solve(self) -> List<Slot> {
   claim @adds_up(result)
   claim @spares_reserve(result)
+  claim @optional_slots_leave_floors(result)
+
+  // The weakest slot is at the highest level that could be kept up throughout.
+  claim every level in 1..@device.costs.size { all_reach(result, level) == @can_keep_up(level) }
 
   var slots = @run(List.filled(@incomes.size, Size(0)))
   proof lower_levels_leave_more(self, slots, 0, slots.size)
   for level in 1..@device.costs.size {
     invariant @adds_up(slots)
     invariant @spares_reserve(slots)
+    invariant @optional_slots_leave_floors(slots)
+    invariant every slot in slots { slot.level < level }
+    invariant every lower in 1..level {
+      if @can_keep_up(lower) { all_reach(slots, lower) }
+    }
 
     slots = @raise_to(level, slots)
+  }
+
+  prove every level in 1..@device.costs.size {
+    if all_reach(slots, level) { @can_keep_up(level) }
+  } by {
+    higher_levels_leave_less(self, slots, level, slots.size)
   }
 
   slots
@@ -53,6 +68,7 @@ fn Problem.solve(self) -> List<Slot> {
 // hopeful. That order also means that a slot's `before` is still right when its turn comes.
 fn Problem.raise_to(self, level: Size, slots: [Slot]) -> List<Slot> {
   proved require level < @device.costs.size and @adds_up(slots)
+  proved require every slot in slots { slot.level < level }
 
   claim @adds_up(result)
   claim every at, slot in slots {
@@ -61,6 +77,9 @@ fn Problem.raise_to(self, level: Size, slots: [Slot]) -> List<Slot> {
         and result[at].flow.net() >= min(@floor(at, level), slot.flow.net()))
   }
 
+  claim if @can_keep_up(level) { all_reach(result, level) }
+
+  proof lower_levels_leave_more(self, slots, level, slots.size)
   store = @device.store
   var levels = slots.map(slot => slot.level)
   var needed_later: Amount = 0  // What this slot must leave for the ones after it.
@@ -72,6 +91,10 @@ fn Problem.raise_to(self, level: Size, slots: [Slot]) -> List<Slot> {
     invariant every i in 0..at { levels[i] == slots[i].level }
     invariant every i in at..slots.size {
       @is_safe_choice(i, slots[i], level, levels[i], needs[i], needs[i + 1])
+    }
+
+    invariant if @can_keep_up(level) {
+      needed_later <= @steady_store(level, at) and every i in at..slots.size { levels[i] == level }
     }
 
     flow = slot.flow
@@ -153,6 +176,22 @@ spec fn Problem.spares_reserve(self, slots: [Slot]) -> Bool {
     slot.flow.net() >= @device.store.reserve
       or (slot.level == 0 and slot.flow.net() >= @steady_balance(0, at))
   }
+}
+
+spec fn Problem.optional_slots_leave_floors(self, slots: [Slot]) -> Bool {
+  slots.size == @incomes.size
+    and every at, slot in slots { slot.level == 0 or slot.flow.net() >= @floor(at, slot.level) }
+}
+
+spec fn all_reach(slots: [Slot], level: Int) -> Bool {
+  every slot in slots { slot.level >= level }
+}
+
+// Running at `level` in every slot would leave each slot's floor in the store.
+spec fn Problem.can_keep_up(self, level: Int) -> Bool {
+  require 0 <= level < @device.costs.size
+
+  every at in 0..@incomes.size { @steady_balance(level, at) >= @floor(at, level) }
 }
 
 // What's in the store as a slot starts, if every slot runs at `level`.

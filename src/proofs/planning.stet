@@ -59,3 +59,29 @@ proof fn lower_levels_leave_more(problem: Problem, slots: [Slot], level: Int, co
 
   if count > 0 { lower_levels_leave_more(problem, slots, level, count - 1) }
 }
+
+// Slots that are all at `level` or above leave at most what running steadily at `level` would.
+proof fn higher_levels_leave_less(problem: Problem, slots: [Slot], level: Int, count: Int) {
+  require problem.adds_up(slots), 0 <= level < problem.device.costs.size, 0 <= count <= slots.size
+  require all_reach(slots, level)
+
+  claim problem.stored_before(slots, count) <= problem.steady_store(level, count)
+  claim every at in 0..count { slots[at].flow.net() <= problem.steady_balance(level, at) }
+
+  if count > 0 { higher_levels_leave_less(problem, slots, level, count - 1) }
+}
+
+// At the same steady cost, a store that starts at least as full stays at least as full.
+proof fn fuller_stays_fuller(emptier: Problem, fuller: Problem, level: Int, count: Int) {
+  require emptier.device.store == fuller.device.store, emptier.incomes == fuller.incomes
+  require 0 <= level < min(emptier.device.costs.size, fuller.device.costs.size)
+  require emptier.device.costs[level] == fuller.device.costs[level]
+  require emptier.stored <= fuller.stored, 0 <= count <= fuller.incomes.size
+
+  claim emptier.steady_store(level, count) <= fuller.steady_store(level, count)
+  claim every at in 0..count {
+    emptier.steady_balance(level, at) <= fuller.steady_balance(level, at)
+  }
+
+  if count > 0 { fuller_stays_fuller(emptier, fuller, level, count - 1) }
+}

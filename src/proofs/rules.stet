@@ -1,0 +1,82 @@
+// The spec's three rules, stated only in terms of what a caller can see.
+
+part of planning
+
+pub proof fn every_unit_is_accounted_for(
+  device: Device,
+  stored: Amount,
+  incomes: [Amount],
+  carry_over: CarryOver,
+) {
+  require stored <= device.store.capacity, carry_over.amount <= device.store.capacity
+
+  claim if plan(device, stored, incomes, carry_over) returns planned {
+    planned.slots.size == incomes.size and every at, slot in planned.slots {
+      flow = slot.flow
+      previous = if at == 0 { stored } else { planned.slots[at - 1].flow.after }
+      flow.after == previous + incomes[at] - flow.used - flow.lost - flow.spill
+        and flow.used + flow.shortage == device.costs[slot.level]
+    }
+  }
+}
+
+// `frugal` is the same device without its optional levels. A slot that ends short or below the
+// reserve does nothing optional, and the frugal device would have fared no better in it.
+pub proof fn optional_activity_spares_the_reserve(
+  device: Device,
+  frugal: Device,
+  stored: Amount,
+  incomes: [Amount],
+  carry_over: CarryOver,
+) {
+  require stored <= device.store.capacity, carry_over.amount <= device.store.capacity
+  require frugal.store == device.store, frugal.costs == [device.costs[0]]
+
+  claim if plan(device, stored, incomes, carry_over) returns planned
+      and plan(frugal, stored, incomes, carry_over) returns essential {
+    every at, slot in planned.slots {
+      flow = slot.flow
+      unavoidable = essential.slots[at].flow
+      if flow.after < device.store.reserve or flow.shortage > 0 {
+        slot.level == 0
+          and flow.after >= unavoidable.after
+          and flow.shortage <= unavoidable.shortage
+      }
+    }
+  }
+
+  frugal_problem = Problem { device: frugal, stored, incomes, carry_over }
+  fuller_stays_fuller(
+    frugal_problem,
+    Problem { device, stored, incomes, carry_over },
+    0,
+    incomes.size,
+  )
+  if plan(frugal, stored, incomes, carry_over) returns essential {
+    higher_levels_leave_less(frugal_problem, essential.slots, 0, incomes.size)
+  }
+}
+
+pub proof fn a_fuller_store_never_lowers_the_weakest_slot(
+  device: Device,
+  less: Amount,
+  more: Amount,
+  incomes: [Amount],
+  carry_over: CarryOver,
+) {
+  require less <= more <= device.store.capacity, carry_over.amount <= device.store.capacity
+
+  claim if plan(device, less, incomes, carry_over) returns emptier
+      and plan(device, more, incomes, carry_over) returns fuller
+      and emptier.weakest_level() is some(weakest) {
+    fuller.weakest_level() is some(level) and level >= weakest
+  }
+
+  low = Problem { device, stored: less, incomes, carry_over }
+  high = Problem { device, stored: more, incomes, carry_over }
+  prove every level in 1..device.costs.size {
+    if low.can_keep_up(level) { high.can_keep_up(level) }
+  } by {
+    fuller_stays_fuller(low, high, level, incomes.size)
+  }
+}
