@@ -39,6 +39,9 @@ pub fn plan(
   incomes: [Amount],
   carry_over: CarryOver = CarryOver {},
 ) -> Plan fails OverCapacity {
+  claim fails == (max(stored, carry_over.amount) > device.store.capacity)
+  claim if succeeds { result == planning.plan(device, stored, incomes, carry_over) }
+
   devices.check_fits(device.store, stored)
   devices.check_fits(device.store, carry_over.amount)
   planning.plan(device, stored, incomes, carry_over)

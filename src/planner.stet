@@ -24,6 +24,9 @@ pub type Planner {
   pub readonly stored: Amount,
   pub readonly plan: Plan,
 }
+  claim @stored <= @device.store.capacity and @carry_over.amount <= @device.store.capacity
+  // The plan is never stale, so the rules that are proved of planning.plan always hold of it.
+  claim @plan == planning.plan(@device, @stored, outlook(@forecaster, @cycles_ahead), @carry_over)
 
 // The forecaster may be new, or may already have learned from past income.
 pub fn Planner.new(
@@ -32,6 +35,8 @@ pub fn Planner.new(
   stored: Amount,
   horizon: Horizon = Horizon {},
 ) -> Planner fails OverCapacity {
+  claim if succeeds { result.device == old device and result.stored == stored }
+
   store = device.store
   cycles_ahead = horizon.cycles_ahead
   carry_over = horizon.carry_over
@@ -49,9 +54,12 @@ pub fn Planner.level(self) -> Size { @plan.slots[0].level }
 // Ends a slot with what really came in and was used, which needn't be what was planned, and plans
 // again. Returns the slot's accounts, in which any use that the store can't explain is a shortage.
 pub fn Planner.report(edit self, income: Amount, used: Amount) -> ignorable Flow {
+  claim result == @device.store.flow(old @stored, income, used) and @stored == result.after
+
   flow = @device.store.flow(@stored, income, used)
   @forecaster.record(income)
-  @replan(flow.after)
+  @stored = flow.after
+  @plan = planning.plan(@device, @stored, outlook(@forecaster, @cycles_ahead), @carry_over)
   flow
 }
 
@@ -61,12 +69,11 @@ pub fn Planner.set_stored(edit self, stored: Amount) fails OverCapacity { @resum
 
 // Picks up after slots that went unreported, as when the device was off, and plans again.
 pub fn Planner.resume(edit self, missed_slots: Size, stored: Amount) fails OverCapacity {
+  claim fails == (stored > @device.store.capacity)
+  claim if succeeds { @stored == stored } else { identical(self, old self) }
+
   check_fits(@device.store, stored)
   @forecaster.skip(missed_slots)
-  @replan(stored)
-}
-
-fn Planner.replan(edit self, stored: Amount) {
   @stored = stored
   @plan = planning.plan(@device, stored, outlook(@forecaster, @cycles_ahead), @carry_over)
 }

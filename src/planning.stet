@@ -29,6 +29,9 @@ pub fn plan(
 ) -> Plan {
   require stored <= device.store.capacity, carry_over.amount <= device.store.capacity
 
+  claim result.slots.size == incomes.size
+  claim never panics
+
   Plan { slots: Problem { device, stored, incomes, carry_over }.solve() }
 }
 

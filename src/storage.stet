@@ -49,6 +49,9 @@ pub fn Store.flow(self, before: Amount, income: Amount, demand: Amount) -> Flow 
 
   claim result.before == before and result.income == income
   claim @is_sound(result, demand)
+  claim result.lost
+    == min((before * @losses.leak_ppm).ceil_div(1_000_000) + @losses.drain, before)
+      + (max(income - demand, 0) * @losses.charging_ppm).ceil_div(1_000_000)
 
   left = @losses.left_of(before)
   gain = @losses.gain(income, demand)
