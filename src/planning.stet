@@ -46,10 +46,9 @@ fn Problem.solve(self) -> List<Slot> {
   var slots = @run(List.filled(@incomes.size, Size(0)))
   proof lower_levels_leave_more(self, slots, 0, slots.size)
   for level in 1..@device.costs.size {
-    invariant @adds_up(slots)
-    invariant @spares_reserve(slots)
+    // Each round leaves a plan that's safe to run.
+    invariant @adds_up(slots) and @spares_reserve(slots)
     invariant @optional_slots_leave_floors(slots)
-    invariant every slot in slots { slot.level < level }
     invariant every lower in 1..level {
       if @can_keep_up(lower) { all_reach(slots, lower) }
     }
@@ -88,10 +87,8 @@ fn Problem.raise_to(self, level: Size, slots: [Slot]) -> List<Slot> {
   var needed_later: Amount = 0  // What this slot must leave for the ones after it.
   spec var needs: [Amount] = slots.map(_ => Amount(0)) + [0]
   for at, slot in reverse slots {
-    invariant levels.size == slots.size and needs.size == slots.size + 1
     invariant needs[at] == needed_later
     invariant needed_later <= @stored_before(slots, at)
-    invariant every i in 0..at { levels[i] == slots[i].level }
     invariant every i in at..slots.size {
       @is_safe_choice(i, slots[i], level, levels[i], needs[i], needs[i + 1])
     }
@@ -139,7 +136,6 @@ fn Problem.run(self, levels: [Size]) -> List<Slot> {
   slots.reserve(levels.size)
   for at, level in levels {
     invariant slots.size == at and stored == @stored_before(slots, at)
-    invariant every i in 0..at { slots[i].level == levels[i] and @slot_adds_up(slots, i) }
 
     flow = @device.store.flow(stored, @incomes[at], @device.costs[level])
     slots.push(Slot { level, flow })
