@@ -14,3 +14,12 @@
 4. A fuller store never lowers the plan's weakest slot.
 5. The plan's weakest slot is at the highest level that the device could keep up throughout.
 6. The plan is never stale: after each report, it starts from what's in the store and uses the latest forecast.
+
+## Other rules
+- A slot's leak and drain come out of what was stored at its start, before any use, and never out of its income.
+- A slot that can't pay for level 0 uses whatever there is, and the rest is its shortage.
+- Reported use that the store can't explain is accepted, since it really happened. It empties the store, and the excess comes back as that slot's shortage.
+- Two levels may cost the same. The higher is still optional, so it isn't planned below the reserve.
+- A carry-over that can't be reached isn't an error. Levels that mayn't spend it then run only where they make no difference to it.
+- Rule 4 is about the weakest slot alone. A fuller store may lower another slot, by raising a weaker one first.
+- A refused call changes nothing.

@@ -1,3 +1,101 @@
 # harvest
 
-A Stet package that sets each time slot's activity level from a learned pattern of income and a limited store, so that a device keeps working through lean stretches.
+A Stet package for a device that must live on what its surroundings provide, such as a solar sensor or a rain-fed watering system. It learns the usual income for each slot of a cycle, scales that by recent conditions, and plans the steadiest activity levels that the store can pay for. It plans again after every slot, and predicts spills and shortages. It uses no clock, file or other port.
+
+## Start here
+
+Add it to your project with `stet add PATH_TO_THIS_FOLDER local/harvest`. Then:
+
+```stet
+import local/harvest { Device, Forecaster, Losses, Planner, Store }
+
+fn main() {
+  losses = Losses { charging_ppm: 100_000, leak_ppm: 200 }  // 10%, and 0.02% a slot
+  battery = Store { capacity: 6000, reserve: 300, losses }
+  sensor = Device.new(battery, [2, 22, 42, 82])  // What a slot costs at each level
+  var planner = Planner.new(sensor, Forecaster.new(slots_per_cycle: 24), stored: 1500)
+
+  for hour in 0..72 {
+    level = planner.level()
+
+    // Run at that level for a slot, and then report what really happened.
+    income = if 8 <= hour % 24 < 16 { 350 } else { 0 }
+    planner.report(income, used: sensor.costs[level])
+  }
+
+  Console.print("level {planner.level()}, with {planner.stored} stored")
+  if planner.plan.spills().first() is some(spill) {
+    Console.print("{spill.amount} will spill in {spill.slots_ahead} hours")
+  }
+
+  if planner.plan.shortages().first() is some(shortage) {
+    Console.print("{shortage.amount} short in {shortage.slots_ahead} hours")
+  }
+}
+```
+
+The demo takes such a sensor through a five-day storm. Build it with `stet build demo/main.stet -o tmp/demo`, and run `tmp/demo`. This is part of what it prints:
+
+```text
+day   sun  level in each hour        stored  predicted at midnight
+  9   85%  444444444444444444444444    3719  -
+ 10   15%  444444443333333333332222    2491  -
+ 11   10%  333222222222222222222222    1643  -
+ 12    5%  222222222222211111111111     951  -
+ 13   10%  111111111111111111111111     635  -
+ 14   20%  111111111111111111111111     541  -
+ 15   70%  111111111111112222222222    1351  -
+```
+
+## What you give it
+
+You choose the unit, the slot and the cycle: joules in each hour of a day, say, or liters in each week of a year. An `Amount` is a whole number from 0 to 10^12. Passing any other panics, so check a sensor's reading with `Amount.of(n)`, which returns none for one that's out of range.
+
+| Setting | Meaning |
+|-|-|
+| costs | The whole cost of a slot at each level, cheapest first. Level 0 is essential, and may cost 0. The rest are optional. To run something half the time, give that a level of its own. |
+| `Store.reserve` | What's kept for level 0 alone. |
+| `Losses` | `charging_ppm` of the income that a slot doesn't use at once, and in each slot `leak_ppm` of what's stored and a fixed `drain`. Shares are parts per million, and losses are rounded up, so choose a small unit. |
+| `Horizon.cycles_ahead` | A plan covers the rest of this cycle and this many more, 6 by default. Make it about as long as the lean stretches that the store should bridge. |
+| `Horizon.carry_over` | What a plan saves for the time after its end. By default that's halfway from the reserve to the capacity, and level 1 may spend it, so the device doesn't stop work just to save. |
+| `Learning` | How many cycles the pattern remembers (10), how many slots count as recent (a quarter of a cycle), how long conditions last (a cycle), and how far they may lift a forecast (100%). |
+
+`Horizon` is an optional last argument of `Planner.new`, and `Learning` of `Forecaster.new`.
+
+## Calls
+
+| Call | What it does |
+|-|-|
+| `planner.level()` | Gives the level for the coming slot. |
+| `planner.report(income, used)` | Ends a slot, learns from it, plans again, and returns the slot's accounts. |
+| `planner.set_stored(amount)` | Takes a gauge's reading, and plans again. |
+| `planner.resume(missed_slots, stored)` | Picks up after the device was off, and plans again. |
+| `planner.plan.slots` | Each coming slot's `level`, and its `flow`: before, income, used, lost, spill, after and shortage. |
+| `planner.plan.spills()`, `shortages()` | Say when, and how much. There are also `levels()` and `weakest_level()`. |
+| `forecaster.record(income)` | Learns one slot of past income, before the forecaster is given to a planner. |
+| `forecaster.skip(slots)` | Moves on without learning, as when starting in the middle of a cycle. |
+| `planner.forecaster.usual_incomes()`, `conditions()` | Show what has been learned. |
+| `bytes.encode(planner.forecaster)` | Saves it. Give `bytes.try_decode<Forecaster>`'s result to a new planner, and then `resume`. |
+| `harvest.plan(device, stored, incomes)` | Plans once from a forecast of your own. It saves nothing for afterward, unless you also pass a `CarryOver`. |
+
+A slot that has never been recorded is expected to bring nothing. So unless you record some past or typical income first, the first cycle is cautious, and may predict shortages that don't come.
+
+## How levels are chosen
+
+Every slot that can afford level 1 gets it before any gets level 2, and so on. When only some can rise, the latest do, so that the supply is still there if the forecast was too hopeful. The time that a plan takes grows with its slots times its levels: about 10 µs for a week of hours at 6 levels, and 2 ms for a week of minutes at 16.
+
+## What's proved
+
+These hold for every device, starting amount and forecast. They're about the plan, and real income may fall short of it. src/proofs/rules.stet states the first, third and fourth as a caller would see them.
+
+- Each planned slot's store equals the previous one plus income, minus use, losses and spill. Its use and its shortage add up to its level's cost.
+- The losses are the ones that you gave. The store stays between empty and full, spills only when full, and runs short only when empty.
+- A slot that ends short or below the reserve has no optional activity, and would have ended no better with none before it.
+- A fuller store never lowers the plan's weakest slot.
+- The weakest slot is at the highest level that could run in every slot and still leave the reserve, and the carry-over if that level mayn't spend it.
+- A planner's plan always comes from its present store and forecaster. A report moves the store by the same accounts as a planned slot.
+- Planning from a forecast never overflows or otherwise panics, given enough memory.
+
+**Only tested:** learning and forecasting, the length of the horizon, saving a forecaster, the lists that `spills()` and `shortages()` make from a plan, and the levels above the weakest. Those levels are compared with a slow model, and with every schedule of small cases, to show that no slot could be raised without lowering another to its level or below.
+
+**Checked at run time:** the ranges of amounts and settings, and of the forecaster's averages. `Device.new` fails with a `DeviceError` for missing or falling costs, or a reserve above the capacity. A stored amount or a carry-over above the capacity fails with `OverCapacity`.
