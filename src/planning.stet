@@ -120,6 +120,13 @@ fn Problem.raise_to(self, level: Size, slots: [Slot]) -> List<Slot> {
 
 // What activity at `level`, in this slot or an earlier one, has to leave at the end of this slot.
 fn Problem.floor(self, at: Int, level: Int) -> Amount {
+  // Other claims are stated with this, so a floor that was too high would excuse an idle plan.
+  claim if at != @incomes.size - 1 or level <= @carry_over.spend_up_to_level {
+    result == @device.store.reserve
+  } else {
+    result == max(@device.store.reserve, @carry_over.amount)
+  }
+
   is_saving = at == @incomes.size - 1 and level > @carry_over.spend_up_to_level
   max(@device.store.reserve, if is_saving { @carry_over.amount } else { 0 })
 }

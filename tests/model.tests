@@ -1,6 +1,6 @@
 // Compares plans with a slow model that's written from the spec, and calls nothing of the package.
 
-import harvest { Amount, CarryOver, Device, Losses, Plan, Store }
+import harvest { Amount, CarryOver, Device, Losses, Plan, Prediction, Store }
 import random
 
 data World {
@@ -113,6 +113,9 @@ test "plans have the model's levels and accounts" {
     plan = world.real_plan()
     expect plan.levels() == world.slow_levels()
     for at, outcome in world.outcomes(plan.levels()) {
+      expect predicted(plan.spills(), at) == outcome.spill
+      expect predicted(plan.shortages(), at) == outcome.shortage
+
       flow = plan.slots[at].flow
       expect outcome == Outcome {
         after: flow.after,
@@ -122,6 +125,10 @@ test "plans have the model's levels and accounts" {
       }
     }
   }
+}
+
+fn predicted(predictions: [Prediction], slots_ahead: Int) -> Int {
+  predictions.first_where(prediction => prediction.slots_ahead == slots_ahead)?.amount else 0
 }
 
 test "no affordable schedule has a better weakest slot, or lifts a slot at no cost to weaker ones" {
