@@ -27,6 +27,11 @@ pub type Planner {
   claim @stored <= @device.store.capacity and @carry_over.amount <= @device.store.capacity
   // The plan is never stale, so the rules that are proved of planning.plan always hold of it.
   claim @plan == planning.plan(@device, @stored, outlook(@forecaster, @cycles_ahead), @carry_over)
+  // The settings never change. A carry-over that followed the store would let a fuller store lower
+  // the weakest slot.
+  claim every method {
+    @device == old @device and @cycles_ahead == old @cycles_ahead and @carry_over == old @carry_over
+  }
 
 // The forecaster may be new, or may already have learned from past income.
 pub fn Planner.new(
@@ -35,7 +40,24 @@ pub fn Planner.new(
   stored: Amount,
   horizon: Horizon = Horizon {},
 ) -> Planner fails OverCapacity {
-  claim if succeeds { result.device == old device and result.stored == stored }
+  claim fails == (max(stored, horizon.carry_over?.amount else 0) > (old device).store.capacity)
+  claim if succeeds {
+    result.device == old device
+      and identical(result.forecaster, old forecaster)
+      and result.stored == stored
+      and result.cycles_ahead == horizon.cycles_ahead
+  }
+
+  claim if succeeds {
+    if horizon.carry_over is some(given) {
+      result.carry_over == given
+    } else {
+      // Halfway leaves as much room above it as supply below, to within a unit.
+      room = result.device.store.capacity - result.carry_over.amount
+      supply = result.carry_over.amount - result.device.store.reserve
+      0 <= room - supply <= 1 and result.carry_over.spend_up_to_level == 1
+    }
+  }
 
   store = device.store
   cycles_ahead = horizon.cycles_ahead
@@ -81,5 +103,10 @@ pub fn Planner.resume(edit self, missed_slots: Size, stored: Amount) fails OverC
 // The incomes to plan for. They always stop at the end of a cycle, since a carry-over that was due
 // now at dusk and now at dawn would make the levels swing.
 fn outlook(forecaster: Forecaster, cycles_ahead: Count) -> List<Amount> {
+  spec rest_of_cycle = forecaster.slots_per_cycle() - forecaster.slot
+
+  claim result.size == rest_of_cycle + cycles_ahead * forecaster.slots_per_cycle()
+  claim result == forecaster.forecast(result.size)
+
   forecaster.forecast((cycles_ahead + 1) * forecaster.slots_per_cycle() - forecaster.slot)
 }

@@ -56,6 +56,20 @@ test "a plan covers the rest of this cycle and the cycles ahead" {
   }
 }
 
+test "by default a plan looks six cycles ahead, and saves toward halfway whatever is stored" {
+  planner = trained(each(0, 110, 210))
+  expect planner.plan.slots.size == (1 + 6) * day.size
+  expect planner.carry_over == CarryOver { amount: 110, spend_up_to_level: 1 }
+}
+
+test "a carry-over that's given decides which levels may spend it" {
+  (spend_up_to_level, weakest) = each((Size(0), 0), (Size(1), 1), (Size(2), 2))
+  carry_over = CarryOver { amount: 200, spend_up_to_level }
+  planner = trained(110, Horizon { cycles_ahead: 1, carry_over })
+  expect planner.carry_over == carry_over
+  expect planner.plan.weakest_level() == weakest
+}
+
 test "the store follows what was really used, and the plan is cut to match" {
   var planner = trained(110)
   expect planner.report(income: 0, used: 90).after == 20
