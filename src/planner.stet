@@ -25,6 +25,7 @@ pub type Planner {
   pub readonly plan: Plan,
 }
   claim @stored <= @device.store.capacity and @carry_over.amount <= @device.store.capacity
+  claim @plan.slots.size > 0
   // The plan is never stale, so the rules that are proved of planning.plan always hold of it.
   claim @plan == planning.plan(@device, @stored, outlook(@forecaster, @cycles_ahead), @carry_over)
   // The settings never change. A carry-over that followed the store would let a fuller store lower
@@ -71,7 +72,25 @@ pub fn Planner.new(
 }
 
 // The level to run in the coming slot.
-pub fn Planner.level(self) -> Size { @plan.slots[0].level }
+pub fn Planner.level(self) -> Size {
+  spec store = @device.store
+
+  claim never panics
+  claim result == @plan.slots[0].level and result < @device.costs.size
+
+  // A device that runs an optional level can pay for it and keep its reserve, as long as the slot
+  // brings at least what was forecast and uses no more than its cost.
+  claim every income: Amount {
+    every used: Amount {
+      if result > 0 and income >= @plan.slots[0].flow.income and used <= @device.costs[result] {
+        flow = store.flow(@stored, income, used)
+        flow.after >= store.reserve and flow.shortage == 0
+      }
+    }
+  }
+
+  @plan.slots[0].level
+}
 
 // Ends a slot with what really came in and was used, which needn't be what was planned, and plans
 // again. Returns the slot's accounts, in which any use that the store can't explain is a shortage.

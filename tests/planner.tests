@@ -42,6 +42,12 @@ test "a device that starts empty and knows nothing works up to the level that it
   expect follow(edit planner, day) == [2, 2, 2, 2]
 }
 
+test "the level is the coming slot's, even if the slot after it can afford more" {
+  planner = trained(10)
+  expect planner.plan.levels()[..2] == [0, 1]
+  expect planner.level() == 0
+}
+
 test "optional work carries on through a lean stretch that nobody forecast" {
   var planner = trained(110)
   _ = follow(edit planner, day, days: 10)
