@@ -38,12 +38,18 @@ pub type Forecaster {
   recent_income: Total = 0.0,
   recent_usual: Total = 0.0,
 } where slot < pattern.size
+  claim every method {
+    @learning == old @learning and @pattern.size == old @pattern.size
+  }
 
 // A device that may lose power can save what it has learned.
 pub Forecaster is Bytes
 
 // Starts at slot 0 of the cycle. A slot is expected to bring nothing until it has been recorded.
 pub fn Forecaster.new(slots_per_cycle: Count, learning: Learning = Learning {}) -> Forecaster {
+  claim result.slots_per_cycle() == slots_per_cycle and result.slot == 0
+  claim result.learning == learning
+
   Forecaster { learning, pattern: List.filled(slots_per_cycle, Usual {}) }
 }
 
@@ -54,6 +60,11 @@ pub fn Forecaster.usual_incomes(self) -> List<F64> { @pattern.map(usual => usual
 
 // Learns from the slot that has just ended, and moves on to the next.
 pub fn Forecaster.record(edit self, income: Amount) {
+  claim @slot == (old @slot + 1) % @pattern.size
+  claim every other in 0..@pattern.size {
+    other == old @slot or identical(@pattern[other], (old @pattern)[other])
+  }
+
   slot = @slot
   @skip(1)
 
@@ -69,6 +80,9 @@ pub fn Forecaster.record(edit self, income: Amount) {
 
 // Moves past slots whose income isn't known, without learning from them.
 pub fn Forecaster.skip(edit self, slots: Size) {
+  claim @slot == (old @slot + slots) % @pattern.size
+  claim identical(@pattern, old @pattern)
+
   recent_slots = @learning.recent_slots else @pattern.size.ceil_div(4)
   weight = kept_each_slot(recent_slots).pow(F64(slots))
   @recent_income *= weight

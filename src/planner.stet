@@ -97,6 +97,9 @@ pub fn Planner.level(self) -> Size {
 pub fn Planner.report(edit self, income: Amount, used: Amount) -> ignorable Flow {
   claim result == @device.store.flow(old @stored, income, used) and @stored == result.after
 
+  // All of the income is learned, whatever was used, lost or spilled.
+  claim identical(@forecaster, after_recording(old @forecaster, income))
+
   flow = @device.store.flow(@stored, income, used)
   @forecaster.record(income)
   @stored = flow.after
@@ -106,12 +109,25 @@ pub fn Planner.report(edit self, income: Amount, used: Amount) -> ignorable Flow
 
 // Replaces the amount that's thought to be in the store, as after reading a gauge or topping it up,
 // and plans again.
-pub fn Planner.set_stored(edit self, stored: Amount) fails OverCapacity { @resume(0, stored) }
+pub fn Planner.set_stored(edit self, stored: Amount) fails OverCapacity {
+  claim fails == (stored > @device.store.capacity)
+  claim if succeeds {
+    @stored == stored and identical(@forecaster, after_skipping(old @forecaster, 0))
+  } else {
+    identical(self, old self)
+  }
+
+  @resume(0, stored)
+}
 
 // Picks up after slots that went unreported, as when the device was off, and plans again.
 pub fn Planner.resume(edit self, missed_slots: Size, stored: Amount) fails OverCapacity {
   claim fails == (stored > @device.store.capacity)
-  claim if succeeds { @stored == stored } else { identical(self, old self) }
+  claim if succeeds {
+    @stored == stored and identical(@forecaster, after_skipping(old @forecaster, missed_slots))
+  } else {
+    identical(self, old self)
+  }
 
   check_fits(@device.store, stored)
   @forecaster.skip(missed_slots)
@@ -128,4 +144,16 @@ fn outlook(forecaster: Forecaster, cycles_ahead: Count) -> List<Amount> {
   claim result == forecaster.forecast(result.size)
 
   forecaster.forecast((cycles_ahead + 1) * forecaster.slots_per_cycle() - forecaster.slot)
+}
+
+// A claim can't make a call that edits, so the claims above make these on a copy.
+
+fn after_recording(take forecaster: Forecaster, income: Amount) -> Forecaster {
+  forecaster.record(income)
+  forecaster
+}
+
+fn after_skipping(take forecaster: Forecaster, slots: Size) -> Forecaster {
+  forecaster.skip(slots)
+  forecaster
 }

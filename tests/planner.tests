@@ -1,6 +1,7 @@
 import bytes
 import harvest {
-  Amount, CarryOver, Device, Forecaster, Horizon, OverCapacity, Planner, Prediction, Store,
+  Amount, CarryOver, Device, Forecaster, Horizon, Learning, OverCapacity, Planner, Prediction,
+  Store,
 }
 
 const day: List<Amount> = [0, 20, 20, 0]
@@ -87,6 +88,21 @@ test "use that the store can't explain empties it, and comes back as a shortage"
   var planner = trained(5)
   expect planner.report(income: 0, used: 8).shortage == 3
   expect planner.stored == 0
+}
+
+test "income that spills is still learned" {
+  var planner = trained(210)
+  planner.report(income: 0, used: 0)
+  expect planner.report(income: 40, used: 0).spill == 40
+  expect planner.forecaster.usual_incomes() == [0.0, 30.0, 20.0, 0.0]
+}
+
+test "a gauge's reading leaves the forecaster as it was" {
+  var forecaster = Forecaster.new(day.size, Learning { recent_slots: each(1, 3) })
+  for income in day + [0, 7] { forecaster.record(income) }
+  var planner = Planner.new(sensor(), forecaster, 110)
+  planner.set_stored(50)
+  expect bytes.encode(planner.forecaster) == bytes.encode(forecaster)
 }
 
 test "a gauge's reading replaces the store's level, and may bring a warning" {
