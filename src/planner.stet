@@ -1,5 +1,7 @@
 // Joins the forecaster to the plan: it takes each slot's report, and plans again.
 
+part proofs/planner
+
 import ./devices { Device, OverCapacity, check_fits }
 import ./forecasting { Count, Forecaster }
 import ./planning { CarryOver }

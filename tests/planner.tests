@@ -77,6 +77,20 @@ test "a carry-over that's given decides which levels may spend it" {
   expect planner.plan.weakest_level() == weakest
 }
 
+test "a planner that starts with more never has a lower weakest slot" {
+  var forecaster = Forecaster.new(day.size)
+  for income in [0, 15, 15, 0] { forecaster.record(income) }
+
+  // This income can't keep up level 2, so that takes a store above the carry-over.
+  weakest = List.filled_by(211, stored => {
+    planner = Planner.new(sensor(), forecaster, stored) catch _ { panic("it fits") }
+    planner.plan.weakest_level() else panic("a planner's plan has slots")
+  })
+
+  expect weakest.is_sorted()
+  expect [weakest[0], weakest[179], weakest[180]] == [0, 1, 2]
+}
+
 test "the store follows what was really used, and the plan is cut to match" {
   var planner = trained(110)
   expect planner.report(income: 0, used: 90).after == 20

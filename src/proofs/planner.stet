@@ -1,0 +1,86 @@
+// A fuller store never lowers a planner's weakest slot. Two planners that start alike but for their
+// stores stay so through every call, and the fuller one's weakest slot is then never the lower.
+
+part of planner
+
+spec fn differ_only_in_store(emptier: Planner, fuller: Planner) -> Bool {
+  emptier.stored <= fuller.stored
+    and emptier.device == fuller.device
+    and identical(emptier.forecaster, fuller.forecaster)
+    and emptier.cycles_ahead == fuller.cycles_ahead
+    and emptier.carry_over == fuller.carry_over
+}
+
+pub proof fn the_fuller_planner_is_never_weaker(emptier: Planner, fuller: Planner) {
+  require differ_only_in_store(emptier, fuller)
+
+  claim emptier.plan.weakest_level() is some(weakest)
+    and fuller.plan.weakest_level() is some(level)
+    and level >= weakest
+
+  planning.a_fuller_store_never_lowers_the_weakest_slot(
+    fuller.device,
+    emptier.stored,
+    fuller.stored,
+    outlook(fuller.forecaster, fuller.cycles_ahead),
+    fuller.carry_over,
+  )
+}
+
+pub proof fn a_fuller_start_changes_nothing_else(
+  device: Device,
+  forecaster: Forecaster,
+  less: Amount,
+  more: Amount,
+  horizon: Horizon,
+) {
+  require less <= more
+
+  claim if Planner.new(device, forecaster, less, horizon) returns emptier
+      and Planner.new(device, forecaster, more, horizon) returns fuller {
+    differ_only_in_store(emptier, fuller)
+  }
+}
+
+// Both get the same income. The emptier one may also have used more.
+pub fn report_to_both(
+  edit emptier: Planner,
+  edit fuller: Planner,
+  income: Amount,
+  more_used: Amount,
+  less_used: Amount,
+) {
+  proved require differ_only_in_store(emptier, fuller) and less_used <= more_used
+
+  claim differ_only_in_store(emptier, fuller)
+
+  emptier.report(income, more_used)
+  fuller.report(income, less_used)
+}
+
+pub fn resume_both(
+  edit emptier: Planner,
+  edit fuller: Planner,
+  missed_slots: Size,
+  less: Amount,
+  more: Amount,
+) fails OverCapacity {
+  proved require differ_only_in_store(emptier, fuller)
+  proved require less <= more <= fuller.device.store.capacity
+
+  claim succeeds and differ_only_in_store(emptier, fuller)
+
+  emptier.resume(missed_slots, less)
+  fuller.resume(missed_slots, more)
+}
+
+pub fn set_both_stores(edit emptier: Planner, edit fuller: Planner, less: Amount, more: Amount)
+    fails OverCapacity {
+  proved require differ_only_in_store(emptier, fuller)
+  proved require less <= more <= fuller.device.store.capacity
+
+  claim succeeds and differ_only_in_store(emptier, fuller)
+
+  emptier.set_stored(less)
+  fuller.set_stored(more)
+}
