@@ -7,7 +7,7 @@ part proofs/planning, proofs/rules
 
 import ./devices { Device }
 import ./plans { Plan, Slot }
-import ./storage { Amount }
+import ./storage { Amount, Store }
 
 // What a plan saves for the time after its end.
 pub data CarryOver {
@@ -39,21 +39,25 @@ fn Problem.solve(self) -> List<Slot> {
   claim @adds_up(result)
   claim @spares_reserve(result)
   claim @optional_slots_leave_floors(result)
+  claim @spares_carry_over(result)
 
   // The weakest slot is at the highest level that could be kept up throughout.
   claim every level in 1..@device.costs.size { all_reach(result, level) == @can_keep_up(level) }
 
   var slots = @run(List.filled(@incomes.size, Size(0)))
   proof lower_levels_leave_more(self, slots, 0, slots.size)
+  proof capped_run_has_capped_accounts(self, slots, slots, slots.size)
   for level in 1..@device.costs.size {
     // Each round leaves a plan that's safe to run.
     invariant @adds_up(slots) and @spares_reserve(slots)
-    invariant @optional_slots_leave_floors(slots)
+    invariant @optional_slots_leave_floors(slots) and @spares_carry_over(slots)
     invariant every lower in 1..level {
       if @can_keep_up(lower) { all_reach(slots, lower) }
     }
 
+    spec previous = slots
     slots = @raise_to(level, slots)
+    proof raising_spares_carry_over(self, previous, slots, level)
   }
 
   prove every level in 1..@device.costs.size {
@@ -189,6 +193,16 @@ spec fn Problem.optional_slots_leave_floors(self, slots: [Slot]) -> Bool {
     and every at, slot in slots { slot.level == 0 or slot.flow.net() >= @floor(at, slot.level) }
 }
 
+// The plan leaves the carry-over, or else would have ended no better with each slot capped at the
+// highest level that may spend it.
+spec fn Problem.spares_carry_over(self, slots: [Slot]) -> Bool {
+  require @adds_up(slots)
+
+  last = slots.size - 1
+  slots.is_empty()
+    or slots[last].flow.net() >= min(@carry_over.amount, @capped_balance(slots, last))
+}
+
 spec fn all_reach(slots: [Slot], level: Int) -> Bool {
   every slot in slots { slot.level >= level }
 }
@@ -216,4 +230,29 @@ spec fn Problem.steady_balance(self, level: Int, at: Int) -> Int {
   require 0 <= level < @device.costs.size, 0 <= at < @incomes.size
 
   @device.store.balance(@steady_store(level, at), @incomes[at], @device.costs[level])
+}
+
+// What's in the store as a slot starts, if no slot goes above the levels that may spend the
+// carry-over.
+spec fn Problem.capped_store(self, slots: [Slot], at: Int) -> Amount {
+  require @adds_up(slots), 0 <= at <= slots.size
+
+  claim result <= @device.store.capacity
+
+  if at == 0 { return @stored }
+  store = @device.store
+  store.balance(@capped_store(slots, at - 1), @incomes[at - 1], @capped_cost(slots[at - 1]))
+    .clamp(0, store.capacity)
+}
+
+spec fn Problem.capped_balance(self, slots: [Slot], at: Int) -> Int {
+  require @adds_up(slots), 0 <= at < slots.size
+
+  @device.store.balance(@capped_store(slots, at), @incomes[at], @capped_cost(slots[at]))
+}
+
+spec fn Problem.capped_cost(self, slot: Slot) -> Amount {
+  require slot.level < @device.costs.size
+
+  @device.costs[min(slot.level, @carry_over.spend_up_to_level)]
 }

@@ -85,3 +85,86 @@ proof fn fuller_stays_fuller(emptier: Problem, fuller: Problem, level: Int, coun
 
   if count > 0 { fuller_stays_fuller(emptier, fuller, level, count - 1) }
 }
+
+// While the cap is above every slot, the capped plan is the plan itself. After that, a round takes
+// the last slot no lower than the carry-over, and can only lower what the capped plan leaves.
+proof fn raising_spares_carry_over(problem: Problem, slots: [Slot], raised: [Slot], level: Int) {
+  require problem.adds_up(slots), problem.adds_up(raised), problem.spares_carry_over(slots)
+  require every at, slot in slots { slot.level <= raised[at].level <= level }
+  require every at, slot in slots {
+    raised[at].flow.net() >= min(problem.floor(at, level), slot.flow.net())
+  }
+
+  claim problem.spares_carry_over(raised)
+
+  if level <= problem.carry_over.spend_up_to_level {
+    capped_run_has_capped_accounts(problem, raised, raised, raised.size)
+  } else {
+    raised_slots_leave_less_when_capped(problem, slots, raised, slots.size)
+  }
+}
+
+// If `capped` really runs the levels of `slots` under the cap, its accounts are the capped ones.
+proof fn capped_run_has_capped_accounts(
+  problem: Problem,
+  slots: [Slot],
+  capped: [Slot],
+  count: Int,
+) {
+  require problem.adds_up(slots), problem.adds_up(capped), 0 <= count <= slots.size
+  require every at, slot in slots {
+    capped[at].level == min(slot.level, problem.carry_over.spend_up_to_level)
+  }
+
+  claim problem.stored_before(capped, count) == problem.capped_store(slots, count)
+  claim every at in 0..count {
+    capped[at].flow.net() == min(problem.capped_balance(slots, at), problem.device.store.capacity)
+  }
+
+  if count > 0 {
+    capped_run_has_capped_accounts(problem, slots, capped, count - 1)
+  }
+}
+
+proof fn raised_slots_leave_less_when_capped(
+  problem: Problem,
+  slots: [Slot],
+  raised: [Slot],
+  count: Int,
+) {
+  require problem.adds_up(slots), problem.adds_up(raised), 0 <= count <= slots.size
+  require every at, slot in slots { slot.level <= raised[at].level }
+
+  claim problem.capped_store(raised, count) <= problem.capped_store(slots, count)
+  claim every at in 0..count {
+    problem.capped_balance(raised, at) <= problem.capped_balance(slots, at)
+  }
+
+  if count > 0 {
+    last = count - 1
+    raised_slots_leave_less_when_capped(problem, slots, raised, last)
+    prove problem.capped_cost(slots[last]) <= problem.capped_cost(raised[last])
+    more_stored_and_less_used_leave_more(
+      problem.device.store,
+      problem.incomes[last],
+      problem.capped_store(raised, last),
+      problem.capped_store(slots, last),
+      problem.capped_cost(raised[last]),
+      problem.capped_cost(slots[last]),
+    )
+  }
+}
+
+proof fn more_stored_and_less_used_leave_more(
+  store: Store,
+  income: Amount,
+  less_stored: Amount,
+  more_stored: Amount,
+  more_used: Amount,
+  less_used: Amount,
+) {
+  require less_stored <= more_stored, less_used <= more_used
+
+  claim store.balance(less_stored, income, more_used)
+    <= store.balance(more_stored, income, less_used)
+}

@@ -1,4 +1,4 @@
-// The spec's three rules, stated only in terms of what a caller can see.
+// The rules of a plan, stated only in terms of what a caller can see.
 
 part of planning
 
@@ -78,5 +78,45 @@ pub proof fn a_fuller_store_never_lowers_the_weakest_slot(
     if low.can_keep_up(level) { high.can_keep_up(level) }
   } by {
     fuller_stays_fuller(low, high, level, incomes.size)
+  }
+}
+
+// `capped` is the same plan, with each slot held to the levels that may spend the carry-over. If
+// the plan ends short of the carry-over, the higher levels had no part in that, in any slot.
+pub proof fn higher_levels_spare_the_carry_over(
+  device: Device,
+  stored: Amount,
+  incomes: [Amount],
+  carry_over: CarryOver,
+  capped: [Slot],
+) {
+  spec cap = carry_over.spend_up_to_level
+  spec last = incomes.size - 1
+
+  require stored <= device.store.capacity, carry_over.amount <= device.store.capacity
+  require incomes.size > 0, is_a_run(device, stored, incomes, capped)
+
+  claim if plan(device, stored, incomes, carry_over) returns planned
+      and (every at, slot in planned.slots { capped[at].level == min(slot.level, cap) })
+      and planned.slots[last].flow.after < carry_over.amount {
+    planned.slots[last].level <= cap
+      and planned.slots[last].flow.after >= capped[last].flow.after
+      and planned.slots[last].flow.shortage <= capped[last].flow.shortage
+  }
+
+  problem = Problem { device, stored, incomes, carry_over }
+  if plan(device, stored, incomes, carry_over) returns planned
+      and (every at, slot in planned.slots { capped[at].level == min(slot.level, cap) }) {
+    capped_run_has_capped_accounts(problem, planned.slots, capped, incomes.size)
+  }
+}
+
+// What would happen if the device ran at these slots' levels, whether or not it can afford them.
+pub spec fn is_a_run(device: Device, stored: Amount, incomes: [Amount], slots: [Slot]) -> Bool {
+  slots.size == incomes.size and every at, slot in slots {
+    before = if at == 0 { stored } else { slots[at - 1].flow.after }
+    slot.level < device.costs.size
+      and before <= device.store.capacity
+      and slot.flow == device.store.flow(before, incomes[at], device.costs[slot.level])
   }
 }
