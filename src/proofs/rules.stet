@@ -20,6 +20,20 @@ pub proof fn every_unit_is_accounted_for(
   }
 }
 
+// So all that's proved of `Store.flow`, such as its losses, holds of each planned slot.
+pub proof fn a_plan_is_what_its_levels_would_do(
+  device: Device,
+  stored: Amount,
+  incomes: [Amount],
+  carry_over: CarryOver,
+) {
+  require stored <= device.store.capacity, carry_over.amount <= device.store.capacity
+
+  claim if plan(device, stored, incomes, carry_over) returns planned {
+    is_a_run(device, stored, incomes, planned.slots)
+  }
+}
+
 // `frugal` is the same device without its optional levels. A slot that ends short or below the
 // reserve does nothing optional, and the frugal device would have fared no better in it.
 pub proof fn optional_activity_spares_the_reserve(
@@ -79,6 +93,37 @@ pub proof fn a_fuller_store_never_lowers_the_weakest_slot(
   } by {
     fuller_stays_fuller(low, high, level, incomes.size)
   }
+}
+
+// `steady` runs an optional level in every slot. The plan reaches that level throughout exactly
+// when that run never ends short or below the reserve, and leaves the carry-over if it has to.
+pub proof fn the_weakest_slot_is_the_best_that_could_be_kept_up(
+  device: Device,
+  stored: Amount,
+  incomes: [Amount],
+  carry_over: CarryOver,
+  level: Size,
+  steady: [Slot],
+) {
+  require stored <= device.store.capacity, carry_over.amount <= device.store.capacity
+  require incomes.size > 0, is_a_run(device, stored, incomes, steady)
+  require level > 0, every slot in steady { slot.level == level }
+
+  spec is_affordable = (every slot in steady {
+    slot.flow.shortage == 0 and slot.flow.after >= device.store.reserve
+  })
+    and (level <= carry_over.spend_up_to_level
+      or steady[incomes.size - 1].flow.after >= carry_over.amount)
+
+  claim if plan(device, stored, incomes, carry_over) returns planned {
+    planned.weakest_level() is some(weakest) and (weakest >= level) == is_affordable
+  }
+
+  problem = Problem { device, stored, incomes, carry_over }
+  prove steady[0].level < device.costs.size
+  lower_levels_leave_more(problem, steady, level, incomes.size)
+  higher_levels_leave_less(problem, steady, level, incomes.size)
+  prove problem.can_keep_up(level) == is_affordable
 }
 
 // `capped` is the same plan, with each slot held to the levels that may spend the carry-over. If
