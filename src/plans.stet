@@ -22,13 +22,25 @@ pub fn Plan.weakest_level(self) -> Size? {
   @slots.min_by(slot => slot.level)?.level
 }
 
-pub fn Plan.levels(self) -> List<Size> { @slots.map(slot => slot.level) }
+pub fn Plan.levels(self) -> List<Size> {
+  claim result.size == @slots.size and every at, slot in @slots { result[at] == slot.level }
+
+  @slots.map(slot => slot.level)
+}
 
 // The slots in which income will overflow the store, soonest first.
-pub fn Plan.spills(self) -> List<Prediction> { @predictions(flow => flow.spill) }
+pub fn Plan.spills(self) -> List<Prediction> {
+  claim lists_each(result, @slots.map(slot => slot.flow.spill))
+
+  @predictions(flow => flow.spill)
+}
 
 // The slots in which even the essential level can't be paid for, soonest first.
-pub fn Plan.shortages(self) -> List<Prediction> { @predictions(flow => flow.shortage) }
+pub fn Plan.shortages(self) -> List<Prediction> {
+  claim lists_each(result, @slots.map(slot => slot.flow.shortage))
+
+  @predictions(flow => flow.shortage)
+}
 
 fn Plan.predictions(self, amount_of: fn(Flow) -> Amount) -> List<Prediction> {
   var predictions = List<Prediction>()
@@ -38,4 +50,17 @@ fn Plan.predictions(self, amount_of: fn(Flow) -> Amount) -> List<Prediction> {
   }
 
   predictions
+}
+
+// Each amount above 0 is listed once, with its place and in order, and nothing else is.
+spec fn lists_each(predictions: [Prediction], amounts: [Amount]) -> Bool {
+  (every listed in predictions {
+    listed.amount > 0 and amounts.get(listed.slots_ahead) == listed.amount
+  })
+    and (every at, amount in amounts {
+      amount == 0 or predictions.any(listed => listed.slots_ahead == at)
+    })
+    and every i in 1..predictions.size {
+      predictions[i - 1].slots_ahead < predictions[i].slots_ahead
+    }
 }
