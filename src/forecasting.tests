@@ -26,6 +26,24 @@ test "the usual income is a plain average at first, and then favors later cycles
   expect forecaster.usual_incomes() == [40.0]
 }
 
+test "the defaults are the ones that README.md states" {
+  (cycle, recent_slots) = each((Count(24), Count(6)), (Count(25), Count(7)))
+  stated = Learning {
+    memory_cycles: 10,
+    recent_slots,
+    lasting_slots: cycle,
+    max_boost_percent: 100,
+  }
+
+  var by_default = Forecaster.new(cycle), as_stated = Forecaster.new(cycle, stated)
+  for slot in 0..12 * cycle {
+    income = if slot % 50 == 49 { 90_000 } else { 1000 + slot * slot % 700 }
+    by_default.record(income)
+    as_stated.record(income)
+    expect by_default.forecast(cycle) == as_stated.forecast(cycle)
+  }
+}
+
 test "a dull morning lowers the forecast, and less so further ahead" {
   var forecaster = Forecaster.new(4, Learning { lasting_slots: 2 })
   forecaster.record_all([800, 800, 800, 800, 400])
