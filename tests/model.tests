@@ -1,9 +1,9 @@
 // Compares plans with a slow model that's written from the spec, and calls nothing of the package.
 
-import harvest { Amount, CarryOver, Device, Losses, Plan, Prediction, Store }
+import harvest { Amount, CarryOver, Device, Flow, Losses, Plan, Prediction, Store }
 import random
 
-data World {
+pub data World {
   store: Store,
   costs: List<Amount>,
   stored: Int,
@@ -11,10 +11,10 @@ data World {
   carry_over: CarryOver,
 }
 
-data Outcome { after: Int, lost: Int, spill: Int, shortage: Int }
+pub data Outcome { after: Int, lost: Int, spill: Int, shortage: Int }
 
 // Amounts go up to `scale`. A small one makes ties and rounding matter.
-fn random_world(edit rng: random.Rng, scale: Int, max_slots: Int) -> World {
+pub fn random_world(edit rng: random.Rng, scale: Int, max_slots: Int) -> World {
   shares = [0, 0, 0, 1, 30_000, 250_000, rng.below(1_000_000), 999_999, 1_000_000]
   losses = Losses {
     charging_ppm: shares[rng.below(shares.size)],
@@ -43,18 +43,27 @@ fn World.real_plan(self) -> Plan {
   harvest.plan(Device.new(@store, @costs), @stored, @incomes, @carry_over)
 }
 
-fn World.outcomes(self, levels: [Size]) -> List<Outcome> {
+pub fn World.outcome(self, stored: Int, income: Int, demand: Int) -> Outcome {
+  surplus = income - demand
+  lost = min((stored * @store.losses.leak_ppm).ceil_div(1_000_000) + @store.losses.drain, stored)
+    + (max(surplus, 0) * @store.losses.charging_ppm).ceil_div(1_000_000)
+
+  balance = stored + surplus - lost
+  spill = max(balance - @store.capacity, 0)
+  shortage = max(-balance, 0)
+  Outcome { after: balance + shortage - spill, lost, spill, shortage }
+}
+
+pub fn outcome_of(flow: Flow) -> Outcome {
+  Outcome { after: flow.after, lost: flow.lost, spill: flow.spill, shortage: flow.shortage }
+}
+
+pub fn World.outcomes(self, levels: [Size]) -> List<Outcome> {
   var outcomes = List<Outcome>(), stored = @stored
   for at, level in levels {
-    surplus = @incomes[at] - @costs[level]
-    lost = min((stored * @store.losses.leak_ppm).ceil_div(1_000_000) + @store.losses.drain, stored)
-      + (max(surplus, 0) * @store.losses.charging_ppm).ceil_div(1_000_000)
-
-    stored += surplus - lost
-    spill = max(stored - @store.capacity, 0)
-    shortage = max(-stored, 0)
-    stored += shortage - spill
-    outcomes.push(Outcome { after: stored, lost, spill, shortage })
+    outcome = @outcome(stored, @incomes[at], @costs[level])
+    outcomes.push(outcome)
+    stored = outcome.after
   }
 
   outcomes
@@ -87,7 +96,7 @@ fn World.spares_carry_over(self, levels: [Size]) -> Bool {
 }
 
 // Tries each raise by running the whole plan again.
-fn World.slow_levels(self) -> List<Size> {
+pub fn World.slow_levels(self) -> List<Size> {
   var levels = List.filled(@incomes.size, Size(0))
   for level in 1..@costs.size {
     for at in reverse 0..levels.size {
@@ -115,14 +124,7 @@ test "plans have the model's levels and accounts" {
     for at, outcome in world.outcomes(plan.levels()) {
       expect predicted(plan.spills(), at) == outcome.spill
       expect predicted(plan.shortages(), at) == outcome.shortage
-
-      flow = plan.slots[at].flow
-      expect outcome == Outcome {
-        after: flow.after,
-        lost: flow.lost,
-        spill: flow.spill,
-        shortage: flow.shortage,
-      }
+      expect outcome_of(plan.slots[at].flow) == outcome
     }
   }
 }

@@ -1,0 +1,113 @@
+// Takes a planner through a drawn run of all its calls. After each, what it has learned is compared
+// with one slow model, and what it plans with the other.
+
+import bytes
+import harvest { Amount, CarryOver, Count, Device, Forecaster, Horizon, OverCapacity, Planner }
+import random
+import ./history { History, random_amount, random_forecaster, random_gap }
+import ./model { World, outcome_of, random_world }
+
+type Run {
+  planner: Planner,
+  horizon: Horizon,
+  // The rest is what the planner should have, and is never read from it.
+  cycles_ahead: Int,
+  world: World,
+  history: History,
+}
+
+// A third of the runs have the default horizon, as README.md states it.
+fn random_run(edit rng: random.Rng, scale: Int) -> Run {
+  var world = random_world(edit rng, scale, max_slots: 6)
+  var (forecaster, history) = random_forecaster(edit rng, max_cycle: 5)
+  for past_income in world.incomes[1..] {
+    forecaster.record(past_income)
+    history.record(past_income)
+  }
+
+  var cycles_ahead: Count = 1 + rng.below(2)
+  var horizon = Horizon { cycles_ahead, carry_over: world.carry_over }
+  if rng.below(3) == 0 {
+    horizon = Horizon {}
+    cycles_ahead = 6
+    halfway = world.store.reserve + (world.store.capacity - world.store.reserve) / 2
+    world.carry_over = CarryOver { amount: halfway, spend_up_to_level: 1 }
+  }
+
+  planner = Planner.new(Device.new(world.store, world.costs), forecaster, world.stored, horizon)
+  Run { planner, horizon, cycles_ahead, world, history }
+}
+
+fn Run.report(edit self, income: Amount, used: Amount) {
+  outcome = @world.outcome(@world.stored, income, used)
+  expect outcome_of(@planner.report(income, used)) == outcome
+  @world.stored = outcome.after
+  @history.record(income)
+}
+
+fn Run.resume(edit self, missed_slots: Size, stored: Amount) {
+  @planner.resume(missed_slots, stored)
+  @world.stored = stored
+  @history.skip(missed_slots)
+}
+
+fn Run.set_stored(edit self, stored: Amount) {
+  @planner.set_stored(stored)
+  @world.stored = stored
+}
+
+// The models aren't told, since a refused call changes nothing.
+fn Run.overfill(edit self, missed_slots: Size) {
+  capacity = @world.store.capacity
+  amount = Amount.of(capacity + 1) else return
+  expect @planner.set_stored(amount) fails OverCapacity { .. }
+  expect @planner.resume(missed_slots, amount) fails OverCapacity { .. }
+}
+
+// Nor are they told of this, since a device that saved its forecaster carries on as before.
+fn Run.restart(edit self) {
+  saved = bytes.encode(@planner.forecaster)
+  forecaster = bytes.try_decode<Forecaster>(saved) else panic("it was just saved")
+  @planner =
+    Planner.new(Device.new(@world.store, @world.costs), forecaster, @world.stored, @horizon)
+}
+
+fn Run.expect_agreement(self) {
+  expect @planner.stored == @world.stored
+  @history.expect_same_learning(@planner.forecaster)
+
+  // The forecast is checked to within a float's rounding, and the plan for it exactly.
+  slots = @planner.plan.slots
+  incomes = slots.map(slot => slot.flow.income)
+  last_cycle = @history.now / @history.cycle + @cycles_ahead
+  expect @history.now + incomes.size == (last_cycle + 1) * @history.cycle
+  @history.expect_forecast(incomes)
+
+  world = World { ..@world, incomes }
+  levels = world.slow_levels()
+  expect @planner.plan.levels() == levels and @planner.level() == levels[0]
+  expect slots.map(slot => outcome_of(slot.flow)) == world.outcomes(levels)
+}
+
+test "a planner agrees with the models through reports, readings, resumes and restarts" (
+  seed: u64,
+) {
+  var rng = random.new(seed)
+  scale = [12, 60, 1_000_000_000_000][rng.below(3)]
+  var run = random_run(edit rng, scale)
+  run.expect_agreement()
+  for _ in 0..25 {
+    income = random_amount(edit rng, scale)
+    reading = random_amount(edit rng, run.world.store.capacity)
+    match rng.below(10) {
+      0 => run.resume(random_gap(edit rng), reading)
+      1 => run.set_stored(reading)
+      2 => run.overfill(random_gap(edit rng))
+      3 => run.restart()
+      4 | 5 => run.report(income, used: random_amount(edit rng, scale))
+      else => run.report(income, used: run.world.costs[run.planner.level()])
+    }
+
+    run.expect_agreement()
+  }
+}
