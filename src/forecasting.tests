@@ -108,3 +108,41 @@ test "a saved forecaster with an impossible income is refused" {
   expect restored_with(8.0) is some(restored) and restored.forecast(1) == [8]
   expect restored_with(each(-1.0, 2e12, F64.infinity(), 0.0 / 0.0)) is none
 }
+
+fn Forecaster.expect_to_carry_on(edit self, income: Amount, gap: Size) {
+  for _ in 0..3 {
+    expect 0.0 <= @conditions() <= 1.0 + F64(@learning.max_boost_percent) / 100.0
+    expect @forecast(5).size == 5
+    @record(income)
+    @skip(gap)
+  }
+}
+
+// A saved forecaster is read back if it fits the type, even if no run could have led to it.
+test "any forecaster that can be read back carries on" (
+  saved: Forecaster,
+  income: Amount,
+  gap: Size,
+) {
+  var forecaster = copy saved
+  forecaster.expect_to_carry_on(income, gap)
+}
+
+test "so does one whose numbers are at their limits" {
+  tiny = F64.from_bits(1)
+  most = Count(1 << 56)
+  count = each(Count(1), most)
+  var forecaster = Forecaster {
+    learning: Learning {
+      memory_cycles: count,
+      recent_slots: count,
+      lasting_slots: count,
+      max_boost_percent: most,
+    },
+    pattern: [Usual { income: each(0.0, tiny, 0.3, F64(max_amount)), cycles: each(Size(0), most) }],
+    recent_income: each(0.0, F64.max_value()),
+    recent_usual: each(0.0, tiny, F64.max_value()),
+  }
+
+  forecaster.expect_to_carry_on(each(0, max_amount), each(Size(0), most))
+}
