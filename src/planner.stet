@@ -91,6 +91,7 @@ pub fn Planner.level(self) -> Size {
     }
   }
 
+  proof the_coming_slot_is_affordable(self)
   @plan.slots[0].level
 }
 

@@ -1,7 +1,23 @@
-// A fuller store never lowers a planner's weakest slot. Two planners that start alike but for their
-// stores stay so through every call, and the fuller one's weakest slot is then never the lower.
+// Carries the rules of a plan over to a planner.
 
 part of planner
+
+// What `Planner.level` needs to know of the plan's first slot.
+proof fn the_coming_slot_is_affordable(planner: Planner) {
+  spec store = planner.device.store
+  spec slot = planner.plan.slots[0]
+
+  claim slot.level < planner.device.costs.size
+  claim if slot.level > 0 {
+    store.balance(planner.stored, slot.flow.income, planner.device.costs[slot.level])
+      >= store.reserve
+  }
+
+  prove slot.level == 0 or slot.flow.net() >= store.reserve
+}
+
+// A fuller store never lowers a planner's weakest slot. Two planners that start alike but for their
+// stores stay so through every call, and the fuller one's weakest slot is then never the lower.
 
 spec fn differ_only_in_store(emptier: Planner, fuller: Planner) -> Bool {
   emptier.stored <= fuller.stored

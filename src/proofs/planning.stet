@@ -143,7 +143,6 @@ proof fn raised_slots_leave_less_when_capped(
   if count > 0 {
     last = count - 1
     raised_slots_leave_less_when_capped(problem, slots, raised, last)
-    prove problem.capped_cost(slots[last]) <= problem.capped_cost(raised[last])
     more_stored_and_less_used_leave_more(
       problem.device.store,
       problem.incomes[last],

@@ -120,7 +120,6 @@ pub proof fn the_weakest_slot_is_the_best_that_could_be_kept_up(
   }
 
   problem = Problem { device, stored, incomes, carry_over }
-  prove steady[0].level < device.costs.size
   lower_levels_leave_more(problem, steady, level, incomes.size)
   higher_levels_leave_less(problem, steady, level, incomes.size)
   prove problem.can_keep_up(level) == is_affordable
