@@ -11,9 +11,11 @@
 1. No unit appears or vanishes: the planned store equals its previous level plus income, minus use, losses and spill.
 2. The store is never below empty or above its capacity. It spills only when full, and runs short only when empty.
 3. Optional activity never takes the store below its reserve, in its own slot or a later one, and never causes or worsens a shortage.
-4. A fuller store never lowers the plan's weakest slot.
+4. A fuller store never lowers the plan's weakest slot, in a single plan or a planner's. So nothing else that a plan depends on may follow the store.
 5. The plan's weakest slot is at the highest level that the device could keep up throughout.
 6. The plan is never stale: after each report, it starts from what's in the store and uses the latest forecast.
+7. The level that a planner gives is the coming slot's.
+8. A level that mayn't spend the carry-over never takes from it, in any slot.
 
 ## Other rules
 - A slot's leak and drain come out of what was stored at its start, before any use, and never out of its income.

@@ -86,16 +86,34 @@ Every slot that can afford level 1 gets it before any gets level 2, and so on. W
 
 ## What's proved
 
-These hold for every device, starting amount and forecast. They're about the plan, and real income may fall short of it. src/proofs/rules.stet states the first, third and fourth as a caller would see them.
+**Of every plan,** for every device, starting amount and forecast. Real income may fall short of a forecast. src/proofs/rules.stet states these rules as a caller would see them.
 
 - Each planned slot's store equals the previous one plus income, minus use, losses and spill. Its use and its shortage add up to its level's cost.
 - The losses are the ones that you gave. The store stays between empty and full, spills only when full, and runs short only when empty.
 - A slot that ends short or below the reserve has no optional activity, and would have ended no better with none before it.
+- A plan that ends short of its carry-over would have ended no better if every slot had kept to the levels that may spend it.
 - A fuller store never lowers the plan's weakest slot.
 - The weakest slot is at the highest level that could run in every slot and still leave the reserve, and the carry-over if that level mayn't spend it.
-- A planner's plan always comes from its present store and forecaster. A report moves the store by the same accounts as a planned slot.
+- `spills()` and `shortages()` list each one in the plan, with its amount, soonest first, and nothing else.
 - Planning from a forecast never overflows or otherwise panics, given enough memory.
 
-**Only tested:** learning and forecasting, the length of the horizon, saving a forecaster, the lists that `spills()` and `shortages()` make from a plan, and the levels above the weakest. Those levels are compared with a slow model, and with every schedule of small cases, to show that no slot could be raised without lowering another to its level or below.
+**Of a planner,** after any calls that return. These are in src/planner.stet and src/proofs/planner.stet.
 
-**Checked at run time:** the ranges of amounts and settings, and of the forecaster's averages. `Device.new` fails with a `DeviceError` for missing or falling costs, or a reserve above the capacity. A stored amount or a carry-over above the capacity fails with `OverCapacity`.
+- Its plan always comes from its present store and forecaster, so the rules above hold of it. The plan covers the rest of this cycle and `cycles_ahead` more.
+- `level()` is the coming slot's level. An optional level leaves the reserve and causes no shortage in that slot, if at least the forecast income arrives and no more than the level's cost is used.
+- It keeps the device, horizon and carry-over that you gave. With no carry-over given, it has the default that's stated above, whatever is stored.
+- A report moves the store by the same accounts as a planned slot, and has the forecaster record all of the income, even what spilled.
+- `resume` moves on in the cycle by the slots that were missed, and `set_stored` by none. Neither changes the usual incomes.
+- A fuller store never lowers its weakest slot, whether it started fuller, used less or was given a higher reading. That compares planners with the same settings and forecaster, which then get the same incomes and miss the same slots.
+- `new`, `resume` and `set_stored` fail exactly when an amount is over the capacity, and then change nothing.
+
+**The proofs stop at the forecaster's arithmetic,** which is in floats. They show that it keeps its place in the cycle, and that recording a slot changes no other slot's usual income. They don't show that a forecast is right, or that learning and forecasting never panic.
+
+**Only tested:**
+
+- Learning and forecasting. They're compared with a slow model, to within a float's rounding, after each step of drawn runs: of a forecaster's records and skips, and of a planner's reports, readings and resumes.
+- The defaults of `cycles_ahead` and `Learning`.
+- Saving a forecaster and carrying on from it.
+- The levels above the weakest. They're compared with a slow model, in single plans and in a planner's runs, and with every schedule of small cases, to show that no slot could be raised without lowering another to its level or below.
+
+**Checked at run time:** the ranges of amounts and settings, and of the forecaster's averages. A horizon with too many slots to count panics. `Device.new` fails with a `DeviceError` for missing or falling costs, or a reserve above the capacity. A stored amount or a carry-over above the capacity fails with `OverCapacity`.
