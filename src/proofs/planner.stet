@@ -70,6 +70,10 @@ pub fn report_to_both(
 
   claim differ_only_in_store(emptier, fuller)
 
+  // Without this, the proof takes a long search.
+  proof planning.more_stored_and_less_used_leave_more(
+    fuller.device.store, income, emptier.stored, fuller.stored, more_used, less_used,
+  )
   emptier.report(income, more_used)
   fuller.report(income, less_used)
 }

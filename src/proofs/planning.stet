@@ -154,7 +154,7 @@ proof fn raised_slots_leave_less_when_capped(
   }
 }
 
-proof fn more_stored_and_less_used_leave_more(
+internal proof fn more_stored_and_less_used_leave_more(
   store: Store,
   income: Amount,
   less_stored: Amount,
