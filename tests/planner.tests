@@ -1,7 +1,7 @@
 import bytes
 import harvest {
-  Amount, CarryOver, Device, Forecaster, Horizon, Learning, OverCapacity, Planner, Prediction,
-  Store,
+  Amount, CarryOver, Device, Forecaster, Horizon, Learning, Losses, OverCapacity, Planner,
+  Prediction, Store,
 }
 
 const day: List<Amount> = [0, 20, 20, 0]
@@ -53,6 +53,25 @@ test "optional work carries on through a lean stretch that nobody forecast" {
   var planner = trained(110)
   _ = follow(edit planner, day, days: 10)
   expect follow(edit planner, [0, 4, 4, 0], days: 5).min() == 1
+}
+
+test "a device that can't afford to work in every slot still works every day" {
+  // Each day brings enough for two slots of work. Saved up, all of it would leak.
+  leaky = Store { capacity: 1000, losses: Losses { leak_ppm: 50_000 } }
+  lean_day: List<Amount> = [6, 6, 6, 6]
+  var forecaster = Forecaster.new(lean_day.size)
+  for income in lean_day { forecaster.record(income) }
+
+  horizon = each(Horizon {}, Horizon { carry_over: CarryOver {} })
+  var planner = Planner.new(Device.new(leaky, [0, 12]), forecaster, 120, horizon)
+  for _ in 0..100 { expect follow(edit planner, lean_day).has(1) }
+}
+
+test "a store that can't bridge a whole drought is still put to work, down to its reserve" {
+  device = Device.new(Store { capacity: 60, reserve: 10 }, [0, 10])
+  var planner = Planner.new(device, Forecaster.new(4), 60)
+  expect follow(edit planner, [0, 0, 0, 0], days: 100).sum() == 5
+  expect planner.stored == 10
 }
 
 test "a plan covers the rest of this cycle and the cycles ahead" {
