@@ -157,6 +157,31 @@ fn lowers_a_slot_to(level: Size, levels: [Size], rival: [Size]) -> Bool {
   false
 }
 
+// Each slot is planned afresh over a forecast of the same length, as a device that's running would.
+test "a device that keeps planning never idles in a slot whose work it could afford" {
+  scale = each(12, 60, 1_000_000_000_000)
+  var rng = random.new(4)
+  for _ in 0..1000 {
+    var world = random_world(edit rng, scale, 8)
+    if world.costs.size == 1 { continue }
+
+    eager = List.filled_by(world.incomes.size, at => Size(if at == 0 { 1 } else { 0 }))
+    for _ in 0..12 {
+      level = world.real_plan().slots[0].level
+      if world.is_affordable(eager) and not world.borrows_carry_over(eager, 0) { expect level > 0 }
+
+      income = world.incomes.remove(0)
+      world.stored = world.outcome(world.stored, income, world.costs[level]).after
+      world.incomes.push(income)
+    }
+  }
+}
+
+// Whether a slot ends below the carry-over, at a level that mayn't spend it.
+fn World.borrows_carry_over(self, levels: [Size], at: Int) -> Bool {
+  levels[at] > @carry_over.spend_up_to_level and @outcomes(levels)[at].after < @carry_over.amount
+}
+
 test "a fuller store never lowers the weakest slot" {
   var rng = random.new(3)
   for _ in 0..1000 {

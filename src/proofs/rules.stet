@@ -125,6 +125,32 @@ pub proof fn the_weakest_slot_is_the_best_that_could_be_kept_up(
   prove problem.can_keep_up(level) == is_affordable
 }
 
+// A device only ever runs a plan's first slot, so work that's put off may never be done. `eager`
+// works in that slot and in no other. If it's affordable, the plan works in that slot too.
+pub proof fn work_that_is_affordable_now_is_not_put_off(
+  device: Device,
+  stored: Amount,
+  incomes: [Amount],
+  carry_over: CarryOver,
+  eager: [Slot],
+) {
+  require stored <= device.store.capacity, carry_over.amount <= device.store.capacity
+  require incomes.size > 0, is_a_run(device, stored, incomes, eager)
+  require every at, slot in eager {
+    slot.level == if at == 0 { 1 } else { 0 }
+  }
+
+  spec is_affordable = (every slot in eager {
+    slot.flow.shortage == 0 and slot.flow.after >= device.store.reserve
+  })
+    and (carry_over.spend_up_to_level >= 1
+      or min(eager[0].flow.after, eager[incomes.size - 1].flow.after) >= carry_over.amount)
+
+  claim if is_affordable and plan(device, stored, incomes, carry_over) returns planned {
+    planned.slots[0].level > 0
+  }
+}
+
 // `capped` is the same plan, with each slot held to the levels that may spend the carry-over. If
 // the plan ends short of the carry-over, the higher levels had no part in that, in any slot.
 pub proof fn higher_levels_spare_the_carry_over(
