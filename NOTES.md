@@ -1,6 +1,7 @@
 # Notes
 
 ## Open questions
+- **In a stretch too lean for level 1 in every slot, should a device work or save?** Taken as work, since the spec has it keep working, and gives the reserve the job of protecting level 0. So the store then stays near the reserve, and if that's too small, a spell that's leaner than forecast brings real shortages. The alternative is to hold more back by default, which can leave a device idle for weeks, or for ever if its store leaks.
 - **Does the reserve bind later slots too?** Taken as yes. Optional activity at dusk is refused if essential use would then take the store below its reserve before dawn.
 - **Which activity is optional?** Everything above level 0. Level 0 is essential, may cost nothing, and may draw on the reserve.
 - **What is "steadiest"?** The weakest slot is made as high as it can be, and what's left raises the others one level at a time. The number of changes of level isn't minimized.
@@ -16,6 +17,7 @@
 6. The plan is never stale: after each report, it starts from what's in the store and uses the latest forecast.
 7. The level that a planner gives is the coming slot's.
 8. A level that mayn't spend the carry-over never takes from it, in any slot.
+9. Work that can be afforded in the coming slot is never put off for work in a later one, unless it would borrow a carry-over that level 1 mayn't spend.
 
 ## Other rules
 - A slot's leak and drain come out of what was stored at its start, before any use, and never out of its income.

@@ -38,13 +38,13 @@ The demo takes such a sensor through a five-day storm. Build it with `stet build
 
 ```text
 day   sun  level in each hour        stored  predicted at midnight
-  9   85%  444444444444444444444444    3719  -
- 10   15%  444444443333333333332222    2491  -
- 11   10%  333222222222222222222222    1643  -
- 12    5%  222222222222211111111111     951  -
- 13   10%  111111111111111111111111     635  -
- 14   20%  111111111111111111111111     541  -
- 15   70%  111111111111112222222222    1351  -
+  9   85%  444444444444444444444444    3685  -
+ 10   15%  444444443333333333322222    2477  -
+ 11   10%  333222222222222222222222    1629  -
+ 12    5%  222222222222211111111111     937  -
+ 13   10%  111111111111111111111111     621  -
+ 14   20%  111111111111111111111111     527  -
+ 15   70%  111111111111112222222222    1337  -
 ```
 
 ## What you give it
@@ -54,7 +54,7 @@ You choose the unit, the slot and the cycle: joules in each hour of a day, say, 
 | Setting | Meaning |
 |-|-|
 | costs | The whole cost of a slot at each level, cheapest first. Level 0 is essential, and may cost 0. The rest are optional. To run something half the time, give that a level of its own. |
-| `Store.reserve` | What's kept for level 0 alone. |
+| `Store.reserve` | What's kept for level 0 alone, 0 by default. In a lean stretch level 1 spends the rest, so make it enough to run level 0 through the worst stretch that the forecast could miss. |
 | `Losses` | `charging_ppm` of the income that a slot doesn't use at once, and in each slot `leak_ppm` of what's stored and a fixed `drain`. Shares are parts per million, and losses are rounded up, so choose a small unit. |
 | `Horizon.cycles_ahead` | A plan covers the rest of this cycle and this many more, 6 by default. Make it about as long as the lean stretches that the store should bridge. |
 | `Horizon.carry_over` | What a plan saves for the time after its end. By default that's halfway from the reserve to the capacity, and level 1 may spend it, so the device doesn't stop work just to save. |
@@ -82,7 +82,9 @@ A slot that has never been recorded is expected to bring nothing. So unless you 
 
 ## How levels are chosen
 
-Every slot that can afford level 1 gets it before any gets level 2, and so on. When only some can rise, the latest do, so that the supply is still there if the forecast was too hopeful. The time that a plan takes grows with its slots times its levels: about 10 µs for a week of hours at 6 levels, and 2 ms for a week of minutes at 16.
+Every slot that can afford level 1 gets it before any gets level 2, and so on. When only some can have level 1, the earliest do, so that the device works now and not in a future that each new plan puts off. It borrows a carry-over that it mayn't spend only in the latest slots. When only some can rise above level 1, the latest do, so that the supply is still there if the forecast was too hopeful.
+
+The time that a plan takes grows with its slots times its levels: about 15 µs for a week of hours at 6 levels, and 3 ms for a week of minutes at 16.
 
 ## What's proved
 
@@ -94,6 +96,7 @@ Every slot that can afford level 1 gets it before any gets level 2, and so on. W
 - A plan that ends short of its carry-over would have ended no better if every slot had kept to the levels that may spend it.
 - A fuller store never lowers the plan's weakest slot.
 - The weakest slot is at the highest level that could run in every slot and still leave the reserve, and the carry-over if that level mayn't spend it.
+- Work isn't put off. The first slot is above level 0 whenever running level 1 in that slot alone would leave the reserve in every slot, with no shortage. If level 1 mayn't spend the carry-over, the first and last slots have to leave that too.
 - `spills()` and `shortages()` list each one in the plan, with its amount, soonest first, and nothing else.
 - Planning from a forecast never overflows or otherwise panics, given enough memory.
 
@@ -114,6 +117,6 @@ Every slot that can afford level 1 gets it before any gets level 2, and so on. W
 - Learning and forecasting. They're compared with a slow model, to within a float's rounding, after each step of drawn runs: of a forecaster's records and skips, and of a planner's reports, readings and resumes.
 - The defaults of `cycles_ahead` and `Learning`.
 - Saving a forecaster and carrying on from it.
-- The levels above the weakest. They're compared with a slow model, in single plans and in a planner's runs, and with every schedule of small cases, to show that no slot could be raised without lowering another to its level or below.
+- The levels above the weakest, apart from that rule on the first slot. They're compared with a slow model, in single plans and in a planner's runs, and with every schedule of small cases, to show that no slot could be raised without lowering another to its level or below.
 
 **Checked at run time:** the ranges of amounts and settings, and of the forecaster's averages. A horizon with too many slots to count panics. `Device.new` fails with a `DeviceError` for missing or falling costs, or a reserve above the capacity. A stored amount or a carry-over above the capacity fails with `OverCapacity`.

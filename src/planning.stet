@@ -1,7 +1,8 @@
 // Chooses a level for each slot of a forecast.
 //
 // Levels rise as water does: every slot that can afford level 1 gets it before any gets level 2,
-// and so on. Each round takes one pass back and one forward, whatever the size of the store.
+// and so on. Level 1 goes first to the earliest slots, and the higher levels to the latest. Each
+// round takes one pass back and one forward, whatever the size of the store.
 
 part proofs/planning, proofs/rules
 
@@ -43,10 +44,15 @@ fn Problem.solve(self) -> List<Slot> {
 
   // The weakest slot is at the highest level that could be kept up throughout.
   claim every level in 1..@device.costs.size { all_reach(result, level) == @can_keep_up(level) }
+  claim if @can_work_now() { result[0].level > 0 }
 
-  var slots = @run(List.filled(@incomes.size, Size(0)))
-  proof lower_levels_leave_more(self, slots, 0, slots.size)
-  proof capped_run_has_capped_accounts(self, slots, slots, slots.size)
+  idle = @run(List.filled(@incomes.size, Size(0)))
+  proof lower_levels_leave_more(self, idle, 0, idle.size)
+  proof capped_run_has_capped_accounts(self, idle, idle, idle.size)
+  if @device.costs.size == 1 { return idle }
+
+  var slots = @work_early(idle)
+  proof raising_spares_carry_over(self, idle, slots, 1)
   for level in 1..@device.costs.size {
     // Each round leaves a plan that's safe to run.
     invariant @adds_up(slots) and @spares_reserve(slots)
@@ -54,6 +60,8 @@ fn Problem.solve(self) -> List<Slot> {
     invariant every lower in 1..level {
       if @can_keep_up(lower) { all_reach(slots, lower) }
     }
+
+    invariant if @can_work_now() { slots[0].level > 0 }
 
     spec previous = slots
     slots = @raise_to(level, slots)
@@ -69,20 +77,65 @@ fn Problem.solve(self) -> List<Slot> {
   slots
 }
 
+// Raises every slot that can afford it to level 1, from the first slot on. Work that was left to
+// the last slots would be put off again by each new plan, and so might never be done.
+fn Problem.work_early(self, idle: [Slot]) -> List<Slot> {
+  proved require @device.costs.size > 1 and @adds_up(idle)
+  proved require every slot in idle { slot.level == 0 }
+
+  claim @adds_up(result) and @is_safe_raise(idle, result, 1)
+  claim if @can_work_now() { result[0].level == 1 }
+
+  // What each slot must leave for the ones after it, if they all stay idle.
+  var must_leave = List.filled(idle.size, Amount(0)), needed_later: Amount = 0
+  spec var needs: [Amount] = idle.map(_ => Amount(0)) + [0]
+  for at, slot in reverse idle {
+    invariant needs[at] == needed_later and needed_later <= @stored_before(idle, at)
+    invariant every i in at..idle.size {
+      must_leave[i] == needs[i + 1] and @is_safe_choice(i, idle[i], 1, 0, needs[i], needs[i + 1])
+    }
+
+    invariant if @can_work_now() {
+      every i in max(at, 1)..=idle.size { needs[i] <= @eager_store(i) }
+    }
+
+    must_leave[at] = needed_later
+    needed_later = @needed_to_stay(at, slot, 1, needed_later)
+    spec needs[at] = needed_later
+  }
+
+  // Each slot is held to the last one's floor. So a carry-over that level 1 mayn't spend isn't
+  // borrowed here, since paying it back would be put off in the same way.
+  floor = @floor(idle.size - 1, 1)
+  store = @device.store
+  var slots = List<Slot>(), stored = @stored
+  slots.reserve(idle.size)
+  for at, income in @incomes {
+    invariant slots.size == at and stored == @stored_before(slots, at) and stored >= needs[at]
+    invariant every i in 0..at {
+      @slot_adds_up(slots, i) and @is_safe_raise_at(idle[i], slots[i], i, 1)
+    }
+
+    invariant if at > 0 and @can_work_now() { slots[0].level == 1 }
+
+    can_work = store.balance(stored, income, @device.costs[1]) >= max(floor, must_leave[at])
+    level: Size = if can_work { 1 } else { 0 }
+    flow = store.flow(stored, income, @device.costs[level])
+    slots.push(Slot { level, flow })
+    stored = flow.after
+  }
+
+  slots
+}
+
 // Raises every slot that can afford it to `level`. It works from the last slot back, so that what
 // can't be shared evenly is spent late, and is still in the store if the forecast proves too
 // hopeful. That order also means that a slot's `before` is still right when its turn comes.
 fn Problem.raise_to(self, level: Size, slots: [Slot]) -> List<Slot> {
   proved require level < @device.costs.size and @adds_up(slots)
-  proved require every slot in slots { slot.level < level }
+  proved require every slot in slots { slot.level <= level }
 
-  claim @adds_up(result)
-  claim every at, slot in slots {
-    (result[at].level == level and result[at].flow.net() >= @floor(at, level))
-      or (result[at].level == slot.level
-        and result[at].flow.net() >= min(@floor(at, level), slot.flow.net()))
-  }
-
+  claim @adds_up(result) and @is_safe_raise(slots, result, level)
   claim if @can_keep_up(level) { all_reach(result, level) }
 
   proof lower_levels_leave_more(self, slots, level, slots.size)
@@ -108,10 +161,7 @@ fn Problem.raise_to(self, level: Size, slots: [Slot]) -> List<Slot> {
       levels[at] = level
       needed_later = least
     } else {
-      // A slot that already ends below its floor mustn't be made any worse.
-      goal = max(min(floor, flow.after), needed_later) - flow.shortage
-      needed_later = store.least_before(flow.income, @device.costs[slot.level], goal)
-        else panic("a slot that isn't raised already meets its goal")
+      needed_later = @needed_to_stay(at, slot, level, needed_later)
     }
 
     spec needs[at] = needed_later
@@ -120,6 +170,15 @@ fn Problem.raise_to(self, level: Size, slots: [Slot]) -> List<Slot> {
   raised = @run(levels)
   proof needs_are_met(self, raised, needs, slots.size)
   raised
+}
+
+// The least that a slot which keeps its level can start with, if earlier ones rise to `level`.
+fn Problem.needed_to_stay(self, at: Int, slot: Slot, level: Int, needed_later: Amount) -> Amount {
+  // A slot that already ends below its floor mustn't be made any worse.
+  flow = slot.flow
+  goal = max(min(@floor(at, level), flow.after), needed_later) - flow.shortage
+  @device.store.least_before(flow.income, @device.costs[slot.level], goal)
+    else panic("a slot that isn't raised already meets its goal")
 }
 
 // What activity at `level`, in this slot or an earlier one, has to leave at the end of this slot.
@@ -201,6 +260,50 @@ spec fn Problem.spares_carry_over(self, slots: [Slot]) -> Bool {
   last = slots.size - 1
   slots.is_empty()
     or slots[last].flow.net() >= min(@carry_over.amount, @capped_balance(slots, last))
+}
+
+// Each slot has risen to `level` and leaves its floor, or has stayed and is no further below that.
+spec fn Problem.is_safe_raise(self, slots: [Slot], raised: [Slot], level: Int) -> Bool {
+  raised.size == slots.size
+    and every at, slot in slots { @is_safe_raise_at(slot, raised[at], at, level) }
+}
+
+spec fn Problem.is_safe_raise_at(self, slot: Slot, raised: Slot, at: Int, level: Int) -> Bool {
+  (raised.level == level and raised.flow.net() >= @floor(at, level))
+    or (raised.level == slot.level and raised.flow.net() >= min(@floor(at, level), slot.flow.net()))
+}
+
+// Working in the first slot and in no other would leave each slot's floor in the store, and
+// wouldn't borrow a carry-over that level 1 mayn't spend.
+spec fn Problem.can_work_now(self) -> Bool {
+  @device.costs.size > 1
+    and @incomes.size > 0
+    and @eager_balance(0) >= @floor(@incomes.size - 1, 1)
+    and every at in 0..@incomes.size { @eager_balance(at) >= @floor(at, 1) }
+}
+
+// What's in the store as a slot starts, if the first slot runs at level 1 and the rest at level 0.
+spec fn Problem.eager_store(self, at: Int) -> Amount {
+  require @device.costs.size > 1, 0 <= at <= @incomes.size
+
+  claim result <= @device.store.capacity
+
+  if at == 0 { return @stored }
+  store = @device.store
+  store.balance(@eager_store(at - 1), @incomes[at - 1], @eager_cost(at - 1))
+    .clamp(0, store.capacity)
+}
+
+spec fn Problem.eager_balance(self, at: Int) -> Int {
+  require @device.costs.size > 1, 0 <= at < @incomes.size
+
+  @device.store.balance(@eager_store(at), @incomes[at], @eager_cost(at))
+}
+
+spec fn Problem.eager_cost(self, at: Int) -> Amount {
+  require @device.costs.size > 1
+
+  @device.costs[if at == 0 { 1 } else { 0 }]
 }
 
 spec fn all_reach(slots: [Slot], level: Int) -> Bool {

@@ -20,9 +20,15 @@ test "a day's income is spread evenly through the night" {
   expect plan(device, 10, [30, 30, 0, 0, 0, 0]).levels() == [2, 2, 2, 2, 2, 2]
 }
 
-test "what can't be shared evenly is spent last" {
+test "above level 1, what can't be shared evenly is spent last" {
   device = Device.new(Store { capacity: 100 }, [0, 1, 2, 3])
   expect plan(device, 6, [0, 0, 0, 0]).levels() == [1, 1, 2, 2]
+}
+
+test "level 1 goes to the earliest slots, but borrows the carry-over only in the latest" {
+  device = Device.new(Store { capacity: 100 }, [0, 10])
+  expect plan(device, 20, [0, 0, 0, 0, 15]).levels() == [1, 1, 0, 0, 1]
+  expect plan(device, 60, [0, 0, 0, 0, 20], CarryOver { amount: 50 }).levels() == [1, 0, 0, 1, 1]
 }
 
 test "income that would spill is used" {
@@ -68,5 +74,5 @@ test "the levels that may spend the carry-over still leave the reserve" {
   carry_over = CarryOver { amount: 50, spend_up_to_level: 1 }
   expect plan(device, 100, [0, 0, 0, 0], carry_over).levels() == [1, 1, 1, 2]
   expect plan(device, 70, [0, 0, 0, 0], carry_over).levels() == [1, 1, 1, 1]
-  expect plan(device, 40, [0, 0, 0, 0], carry_over).levels() == [0, 1, 1, 1]
+  expect plan(device, 40, [0, 0, 0, 0], carry_over).levels() == [1, 1, 1, 0]
 }

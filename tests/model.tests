@@ -98,6 +98,13 @@ fn World.spares_carry_over(self, levels: [Size]) -> Bool {
 // Tries each raise by running the whole plan again.
 pub fn World.slow_levels(self) -> List<Size> {
   var levels = List.filled(@incomes.size, Size(0))
+  if @costs.size == 1 { return levels }
+
+  for at in 0..levels.size {
+    levels[at] = 1
+    if not @is_affordable(levels) or @borrows_carry_over(levels, at) { levels[at] = 0 }
+  }
+
   for level in 1..@costs.size {
     for at in reverse 0..levels.size {
       previous = replace(edit levels[at], level)

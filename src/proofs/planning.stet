@@ -71,6 +71,19 @@ proof fn higher_levels_leave_less(problem: Problem, slots: [Slot], level: Int, c
   if count > 0 { higher_levels_leave_less(problem, slots, level, count - 1) }
 }
 
+// A run that works in its first slot alone has the eager accounts.
+proof fn eager_run_has_eager_accounts(problem: Problem, eager: [Slot], count: Int) {
+  require problem.device.costs.size > 1, problem.adds_up(eager), 0 <= count <= eager.size
+  require every at, slot in eager {
+    slot.level == if at == 0 { 1 } else { 0 }
+  }
+
+  claim problem.stored_before(eager, count) == problem.eager_store(count)
+  claim every at in 0..count { eager[at].flow.net() <= problem.eager_balance(at) }
+
+  if count > 0 { eager_run_has_eager_accounts(problem, eager, count - 1) }
+}
+
 // At the same steady cost, a store that starts at least as full stays at least as full.
 proof fn fuller_stays_fuller(emptier: Problem, fuller: Problem, level: Int, count: Int) {
   require emptier.device.store == fuller.device.store, emptier.incomes == fuller.incomes

@@ -149,6 +149,10 @@ pub proof fn work_that_is_affordable_now_is_not_put_off(
   claim if is_affordable and plan(device, stored, incomes, carry_over) returns planned {
     planned.slots[0].level > 0
   }
+
+  problem = Problem { device, stored, incomes, carry_over }
+  eager_run_has_eager_accounts(problem, eager, incomes.size)
+  prove if is_affordable { problem.can_work_now() }
 }
 
 // `capped` is the same plan, with each slot held to the levels that may spend the carry-over. If
