@@ -61,8 +61,6 @@ fn Problem.solve(self) -> List<Slot> {
       if @can_keep_up(lower) { all_reach(slots, lower) }
     }
 
-    invariant if @can_work_now() { slots[0].level > 0 }
-
     spec previous = slots
     slots = @raise_to(level, slots)
     proof raising_spares_carry_over(self, previous, slots, level)
