@@ -1,3 +1,5 @@
+import codec
+
 fn Forecaster.record_all(edit self, incomes: [Amount], times: Int = 1) {
   for _ in 0..times {
     for income in incomes { @record(income) }
@@ -107,6 +109,17 @@ fn restored_with(usual_income: F64) -> Forecaster? {
 test "a saved forecaster with an impossible income is refused" {
   expect restored_with(8.0) is some(restored) and restored.forecast(1) == [8]
   expect restored_with(each(-1.0, 2e12, F64.infinity(), 0.0 / 0.0)) is none
+}
+
+test "a forecaster that an earlier version saved is read back" {
+  // It has 3 slots and `recent_slots: 2`, and had recorded 0, 80, 40, 0 and 40.
+  hex = "85e4375338c86014867cb50284ab040a4d528febb10a02e01864e20000000000004440a302c588ec"
+    + "f0e2000000000000000002e20000000000004e4002e2000000000000444001e20000000000005440"
+  saved = codec.from_hex(hex) else panic("it's hex")
+  restored = bytes.try_decode<Forecaster>(saved) else panic("the sample was refused")
+  expect restored.slot == 2 and restored.learning == Learning { recent_slots: 2 }
+  expect restored.usual_incomes() == [0.0, 60.0, 40.0] and restored.conditions() == 0.5
+  expect restored.forecast(3) == [20, 0, 46]
 }
 
 fn Forecaster.expect_to_carry_on(edit self, income: Amount, gap: Size) {
