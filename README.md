@@ -57,7 +57,7 @@ You choose the unit, the slot and the cycle: joules in each hour of a day, say, 
 | `Store.reserve` | What's kept for level 0 alone, 0 by default. In a lean stretch level 1 spends the rest, so make it enough to run level 0 through the worst stretch that the forecast could miss. |
 | `Losses` | `charging_ppm` of the income that a slot doesn't use at once, and in each slot `leak_ppm` of what's stored and a fixed `drain`. Shares are parts per million, and losses are rounded up, so choose a small unit. |
 | `Horizon.cycles_ahead` | A plan covers the rest of this cycle and this many more, 6 by default. Make it about as long as the lean stretches that the store should bridge. |
-| `Horizon.carry_over` | What a plan saves for the time after its end. By default that's halfway from the reserve to the capacity, and level 1 may spend it, so the device doesn't stop work just to save. |
+| `Horizon.carry_over` | What a plan saves for the time after its end. By default that's halfway from the reserve to the capacity, and level 1 may spend it, so the device doesn't stop work just to save. Higher levels wait until it's in reach, so give a smaller one if the store is too large or too leaky to get halfway full. |
 | `Learning` | How many cycles the pattern remembers (10), how many slots count as recent (a quarter of a cycle), how long conditions last (a cycle), and how far they may lift a forecast (100%). |
 
 `Horizon` is an optional last argument of `Planner.new`, and `Learning` of `Forecaster.new`.
@@ -75,7 +75,7 @@ You choose the unit, the slot and the cycle: joules in each hour of a day, say, 
 | `forecaster.record(income)` | Learns one slot of past income, before the forecaster is given to a planner. |
 | `forecaster.skip(slots)` | Moves on without learning, as when starting in the middle of a cycle. |
 | `planner.forecaster.usual_incomes()`, `conditions()` | Show what has been learned. |
-| `bytes.encode(planner.forecaster)` | Saves it. Give `bytes.try_decode<Forecaster>`'s result to a new planner, and then `resume`. |
+| `bytes.encode(planner.forecaster)` | Saves it. Give `bytes.try_decode<Forecaster>`'s result to a new planner, and then `resume` with the slots since it was saved. The bytes have no checksum, so most damage to them goes unnoticed. |
 | `harvest.plan(device, stored, incomes)` | Plans once from a forecast of your own. It saves nothing for afterward, unless you also pass a `CarryOver`. |
 
 A slot that has never been recorded is expected to bring nothing. So unless you record some past or typical income first, the first cycle is cautious, and may predict shortages that don't come.
@@ -119,4 +119,4 @@ The time that a plan takes grows with its slots times its levels: about 15 µs f
 - Saving a forecaster and carrying on from it.
 - The levels above the weakest, apart from that rule on the first slot. They're compared with a slow model, in single plans and in a planner's runs, and with every schedule of small cases, to show that no slot could be raised without lowering another to its level or below.
 
-**Checked at run time:** the ranges of amounts and settings, and of the forecaster's averages. A horizon with too many slots to count panics. `Device.new` fails with a `DeviceError` for missing or falling costs, or a reserve above the capacity. A stored amount or a carry-over above the capacity fails with `OverCapacity`.
+**Checked at run time:** the ranges of amounts and settings, and of the forecaster's averages. A horizon has no limit of its own, so an enormous one panics or runs out of memory. `Device.new` fails with a `DeviceError` for missing or falling costs, or a reserve above the capacity. A stored amount or a carry-over above the capacity fails with `OverCapacity`.
