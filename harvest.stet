@@ -3,6 +3,7 @@
 
 pub module
 
+import ./src/autonomy
 import ./src/devices
 import ./src/forecasting
 import ./src/planner
@@ -19,6 +20,10 @@ pub type Flow = storage.Flow
 pub type Device = devices.Device
 pub type DeviceError = devices.DeviceError
 pub type OverCapacity = devices.OverCapacity
+
+pub type Stretch = autonomy.Stretch
+pub type Autonomy = autonomy.Autonomy
+pub type AutonomyError = autonomy.AutonomyError
 
 pub type CarryOver = planning.CarryOver
 pub type Plan = plans.Plan

@@ -35,7 +35,7 @@ pub fn random_world(edit rng: random.Rng, scale: Int, max_slots: Int) -> World {
   }
 }
 
-fn often_zero(edit rng: random.Rng, most: Int) -> Amount {
+pub fn often_zero(edit rng: random.Rng, most: Int) -> Amount {
   if rng.below(2) == 0 { 0 } else { rng.below(most + 1) }
 }
 

@@ -1,0 +1,36 @@
+// A table of cushions, by level and by place in a repeating list of lean incomes.
+
+must only panic explicitly
+
+import ./forecasting { Count }
+import ./storage { Amount }
+
+// Levels past the last row have cushions of 0.
+pub type Cushions { pub readonly places: Count, pub readonly rows: List<List<Amount>> }
+  claim every row in @rows { row.size == @places }
+
+// Every cushion starts as 0.
+pub fn Cushions.new(places: Count = 1) -> Cushions { Cushions { places, rows: [] } }
+
+// Sets the cushions of the lowest level that has none yet.
+pub fn Cushions.add_level(edit self, take row: List<Amount>) {
+  proved require row.size == @places
+
+  @rows.push(row)
+}
+
+// A place past the end of the list counts on from its start.
+pub fn Cushions.amount(self, level: Int, place: Int) -> Amount {
+  require level >= 0, place >= 0
+
+  if level < @rows.size { @rows[level][place % @places] } else { 0 }
+}
+
+// The largest cushion of the levels below `level`.
+pub fn Cushions.largest_below(self, level: Int, place: Int) -> Amount {
+  require level >= 0, place >= 0
+
+  var largest: Amount = 0
+  for lower in 0..min(level, @rows.size) { largest = max(largest, @amount(lower, place)) }
+  largest
+}
