@@ -3,7 +3,9 @@
 must only panic explicitly
 
 import ./cushions { Cushions }
-import ./devices { Device }
+import ./devices { Device, OverCapacity, check_fits }
+import ./planning { CarryOver }
+import ./plans { Plan }
 import ./storage { Amount, Store }
 
 // How many lean slots a level must be able to outlast.
@@ -16,6 +18,7 @@ pub type Autonomy {
   pub readonly lean_incomes: List<Amount>,
   internal readonly cushions: Cushions,
 }
+  claim @cushions.fit_in(@device.store)
 
 pub type AutonomyError =
   | no_lean_incomes
@@ -71,6 +74,23 @@ pub fn Autonomy.new(device: Device, stretches: [Stretch], lean_incomes: [Amount]
 // The least that the store can hold, as a slot at `place` in the lean incomes starts, for `level`
 // to run through its whole stretch. The list repeats, so any slot of a planner's cycle is a place.
 pub fn Autonomy.cushion(self, level: Size, place: Size) -> Amount { @cushions.amount(level, place) }
+
+// Plans once as `harvest.plan` does, and leaves the cushions. The first slot is at place 0.
+pub fn Autonomy.plan(
+  self,
+  stored: Amount,
+  incomes: [Amount],
+  carry_over: CarryOver = CarryOver {},
+) -> Plan fails OverCapacity {
+  claim fails == (max(stored, carry_over.amount) > @device.store.capacity)
+  claim if succeeds {
+    result == planning.plan(@device, stored, incomes, carry_over, @cushions, 0)
+  }
+
+  check_fits(@device.store, stored)
+  check_fits(@device.store, carry_over.amount)
+  planning.plan(@device, stored, incomes, carry_over, @cushions, start: 0)
+}
 
 // One level, run on the lean incomes. A slot must leave the floor of the place that follows it.
 type LeanSpell { store: Store, cost: Amount, lean_incomes: [Amount], floors: [Amount] }

@@ -3,7 +3,7 @@
 must only panic explicitly
 
 import ./forecasting { Count }
-import ./storage { Amount }
+import ./storage { Amount, Store }
 
 // Levels past the last row have cushions of 0.
 pub type Cushions { pub readonly places: Count, pub readonly rows: List<List<Amount>> }
@@ -30,7 +30,30 @@ pub fn Cushions.amount(self, level: Int, place: Int) -> Amount {
 pub fn Cushions.largest_below(self, level: Int, place: Int) -> Amount {
   require level >= 0, place >= 0
 
+  claim result == @largest_of_lower(level, place)
+
   var largest: Amount = 0
-  for lower in 0..min(level, @rows.size) { largest = max(largest, @amount(lower, place)) }
+  for lower in 0..min(level, @rows.size) {
+    invariant largest == @largest_of_lower(lower, place)
+
+    largest = max(largest, @amount(lower, place))
+  }
+
   largest
+}
+
+pub spec fn Cushions.largest_of_lower(self, level: Int, place: Int) -> Amount {
+  require place >= 0
+
+  if level <= 0 {
+    0
+  } else {
+    max(@largest_of_lower(level - 1, place), @amount(level - 1, place))
+  }
+}
+
+pub spec fn Cushions.fit_in(self, store: Store) -> Bool {
+  every row in @rows {
+    every amount in row { amount <= store.capacity }
+  }
 }

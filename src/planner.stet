@@ -2,6 +2,7 @@
 
 part proofs/planner
 
+import ./cushions { Cushions }
 import ./devices { Device, OverCapacity, check_fits }
 import ./forecasting { Count, Forecaster }
 import ./planning { CarryOver }

@@ -6,6 +6,7 @@
 
 part proofs/planning, proofs/rules
 
+import ./cushions { Cushions }
 import ./devices { Device }
 import ./plans { Plan, Slot }
 import ./storage { Amount, Store }
@@ -18,22 +19,33 @@ pub data CarryOver {
 }
 
 // All that a plan depends on.
-type Problem { device: read Device, stored: Amount, incomes: [Amount], carry_over: CarryOver }
-  where stored <= device.store.capacity and carry_over.amount <= device.store.capacity
+type Problem {
+  device: read Device,
+  stored: Amount,
+  incomes: [Amount],
+  carry_over: CarryOver,
+  cushions: read Cushions,
+  start: Size,
+} where stored <= device.store.capacity and carry_over.amount <= device.store.capacity
+  claim @cushions.fit_in(@device.store)
 
-// Plans a slot for each of `incomes`, starting with `stored` in the store.
+// Plans a slot for each of `incomes`, starting with `stored` in the store. The first slot is at the
+// place `start` among the cushions.
 pub fn plan(
   device: Device,
   stored: Amount,
   incomes: [Amount],
   carry_over: CarryOver = CarryOver {},
+  cushions: Cushions = Cushions.new(),
+  start: Size = 0,
 ) -> Plan {
   require stored <= device.store.capacity, carry_over.amount <= device.store.capacity
+  proved require cushions.fit_in(device.store)
 
   claim result.slots.size == incomes.size
   claim never panics
 
-  Plan { slots: Problem { device, stored, incomes, carry_over }.solve() }
+  Plan { slots: Problem { device, stored, incomes, carry_over, cushions, start }.solve() }
 }
 
 fn Problem.solve(self) -> List<Slot> {
@@ -102,9 +114,6 @@ fn Problem.work_early(self, idle: [Slot]) -> List<Slot> {
     spec needs[at] = needed_later
   }
 
-  // Each slot is held to the last one's floor. So a carry-over that level 1 mayn't spend isn't
-  // borrowed here, since paying it back would be put off in the same way.
-  floor = @floor(idle.size - 1, 1)
   store = @device.store
   var slots = List<Slot>(), stored = @stored
   slots.reserve(idle.size)
@@ -116,6 +125,9 @@ fn Problem.work_early(self, idle: [Slot]) -> List<Slot> {
 
     invariant if at > 0 and @can_work_now() { slots[0].level == 1 }
 
+    // A carry-over that level 1 mayn't spend isn't borrowed here, since paying it back would be put
+    // off in the same way.
+    floor = max(@floor(at, 1), @must_carry_over(1))
     can_work = store.balance(stored, income, @device.costs[1]) >= max(floor, must_leave[at])
     level: Size = if can_work { 1 } else { 0 }
     flow = store.flow(stored, income, @device.costs[level])
@@ -180,16 +192,23 @@ fn Problem.needed_to_stay(self, at: Int, slot: Slot, level: Int, needed_later: A
 }
 
 // What activity at `level`, in this slot or an earlier one, has to leave at the end of this slot.
-fn Problem.floor(self, at: Int, level: Int) -> Amount {
+fn Problem.floor(self, at: Size, level: Size) -> Amount {
   // Other claims are stated with this, so a floor that was too high would excuse an idle plan.
+  spec always = max(@device.store.reserve, @cushions.largest_of_lower(level, @start + at + 1))
+
   claim if at != @incomes.size - 1 or level <= @carry_over.spend_up_to_level {
-    result == @device.store.reserve
+    result == always
   } else {
-    result == max(@device.store.reserve, @carry_over.amount)
+    result == max(always, @carry_over.amount)
   }
 
-  is_saving = at == @incomes.size - 1 and level > @carry_over.spend_up_to_level
-  max(@device.store.reserve, if is_saving { @carry_over.amount } else { 0 })
+  cushion = @cushions.largest_below(level, @start + at + 1)
+  carry_over = if at == @incomes.size - 1 { @must_carry_over(level) } else { 0 }
+  max(@device.store.reserve, max(cushion, carry_over))
+}
+
+fn Problem.must_carry_over(self, level: Int) -> Amount {
+  if level > @carry_over.spend_up_to_level { @carry_over.amount } else { 0 }
 }
 
 // Works out each slot's accounts at the given levels.
@@ -276,7 +295,7 @@ spec fn Problem.is_safe_raise_at(self, slot: Slot, raised: Slot, at: Int, level:
 spec fn Problem.can_work_now(self) -> Bool {
   @device.costs.size > 1
     and @incomes.size > 0
-    and @eager_balance(0) >= @floor(@incomes.size - 1, 1)
+    and @eager_balance(0) >= @must_carry_over(1)
     and every at in 0..@incomes.size { @eager_balance(at) >= @floor(at, 1) }
 }
 

@@ -1,4 +1,6 @@
-import harvest { Amount, Autonomy, AutonomyError, Device, Losses, Store, Stretch }
+import harvest {
+  Amount, Autonomy, AutonomyError, CarryOver, Device, Losses, OverCapacity, Plan, Store, Stretch,
+}
 
 fn small_device() -> Device { Device.new(Store { capacity: 100, reserve: 10 }, [1, 5, 9]) }
 
@@ -50,4 +52,48 @@ test "each refusal says what's wrong" {
     == "there are 4 stretches, but the device has only 3 levels"
   expect "{AutonomyError.stretch_too_long(level: 1, longest: 16)}"
     == "even a full store can't outlast level 1's stretch, which can be 16 slots at most"
+}
+
+// The cushions are 20 and 50.
+fn small_autonomy() -> Autonomy { Autonomy.new(small_device(), [20, 6]) }
+
+fn dark_plan(stored: Amount, carry_over: CarryOver = CarryOver {}) -> Plan {
+  small_autonomy().plan(stored, [0, 0, 0, 0], carry_over)
+}
+
+fn ends(plan: Plan) -> List<Amount> { plan.slots.map(slot => slot.flow.after) }
+
+test "activity above a level leaves that level's cushion" {
+  expect dark_plan(78).levels() == [1, 1, 2, 2] and ends(dark_plan(78)).last() == 50
+
+  no_stretches = Autonomy.new(small_device(), []).plan(78, [0, 0, 0, 0])
+  expect no_stretches.levels() == [2, 2, 2, 2]
+  expect no_stretches == harvest.plan(small_device(), 78, [0, 0, 0, 0])
+}
+
+test "a cushion and a carry-over aren't added together" {
+  expect dark_plan(78, CarryOver { amount: 40, spend_up_to_level: 1 }).levels() == [1, 1, 2, 2]
+  expect dark_plan(78, CarryOver { amount: 54, spend_up_to_level: 1 }).levels() == [1, 1, 1, 2]
+}
+
+test "a level may spend its own cushion, and higher levels don't bring that about earlier" {
+  plan = small_autonomy().plan(60, [0, 0, 0, 30, 30])
+  expect plan.levels() == [1, 1, 1, 2, 2] and ends(plan) == [55, 50, 45, 66, 87]
+}
+
+test "a plan may start short of a cushion" {
+  expect dark_plan(31).levels() == [1, 0, 0, 0]
+  expect dark_plan(0).levels() == [0, 0, 0, 0]
+}
+
+test "work isn't put off for a cushion that's only due at the end of the plan" {
+  // Level 0's cushion is 0 as the first slot ends, and 1 as the second does.
+  device = Device.new(Store { capacity: 100 }, [1, 5])
+  autonomy = Autonomy.new(device, [1], lean_incomes: [0, 1])
+  expect autonomy.plan(5, [0, 2]).levels() == [1, 0]
+}
+
+test "a plan with cushions refuses more than the store holds" {
+  expect dark_plan(101) fails OverCapacity { amount: 101, capacity: 100 }
+  expect dark_plan(0, CarryOver { amount: 101 }) fails OverCapacity { amount: 101, capacity: 100 }
 }

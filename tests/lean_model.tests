@@ -1,18 +1,31 @@
 // A slow model of cushions, which calls nothing of the package. It searches for each one, by
 // running the whole stretch from every amount that it tries.
 
-import harvest { Amount, Autonomy, AutonomyError, Device, Stretch }
+import harvest { Amount, Autonomy, AutonomyError, Device, Plan, Stretch }
 import random
-import ./model { World, often_zero, random_world }
+import ./model { World, often_zero, outcome_of, random_world }
 
 pub data Lean { incomes: List<Amount>, stretches: List<Stretch> }
 
-pub fn random_lean(edit rng: random.Rng, world: World, scale: Int, places: Int) -> Lean {
+fn random_lean(edit rng: random.Rng, world: World, scale: Int, places: Int) -> Lean {
   Lean {
     incomes: List.filled_by(places, _ => often_zero(edit rng, scale / 2)),
     stretches: List.filled_by(rng.below(world.costs.size + 1), _ => {
       Stretch([0, 1, 2, rng.below(12)][rng.below(4)])
     }),
+  }
+}
+
+// Draws stretches, and shortens any that would be refused. Gives the world their cushions.
+pub fn add_random_lean(edit rng: random.Rng, edit world: World, scale: Int, places: Int) -> Lean {
+  var lean = random_lean(edit rng, world, scale, places)
+  loop {
+    world.cushions = lean.cushions(world) catch :stretch_too_long(level, longest) {
+      lean.stretches[level] = longest
+      continue
+    }
+
+    return lean
   }
 }
 
@@ -70,6 +83,10 @@ pub fn Lean.real_autonomy(self, world: World) -> Autonomy {
   Autonomy.new(Device.new(world.store, world.costs), @stretches, @incomes)
 }
 
+fn Lean.real_plan(self, world: World) -> Plan {
+  @real_autonomy(world).plan(world.stored, world.incomes, world.carry_over)
+}
+
 test "cushions and refusals are the model's" {
   scale = each(12, 60, 1_000_000_000_000)
   var rng = random.new(5), refused = 0
@@ -89,4 +106,39 @@ test "cushions and refusals are the model's" {
   }
 
   expect 200 < refused < 1800
+}
+
+test "plans with cushions have the model's levels and accounts" {
+  scale = each(12, 60, 1_000_000_000_000)
+  var rng = random.new(6)
+  for _ in 0..2000 {
+    var world = random_world(edit rng, scale, 12)
+    lean = add_random_lean(edit rng, edit world, scale, places: 1 + rng.below(5))
+    plan = lean.real_plan(world)
+    expect plan.levels() == world.slow_levels()
+    expect plan.slots.map(slot => outcome_of(slot.flow)) == world.outcomes(plan.levels())
+  }
+}
+
+test "no schedule that leaves the cushions is better than the plan" {
+  var rng = random.new(7)
+  for _ in 0..1000 {
+    var world = random_world(edit rng, 30, 5)
+    lean = add_random_lean(edit rng, edit world, 30, places: 1 + rng.below(3))
+    world.expect_no_better_schedule(lean.real_plan(world).levels())
+  }
+}
+
+test "after each planned slot, every lower level can outlast its stretch" {
+  var rng = random.new(8)
+  for _ in 0..2000 {
+    var world = random_world(edit rng, 60, 8)
+    lean = add_random_lean(edit rng, edit world, 60, places: 1 + rng.below(5))
+    for at, slot in lean.real_plan(world).slots {
+      for level, stretch in lean.stretches.first_items(slot.level) {
+        lower = world.cushions[..level]
+        expect lean.slots_outlasted(world, lower, at + 1, slot.flow.after, stretch) == stretch
+      }
+    }
+  }
 }

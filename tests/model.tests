@@ -9,6 +9,9 @@ pub data World {
   stored: Int,
   incomes: List<Amount>,
   carry_over: CarryOver,
+  // A repeating row for each level, and the place in it of the first slot.
+  cushions: List<List<Int>> = [],
+  start: Int = 0,
 }
 
 pub data Outcome { after: Int, lost: Int, spill: Int, shortage: Int }
@@ -70,7 +73,7 @@ pub fn World.outcomes(self, levels: [Size]) -> List<Outcome> {
 }
 
 fn World.is_affordable(self, levels: [Size]) -> Bool {
-  @spares_reserve(levels) and @spares_carry_over(levels)
+  @spares_reserve(levels) and @spares_carry_over(levels) and @spares_cushions(levels)
 }
 
 // A slot may only end badly if it does nothing optional, and would have ended just as badly with
@@ -93,6 +96,28 @@ fn World.spares_carry_over(self, levels: [Size]) -> Bool {
   left = @outcomes(levels)[last].after
   left >= @carry_over.amount
     or (levels[last] == capped[last] and left == @outcomes(capped)[last].after)
+}
+
+// A slot may only end short of a level's cushion if it's at that level or lower, and would have
+// ended no better if every earlier slot had been too.
+fn World.spares_cushions(self, levels: [Size]) -> Bool {
+  outcomes = @outcomes(levels)
+  for level in 0..@cushions.size {
+    capped = @outcomes(levels.map(planned => Size(min(planned, level))))
+    for at, outcome in outcomes {
+      is_worse = outcome.after < capped[at].after or outcome.shortage > capped[at].shortage
+      if outcome.after < @cushion_after(level, at) and (levels[at] > level or is_worse) {
+        return false
+      }
+    }
+  }
+
+  true
+}
+
+pub fn World.cushion_after(self, level: Int, at: Int) -> Int {
+  row = @cushions[level]
+  row[(@start + at + 1) % row.size]
 }
 
 // Tries each raise by running the whole plan again.
@@ -144,13 +169,16 @@ test "no affordable schedule has a better weakest slot, or lifts a slot at no co
   var rng = random.new(2)
   for _ in 0..2000 {
     world = random_world(edit rng, 30, 5)
-    levels = world.real_plan().levels()
-    expect world.is_affordable(levels)
-    for rival in world.every_schedule().filter(schedule => world.is_affordable(schedule)) {
-      expect rival.sorted()[0] <= levels.sorted()[0]
-      for at, level in levels {
-        if rival[at] > level { expect lowers_a_slot_to(level, levels, rival) }
-      }
+    world.expect_no_better_schedule(world.real_plan().levels())
+  }
+}
+
+pub fn World.expect_no_better_schedule(self, levels: [Size]) {
+  expect @is_affordable(levels)
+  for rival in @every_schedule().filter(schedule => @is_affordable(schedule)) {
+    expect rival.sorted()[0] <= levels.sorted()[0]
+    for at, level in levels {
+      if rival[at] > level { expect lowers_a_slot_to(level, levels, rival) }
     }
   }
 }

@@ -40,6 +40,8 @@ pub proof fn the_fuller_planner_is_never_weaker(emptier: Planner, fuller: Planne
     fuller.stored,
     outlook(fuller.forecaster, fuller.cycles_ahead),
     fuller.carry_over,
+    Cushions.new(),
+    0,
   )
 }
 

@@ -7,10 +7,13 @@ pub proof fn every_unit_is_accounted_for(
   stored: Amount,
   incomes: [Amount],
   carry_over: CarryOver,
+  cushions: Cushions,
+  start: Size,
 ) {
   require stored <= device.store.capacity, carry_over.amount <= device.store.capacity
+  require cushions.fit_in(device.store)
 
-  claim if plan(device, stored, incomes, carry_over) returns planned {
+  claim if plan(device, stored, incomes, carry_over, cushions, start) returns planned {
     planned.slots.size == incomes.size and every at, slot in planned.slots {
       flow = slot.flow
       previous = if at == 0 { stored } else { planned.slots[at - 1].flow.after }
@@ -26,10 +29,13 @@ pub proof fn a_plan_is_what_its_levels_would_do(
   stored: Amount,
   incomes: [Amount],
   carry_over: CarryOver,
+  cushions: Cushions,
+  start: Size,
 ) {
   require stored <= device.store.capacity, carry_over.amount <= device.store.capacity
+  require cushions.fit_in(device.store)
 
-  claim if plan(device, stored, incomes, carry_over) returns planned {
+  claim if plan(device, stored, incomes, carry_over, cushions, start) returns planned {
     is_a_run(device, stored, incomes, planned.slots)
   }
 }
@@ -42,12 +48,15 @@ pub proof fn optional_activity_spares_the_reserve(
   stored: Amount,
   incomes: [Amount],
   carry_over: CarryOver,
+  cushions: Cushions,
+  start: Size,
 ) {
   require stored <= device.store.capacity, carry_over.amount <= device.store.capacity
+  require cushions.fit_in(device.store)
   require frugal.store == device.store, frugal.costs == [device.costs[0]]
 
-  claim if plan(device, stored, incomes, carry_over) returns planned
-      and plan(frugal, stored, incomes, carry_over) returns essential {
+  claim if plan(device, stored, incomes, carry_over, cushions, start) returns planned
+      and plan(frugal, stored, incomes, carry_over, cushions, start) returns essential {
     every at, slot in planned.slots {
       flow = slot.flow
       unavoidable = essential.slots[at].flow
@@ -59,14 +68,14 @@ pub proof fn optional_activity_spares_the_reserve(
     }
   }
 
-  frugal_problem = Problem { device: frugal, stored, incomes, carry_over }
+  frugal_problem = Problem { device: frugal, stored, incomes, carry_over, cushions, start }
   fuller_stays_fuller(
     frugal_problem,
-    Problem { device, stored, incomes, carry_over },
+    Problem { device, stored, incomes, carry_over, cushions, start },
     0,
     incomes.size,
   )
-  if plan(frugal, stored, incomes, carry_over) returns essential {
+  if plan(frugal, stored, incomes, carry_over, cushions, start) returns essential {
     higher_levels_leave_less(frugal_problem, essential.slots, 0, incomes.size)
   }
 }
@@ -77,17 +86,20 @@ pub proof fn a_fuller_store_never_lowers_the_weakest_slot(
   more: Amount,
   incomes: [Amount],
   carry_over: CarryOver,
+  cushions: Cushions,
+  start: Size,
 ) {
   require less <= more <= device.store.capacity, carry_over.amount <= device.store.capacity
+  require cushions.fit_in(device.store)
 
-  claim if plan(device, less, incomes, carry_over) returns emptier
-      and plan(device, more, incomes, carry_over) returns fuller
+  claim if plan(device, less, incomes, carry_over, cushions, start) returns emptier
+      and plan(device, more, incomes, carry_over, cushions, start) returns fuller
       and emptier.weakest_level() is some(weakest) {
     fuller.weakest_level() is some(level) and level >= weakest
   }
 
-  low = Problem { device, stored: less, incomes, carry_over }
-  high = Problem { device, stored: more, incomes, carry_over }
+  low = Problem { device, stored: less, incomes, carry_over, cushions, start }
+  high = Problem { device, stored: more, incomes, carry_over, cushions, start }
   prove every level in 1..device.costs.size {
     if low.can_keep_up(level) { high.can_keep_up(level) }
   } by {
@@ -96,30 +108,35 @@ pub proof fn a_fuller_store_never_lowers_the_weakest_slot(
 }
 
 // `steady` runs an optional level in every slot. The plan reaches that level throughout exactly
-// when that run never ends short or below the reserve, and leaves the carry-over if it has to.
+// when that run never ends short, or below the reserve or a lower level's cushion, and leaves the
+// carry-over if it has to.
 pub proof fn the_weakest_slot_is_the_best_that_could_be_kept_up(
   device: Device,
   stored: Amount,
   incomes: [Amount],
   carry_over: CarryOver,
+  cushions: Cushions,
+  start: Size,
   level: Size,
   steady: [Slot],
 ) {
   require stored <= device.store.capacity, carry_over.amount <= device.store.capacity
+  require cushions.fit_in(device.store)
   require incomes.size > 0, is_a_run(device, stored, incomes, steady)
   require level > 0, every slot in steady { slot.level == level }
 
   spec is_affordable = (every slot in steady {
     slot.flow.shortage == 0 and slot.flow.after >= device.store.reserve
   })
+    and leaves_lower_cushions(steady, level, cushions, start)
     and (level <= carry_over.spend_up_to_level
       or steady[incomes.size - 1].flow.after >= carry_over.amount)
 
-  claim if plan(device, stored, incomes, carry_over) returns planned {
+  claim if plan(device, stored, incomes, carry_over, cushions, start) returns planned {
     planned.weakest_level() is some(weakest) and (weakest >= level) == is_affordable
   }
 
-  problem = Problem { device, stored, incomes, carry_over }
+  problem = Problem { device, stored, incomes, carry_over, cushions, start }
   lower_levels_leave_more(problem, steady, level, incomes.size)
   higher_levels_leave_less(problem, steady, level, incomes.size)
   prove problem.can_keep_up(level) == is_affordable
@@ -132,9 +149,12 @@ pub proof fn work_that_is_affordable_now_is_not_put_off(
   stored: Amount,
   incomes: [Amount],
   carry_over: CarryOver,
+  cushions: Cushions,
+  start: Size,
   eager: [Slot],
 ) {
   require stored <= device.store.capacity, carry_over.amount <= device.store.capacity
+  require cushions.fit_in(device.store)
   require incomes.size > 0, is_a_run(device, stored, incomes, eager)
   require every at, slot in eager {
     slot.level == if at == 0 { 1 } else { 0 }
@@ -143,14 +163,16 @@ pub proof fn work_that_is_affordable_now_is_not_put_off(
   spec is_affordable = (every slot in eager {
     slot.flow.shortage == 0 and slot.flow.after >= device.store.reserve
   })
+    and leaves_lower_cushions(eager, 1, cushions, start)
     and (carry_over.spend_up_to_level >= 1
       or min(eager[0].flow.after, eager[incomes.size - 1].flow.after) >= carry_over.amount)
 
-  claim if is_affordable and plan(device, stored, incomes, carry_over) returns planned {
+  claim if is_affordable
+      and plan(device, stored, incomes, carry_over, cushions, start) returns planned {
     planned.slots[0].level > 0
   }
 
-  problem = Problem { device, stored, incomes, carry_over }
+  problem = Problem { device, stored, incomes, carry_over, cushions, start }
   eager_run_has_eager_accounts(problem, eager, incomes.size)
   prove if is_affordable { problem.can_work_now() }
 }
@@ -162,15 +184,18 @@ pub proof fn higher_levels_spare_the_carry_over(
   stored: Amount,
   incomes: [Amount],
   carry_over: CarryOver,
+  cushions: Cushions,
+  start: Size,
   capped: [Slot],
 ) {
   spec cap = carry_over.spend_up_to_level
   spec last = incomes.size - 1
 
   require stored <= device.store.capacity, carry_over.amount <= device.store.capacity
+  require cushions.fit_in(device.store)
   require incomes.size > 0, is_a_run(device, stored, incomes, capped)
 
-  claim if plan(device, stored, incomes, carry_over) returns planned
+  claim if plan(device, stored, incomes, carry_over, cushions, start) returns planned
       and (every at, slot in planned.slots { capped[at].level == min(slot.level, cap) })
       and planned.slots[last].flow.after < carry_over.amount {
     planned.slots[last].level <= cap
@@ -178,10 +203,22 @@ pub proof fn higher_levels_spare_the_carry_over(
       and planned.slots[last].flow.shortage <= capped[last].flow.shortage
   }
 
-  problem = Problem { device, stored, incomes, carry_over }
-  if plan(device, stored, incomes, carry_over) returns planned
+  problem = Problem { device, stored, incomes, carry_over, cushions, start }
+  if plan(device, stored, incomes, carry_over, cushions, start) returns planned
       and (every at, slot in planned.slots { capped[at].level == min(slot.level, cap) }) {
     capped_run_has_capped_accounts(problem, planned.slots, capped, incomes.size)
+  }
+}
+
+// The end of a slot is measured against the next place's cushions.
+pub spec fn leaves_lower_cushions(
+  slots: [Slot],
+  level: Size,
+  cushions: Cushions,
+  start: Size,
+) -> Bool {
+  every at, slot in slots {
+    every lower in 0..level { slot.flow.after >= cushions.amount(lower, start + at + 1) }
   }
 }
 
