@@ -5,7 +5,7 @@ must only panic explicitly
 import ./cushions { Cushions }
 import ./devices { Device, OverCapacity, check_fits }
 import ./planning { CarryOver }
-import ./plans { Plan }
+import ./plans { Plan, Prediction }
 import ./storage { Amount, Store }
 
 // How many lean slots a level must be able to outlast.
@@ -90,6 +90,12 @@ pub fn Autonomy.plan(
   check_fits(@device.store, stored)
   check_fits(@device.store, carry_over.amount)
   planning.plan(@device, stored, incomes, carry_over, @cushions, start: 0)
+}
+
+// The slots of a plan that will end short of a level's cushion, and by how much, soonest first.
+// `start` is the place of the plan's first slot, which is 0 for a single plan.
+pub fn Autonomy.warnings(self, planned: Plan, level: Size, start: Size) -> List<Prediction> {
+  planned.warnings(@cushions, level, start)
 }
 
 // One level, run on the lean incomes. A slot must leave the floor of the place that follows it.

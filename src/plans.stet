@@ -2,6 +2,7 @@
 
 must only panic explicitly
 
+import ./cushions { Cushions }
 import ./storage { Amount, Flow }
 
 pub data Slot { level: Size, flow: Flow }
@@ -9,7 +10,7 @@ pub data Slot { level: Size, flow: Flow }
 // `slots[0]` is the slot that's about to run.
 pub data Plan { slots: List<Slot> }
 
-// A spill or a shortage that's expected in `plan.slots[slots_ahead]`.
+// A spill, a shortage or a gap below a cushion that's expected in `plan.slots[slots_ahead]`.
 pub data Prediction { slots_ahead: Size, amount: Amount }
 
 // The lowest level in the plan, or none if it has no slots.
@@ -32,20 +33,25 @@ pub fn Plan.levels(self) -> List<Size> {
 pub fn Plan.spills(self) -> List<Prediction> {
   claim lists_each(result, @slots.map(slot => slot.flow.spill))
 
-  @predictions(flow => flow.spill)
+  @predictions((_, flow) => flow.spill)
 }
 
 // The slots in which even the essential level can't be paid for, soonest first.
 pub fn Plan.shortages(self) -> List<Prediction> {
   claim lists_each(result, @slots.map(slot => slot.flow.shortage))
 
-  @predictions(flow => flow.shortage)
+  @predictions((_, flow) => flow.shortage)
 }
 
-fn Plan.predictions(self, amount_of: fn(Flow) -> Amount) -> List<Prediction> {
+// The slots that will end short of a level's cushion, soonest first, if the first is at `start`.
+internal fn Plan.warnings(self, cushions: Cushions, level: Size, start: Size) -> List<Prediction> {
+  @predictions((at, flow) => max(cushions.amount(level, start + at + 1) - flow.after, 0))
+}
+
+fn Plan.predictions(self, amount_of: fn(Size, Flow) -> Amount) -> List<Prediction> {
   var predictions = List<Prediction>()
   for slots_ahead, slot in @slots {
-    amount = amount_of(slot.flow)
+    amount = amount_of(slots_ahead, slot.flow)
     if amount > 0 { predictions.push(Prediction { slots_ahead, amount }) }
   }
 

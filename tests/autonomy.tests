@@ -1,5 +1,6 @@
 import harvest {
-  Amount, Autonomy, AutonomyError, CarryOver, Device, Losses, OverCapacity, Plan, Store, Stretch,
+  Amount, Autonomy, AutonomyError, CarryOver, Device, Losses, OverCapacity, Plan, Prediction, Store,
+  Stretch,
 }
 
 fn small_device() -> Device { Device.new(Store { capacity: 100, reserve: 10 }, [1, 5, 9]) }
@@ -84,6 +85,22 @@ test "a level may spend its own cushion, and higher levels don't bring that abou
 test "a plan may start short of a cushion" {
   expect dark_plan(31).levels() == [1, 0, 0, 0]
   expect dark_plan(0).levels() == [0, 0, 0, 0]
+}
+
+test "a plan warns of each slot that will end short of a cushion" {
+  autonomy = small_autonomy()
+  dip = autonomy.plan(60, [0, 0, 0, 30, 30])
+  expect autonomy.warnings(dip, level: 1, start: 0) == [Prediction { slots_ahead: 2, amount: 5 }]
+  expect autonomy.warnings(dip, level: each(0, 2, 99), start: 0) == []
+
+  expect autonomy.warnings(dark_plan(31), level: 0, start: 0) == []
+  expect autonomy.warnings(dark_plan(31), level: 1, start: 0)
+    == List.filled_by(4, slots_ahead => Prediction { slots_ahead, amount: 24 + slots_ahead })
+}
+
+test "a shortage isn't added to a warning" {
+  warnings = small_autonomy().warnings(dark_plan(1), level: 0, start: 0)
+  expect warnings.map(warning => warning.amount) == [20, 20, 20, 20]
 }
 
 test "work isn't put off for a cushion that's only due at the end of the plan" {

@@ -108,7 +108,7 @@ test "cushions and refusals are the model's" {
   expect 200 < refused < 1800
 }
 
-test "plans with cushions have the model's levels and accounts" {
+test "plans with cushions have the model's levels, accounts and warnings" {
   scale = each(12, 60, 1_000_000_000_000)
   var rng = random.new(6)
   for _ in 0..2000 {
@@ -117,6 +117,11 @@ test "plans with cushions have the model's levels and accounts" {
     plan = lean.real_plan(world)
     expect plan.levels() == world.slow_levels()
     expect plan.slots.map(slot => outcome_of(slot.flow)) == world.outcomes(plan.levels())
+
+    autonomy = lean.real_autonomy(world)
+    for level in 0..world.costs.size {
+      expect autonomy.warnings(plan, level, start: 0) == world.warnings(plan.levels(), level)
+    }
   }
 }
 

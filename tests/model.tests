@@ -115,9 +115,19 @@ fn World.spares_cushions(self, levels: [Size]) -> Bool {
   true
 }
 
-pub fn World.cushion_after(self, level: Int, at: Int) -> Int {
+fn World.cushion_after(self, level: Int, at: Int) -> Int {
   row = @cushions[level]
   row[(@start + at + 1) % row.size]
+}
+
+pub fn World.warnings(self, levels: [Size], level: Int) -> List<Prediction> {
+  var warnings = List<Prediction>()
+  for slots_ahead, outcome in @outcomes(levels) {
+    amount = @cushion_after(level, slots_ahead) - outcome.after
+    if amount > 0 { warnings.push(Prediction { slots_ahead, amount }) }
+  }
+
+  warnings
 }
 
 // Tries each raise by running the whole plan again.
