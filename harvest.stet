@@ -35,6 +35,7 @@ pub type Learning = forecasting.Learning
 pub type Forecaster = forecasting.Forecaster
 
 pub type Horizon = planner.Horizon
+pub type CycleMismatch = planner.CycleMismatch
 pub type Planner = planner.Planner
 
 // Plans once, from a forecast of your own: a slot for each of `incomes`, starting with `stored`.

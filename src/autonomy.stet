@@ -71,6 +71,11 @@ pub fn Autonomy.new(device: Device, stretches: [Stretch], lean_incomes: [Amount]
   Autonomy { device, stretches, lean_incomes, cushions }
 }
 
+// Every level has a stretch of 0.
+internal fn Autonomy.without_stretches(take device: Device) -> Autonomy {
+  Autonomy { device, stretches: [], lean_incomes: [0], cushions: Cushions.new() }
+}
+
 // The least that the store can hold, as a slot at `place` in the lean incomes starts, for `level`
 // to run through its whole stretch. The list repeats, so any slot of a planner's cycle is a place.
 pub fn Autonomy.cushion(self, level: Size, place: Size) -> Amount { @cushions.amount(level, place) }

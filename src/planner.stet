@@ -2,11 +2,11 @@
 
 part proofs/planner
 
-import ./cushions { Cushions }
+import ./autonomy { Autonomy }
 import ./devices { Device, OverCapacity, check_fits }
 import ./forecasting { Count, Forecaster }
 import ./planning { CarryOver }
-import ./plans { Plan }
+import ./plans { Plan, Prediction }
 import ./storage { Amount, Flow }
 
 // Where each plan ends, and what it leaves for the time after.
@@ -19,8 +19,19 @@ pub data Horizon {
   carry_over: CarryOver? = none,
 }
 
+// The lean incomes don't repeat a whole number of times in a cycle, so they would drift against it.
+pub data CycleMismatch { lean_slots: Size, slots_per_cycle: Count }
+
+CycleMismatch is Shown {
+  fn text(self) -> Text {
+    "a list of {@lean_slots} lean incomes doesn't divide a cycle of "
+      + "{@slots_per_cycle.with_noun("slot", "slots")}"
+  }
+}
+
 pub type Planner {
   pub readonly device: Device,
+  pub readonly autonomy: Autonomy,
   pub readonly forecaster: Forecaster,
   pub readonly cycles_ahead: Count,
   pub readonly carry_over: CarryOver,
@@ -28,13 +39,18 @@ pub type Planner {
   pub readonly plan: Plan,
 }
   claim @stored <= @device.store.capacity and @carry_over.amount <= @device.store.capacity
+  claim @autonomy.device == @device
+  claim @forecaster.slots_per_cycle() % @autonomy.lean_incomes.size == 0
   claim @plan.slots.size > 0
   // The plan is never stale, so the rules that are proved of planning.plan always hold of it.
-  claim @plan == planning.plan(@device, @stored, outlook(@forecaster, @cycles_ahead), @carry_over)
+  claim @plan == plan_ahead(@autonomy, @forecaster, @cycles_ahead, @stored, @carry_over)
   // The settings never change. A carry-over that followed the store would let a fuller store lower
   // the weakest slot.
   claim every method {
-    @device == old @device and @cycles_ahead == old @cycles_ahead and @carry_over == old @carry_over
+    @device == old @device
+      and @autonomy == old @autonomy
+      and @cycles_ahead == old @cycles_ahead
+      and @carry_over == old @carry_over
   }
 
 // The forecaster may be new, or may already have learned from past income.
@@ -47,31 +63,67 @@ pub fn Planner.new(
   claim fails == (max(stored, horizon.carry_over?.amount else 0) > (old device).store.capacity)
   claim if succeeds {
     result.device == old device
-      and identical(result.forecaster, old forecaster)
-      and result.stored == stored
-      and result.cycles_ahead == horizon.cycles_ahead
+      and result.autonomy.stretches.is_empty()
+      and result.starts_as_given(old forecaster, stored, horizon)
   }
 
+  Planner.start(Autonomy.without_stretches(device), forecaster, stored, horizon)
+}
+
+// A planner whose plans leave the cushions. The lean incomes start at slot 0 of the cycle.
+pub fn Planner.with_autonomy(
+  take autonomy: Autonomy,
+  take forecaster: Forecaster,
+  stored: Amount,
+  horizon: Horizon = Horizon {},
+) -> Planner fails OverCapacity | CycleMismatch {
+  claim fails
+    == ((old forecaster).slots_per_cycle() % (old autonomy).lean_incomes.size != 0
+      or max(stored, horizon.carry_over?.amount else 0) > (old autonomy).device.store.capacity)
   claim if succeeds {
-    if horizon.carry_over is some(given) {
-      result.carry_over == given
-    } else {
-      // Halfway leaves as much room above it as supply below, to within a unit.
-      room = result.device.store.capacity - result.carry_over.amount
-      supply = result.carry_over.amount - result.device.store.reserve
-      0 <= room - supply <= 1 and result.carry_over.spend_up_to_level == 1
-    }
+    result.autonomy == old autonomy and result.starts_as_given(old forecaster, stored, horizon)
   }
 
-  store = device.store
+  lean_slots = autonomy.lean_incomes.size
+  slots_per_cycle = forecaster.slots_per_cycle()
+  if slots_per_cycle % lean_slots != 0 { fail CycleMismatch { lean_slots, slots_per_cycle } }
+  Planner.start(autonomy, forecaster, stored, horizon)
+}
+
+fn Planner.start(
+  take autonomy: Autonomy,
+  take forecaster: Forecaster,
+  stored: Amount,
+  horizon: Horizon,
+) -> Planner fails OverCapacity {
+  proved require forecaster.slots_per_cycle() % autonomy.lean_incomes.size == 0
+
+  store = autonomy.device.store
   cycles_ahead = horizon.cycles_ahead
   carry_over = horizon.carry_over
     else CarryOver { amount: (store.reserve + store.capacity) / 2, spend_up_to_level: 1 }
   check_fits(store, stored)
   check_fits(store, carry_over.amount)
 
-  plan = planning.plan(device, stored, outlook(forecaster, cycles_ahead), carry_over)
-  Planner { device, forecaster, cycles_ahead, carry_over, stored, plan }
+  plan = plan_ahead(autonomy, forecaster, cycles_ahead, stored, carry_over)
+  Planner { device: autonomy.device, autonomy, forecaster, cycles_ahead, carry_over, stored, plan }
+}
+
+spec fn Planner.starts_as_given(
+  self,
+  forecaster: Forecaster,
+  stored: Amount,
+  horizon: Horizon,
+) -> Bool {
+  // Halfway leaves as much room above it as supply below, to within a unit.
+  room = @device.store.capacity - @carry_over.amount
+  supply = @carry_over.amount - @device.store.reserve
+  is_default = 0 <= room - supply <= 1 and @carry_over.spend_up_to_level == 1
+
+  identical(@forecaster, forecaster)
+    and @stored == stored
+    and @cycles_ahead == horizon.cycles_ahead
+    and if horizon.carry_over is some(given) { @carry_over == given } else { is_default }
 }
 
 // The level to run in the coming slot.
@@ -96,6 +148,11 @@ pub fn Planner.level(self) -> Size {
   @plan.slots[0].level
 }
 
+// The slots of the plan that will end short of a level's cushion, and by how much, soonest first.
+pub fn Planner.warnings(self, level: Size) -> List<Prediction> {
+  @autonomy.warnings(@plan, level, start: @forecaster.slot)
+}
+
 // Ends a slot with what really came in and was used, which needn't be what was planned, and plans
 // again. Returns the slot's accounts, in which any use that the store can't explain is a shortage.
 pub fn Planner.report(edit self, income: Amount, used: Amount) -> ignorable Flow {
@@ -107,7 +164,7 @@ pub fn Planner.report(edit self, income: Amount, used: Amount) -> ignorable Flow
   flow = @device.store.flow(@stored, income, used)
   @forecaster.record(income)
   @stored = flow.after
-  @plan = planning.plan(@device, @stored, outlook(@forecaster, @cycles_ahead), @carry_over)
+  @plan = plan_ahead(@autonomy, @forecaster, @cycles_ahead, @stored, @carry_over)
   flow
 }
 
@@ -136,7 +193,20 @@ pub fn Planner.resume(edit self, missed_slots: Size, stored: Amount) fails OverC
   check_fits(@device.store, stored)
   @forecaster.skip(missed_slots)
   @stored = stored
-  @plan = planning.plan(@device, stored, outlook(@forecaster, @cycles_ahead), @carry_over)
+  @plan = plan_ahead(@autonomy, @forecaster, @cycles_ahead, stored, @carry_over)
+}
+
+fn plan_ahead(
+  autonomy: Autonomy,
+  forecaster: Forecaster,
+  cycles_ahead: Count,
+  stored: Amount,
+  carry_over: CarryOver,
+) -> Plan {
+  require max(stored, carry_over.amount) <= autonomy.device.store.capacity
+
+  incomes = outlook(forecaster, cycles_ahead)
+  planning.plan(autonomy.device, stored, incomes, carry_over, autonomy.cushions, forecaster.slot)
 }
 
 // The incomes to plan for. They always stop at the end of a cycle, since a carry-over that was due

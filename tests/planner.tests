@@ -1,7 +1,7 @@
 import bytes
 import harvest {
-  Amount, CarryOver, Device, Forecaster, Horizon, Learning, Losses, OverCapacity, Planner,
-  Prediction, Store,
+  Amount, Autonomy, CarryOver, CycleMismatch, Device, Forecaster, Horizon, Learning, Losses,
+  OverCapacity, Plan, Planner, Prediction, Store,
 }
 
 const day: List<Amount> = [0, 20, 20, 0]
@@ -177,4 +177,65 @@ test "more than the store holds is refused, and changes nothing" {
   var planner = trained(210)
   expect planner.resume(1, 211) fails OverCapacity { amount: 211, capacity: 210 }
   expect planner.stored == 210 and planner.forecaster.slot == 0
+}
+
+// Level 1 must outlast five slots.
+fn cushioned(lean_incomes: [Amount], stored: Amount) -> Planner {
+  device = Device.new(Store { capacity: 100, reserve: 10 }, [1, 5, 9])
+  var forecaster = Forecaster.new(4)
+  for income in [0, 0, 20, 20] { forecaster.record(income) }
+
+  horizon = Horizon { cycles_ahead: 1, carry_over: CarryOver {} }
+  Planner.with_autonomy(Autonomy.new(device, [0, 5], lean_incomes), forecaster, stored, horizon)
+}
+
+test "a planner's lean incomes keep their place in the cycle" {
+  var planner = cushioned([0, 0, 8, 8], 30)
+  expect List.filled_by(4, place => planner.autonomy.cushion(1, place)) == [20, 19, 14, 17]
+  expect planner.plan.levels() == [1, 2, 2, 2, 2, 2, 2, 2]
+
+  planner.resume(missed_slots: 1, stored: 23)
+  expect planner.level() == 2
+  planner.set_stored(22)
+  expect planner.level() == 1 and planner.warnings(level: 1) == []
+  planner.set_stored(16)
+  expect planner.warnings(level: 1) == [Prediction { slots_ahead: 0, amount: 3 }]
+}
+
+test "lean incomes that don't divide the cycle are refused" {
+  expect cushioned([0, 0, 8], 30) fails CycleMismatch { lean_slots: 3, slots_per_cycle: 4 }
+  expect cushioned(List.filled(8, Amount(0)), 30) fails CycleMismatch { lean_slots: 8, .. }
+  expect cushioned([0, 8], 101) fails OverCapacity { amount: 101, capacity: 100 }
+  expect "{CycleMismatch { lean_slots: 3, slots_per_cycle: 4 }}"
+    == "a list of 3 lean incomes doesn't divide a cycle of 4 slots"
+}
+
+const clear_day: List<Amount> = [
+  0, 0, 0, 0, 0, 0, 20, 90, 180, 260, 320, 350, 350, 320, 260, 180, 90, 20, 0, 0, 0, 0, 0, 0,
+]
+
+test "ten days of autonomy keep the demo's sensor working through ten dark days" {
+  losses = Losses { charging_ppm: 100_000, leak_ppm: 200 }
+  device = Device.new(Store { capacity: 6000, reserve: 300, losses }, [2, 22, 42, 62, 82, 122])
+  dark_day: List<Amount> = clear_day.map(income => income * 5 / 100)
+  autonomy = Autonomy.new(device, [0, 240], dark_day)
+  for hour in 0..24 { expect autonomy.cushion(1, hour) == 4620 }
+
+  var (planner, idle_hours) = each(
+    (Planner.with_autonomy(autonomy, Forecaster.new(24), 1500), 0),
+    (Planner.new(device, Forecaster.new(24), 1500), 107),
+  )
+  levels = follow(edit planner, clear_day, days: 20) + follow(edit planner, dark_day, days: 10)
+  expect levels.count(level => level == 0) == idle_hours
+}
+
+// This would stop compiling if these calls gained a failure, or a Plan or a Horizon a field.
+test "a program that gives no stretches builds as it did" {
+  Horizon { cycles_ahead, carry_over } = Horizon {}
+  Plan { slots } = trained(110, Horizon { cycles_ahead, carry_over }).plan
+  expect slots.size == 28
+
+  device = sensor()
+  expect (Planner.new(device, Forecaster.new(4), 211).stored catch e { e.capacity }) == 210
+  expect (harvest.plan(device, 211, [0]).slots.size catch e { e.capacity }) == 210
 }

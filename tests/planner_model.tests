@@ -5,11 +5,13 @@ import bytes
 import harvest { Amount, CarryOver, Count, Device, Forecaster, Horizon, OverCapacity, Planner }
 import random
 import ./history { History, random_amount, random_forecaster, random_gap }
+import ./lean_model { Lean, add_random_lean }
 import ./model { World, outcome_of, random_world }
 
 type Run {
   planner: Planner,
   horizon: Horizon,
+  lean: Lean?,
   // The rest is what the planner should have, and is never read from it.
   cycles_ahead: Int,
   world: World,
@@ -17,7 +19,7 @@ type Run {
 }
 
 // A third of the runs have the default horizon, as README.md states it.
-fn random_run(edit rng: random.Rng, scale: Int) -> Run {
+fn random_run(edit rng: random.Rng, scale: Int, has_stretches: Bool) -> Run {
   var world = random_world(edit rng, scale, max_slots: 6)
   var (forecaster, history) = random_forecaster(edit rng, max_cycle: 5)
   for past_income in world.incomes[1..] {
@@ -34,8 +36,22 @@ fn random_run(edit rng: random.Rng, scale: Int) -> Run {
     world.carry_over = CarryOver { amount: halfway, spend_up_to_level: 1 }
   }
 
-  planner = Planner.new(Device.new(world.store, world.costs), forecaster, world.stored, horizon)
-  Run { planner, horizon, cycles_ahead, world, history }
+  var lean: Lean? = none
+  if has_stretches {
+    sizes = List.filled_by(history.cycle, i => i + 1).filter(size => history.cycle % size == 0)
+    lean = add_random_lean(edit rng, edit world, scale, places: sizes[rng.below(sizes.size)])
+  }
+
+  planner = new_planner(world, lean, forecaster, horizon)
+  Run { planner, horizon, lean, cycles_ahead, world, history }
+}
+
+fn new_planner(world: World, lean: Lean?, forecaster: Forecaster, horizon: Horizon) -> Planner {
+  if lean is some(given) {
+    Planner.with_autonomy(given.real_autonomy(world), forecaster, world.stored, horizon)
+  } else {
+    Planner.new(Device.new(world.store, world.costs), forecaster, world.stored, horizon)
+  }
 }
 
 fn Run.report(edit self, income: Amount, used: Amount) {
@@ -68,8 +84,7 @@ fn Run.overfill(edit self, missed_slots: Size) {
 fn Run.restart(edit self) {
   saved = bytes.encode(@planner.forecaster)
   forecaster = bytes.try_decode<Forecaster>(saved) else panic("it was just saved")
-  @planner =
-    Planner.new(Device.new(@world.store, @world.costs), forecaster, @world.stored, @horizon)
+  @planner = new_planner(@world, @lean, forecaster, @horizon)
 }
 
 fn Run.expect_agreement(self) {
@@ -83,10 +98,13 @@ fn Run.expect_agreement(self) {
   expect @history.now + incomes.size == (last_cycle + 1) * @history.cycle
   @history.expect_forecast(incomes)
 
-  world = World { ..@world, incomes }
+  world = World { ..@world, incomes, start: @history.now }
   levels = world.slow_levels()
   expect @planner.plan.levels() == levels and @planner.level() == levels[0]
   expect slots.map(slot => outcome_of(slot.flow)) == world.outcomes(levels)
+  for level in 0..world.cushions.size {
+    expect @planner.warnings(level) == world.warnings(levels, level)
+  }
 }
 
 test "a planner agrees with the models through reports, readings, resumes and restarts" (
@@ -94,7 +112,7 @@ test "a planner agrees with the models through reports, readings, resumes and re
 ) {
   var rng = random.new(seed)
   scale = [12, 60, 1_000_000_000_000][rng.below(3)]
-  var run = random_run(edit rng, scale)
+  var run = random_run(edit rng, scale, has_stretches: each(false, true))
   run.expect_agreement()
   for _ in 0..25 {
     income = random_amount(edit rng, scale)

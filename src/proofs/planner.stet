@@ -22,6 +22,7 @@ proof fn the_coming_slot_is_affordable(planner: Planner) {
 spec fn differ_only_in_store(emptier: Planner, fuller: Planner) -> Bool {
   emptier.stored <= fuller.stored
     and emptier.device == fuller.device
+    and emptier.autonomy == fuller.autonomy
     and identical(emptier.forecaster, fuller.forecaster)
     and emptier.cycles_ahead == fuller.cycles_ahead
     and emptier.carry_over == fuller.carry_over
@@ -40,8 +41,8 @@ pub proof fn the_fuller_planner_is_never_weaker(emptier: Planner, fuller: Planne
     fuller.stored,
     outlook(fuller.forecaster, fuller.cycles_ahead),
     fuller.carry_over,
-    Cushions.new(),
-    0,
+    fuller.autonomy.cushions,
+    fuller.forecaster.slot,
   )
 }
 
@@ -56,6 +57,21 @@ pub proof fn a_fuller_start_changes_nothing_else(
 
   claim if Planner.new(device, forecaster, less, horizon) returns emptier
       and Planner.new(device, forecaster, more, horizon) returns fuller {
+    differ_only_in_store(emptier, fuller)
+  }
+}
+
+pub proof fn a_fuller_start_with_autonomy_changes_nothing_else(
+  autonomy: Autonomy,
+  forecaster: Forecaster,
+  less: Amount,
+  more: Amount,
+  horizon: Horizon,
+) {
+  require less <= more
+
+  claim if Planner.with_autonomy(autonomy, forecaster, less, horizon) returns emptier
+      and Planner.with_autonomy(autonomy, forecaster, more, horizon) returns fuller {
     differ_only_in_store(emptier, fuller)
   }
 }
