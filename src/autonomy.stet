@@ -55,7 +55,7 @@ pub fn Autonomy.new(device: Device, stretches: [Stretch], lean_incomes: [Amount]
       if level == 0 {
         0
       } else {
-        max(device.store.reserve, cushions.largest_below(level, place))
+        max(device.store.reserve, cushions.look_up_below(level, place))
       }
     })
 
@@ -78,7 +78,9 @@ internal fn Autonomy.without_stretches(take device: Device) -> Autonomy {
 
 // The least that the store can hold, as a slot at `place` in the lean incomes starts, for `level`
 // to run through its whole stretch. The list repeats, so any slot of a planner's cycle is a place.
-pub fn Autonomy.cushion(self, level: Size, place: Size) -> Amount { @cushions.amount(level, place) }
+pub fn Autonomy.cushion(self, level: Size, place: Size) -> Amount {
+  @cushions.look_up(level, place)
+}
 
 // Plans once as `harvest.plan` does, and leaves the cushions. The first slot is at place 0.
 pub fn Autonomy.plan(

@@ -20,35 +20,44 @@ pub fn Cushions.add_level(edit self, take row: List<Amount>) {
 }
 
 // A place past the end of the list counts on from its start.
-pub fn Cushions.amount(self, level: Int, place: Int) -> Amount {
+pub fn Cushions.look_up(self, level: Int, place: Int) -> Amount {
   require level >= 0, place >= 0
+
+  claim result == @amount(level, place)
 
   if level < @rows.size { @rows[level][place % @places] } else { 0 }
 }
 
 // The largest cushion of the levels below `level`.
-pub fn Cushions.largest_below(self, level: Int, place: Int) -> Amount {
+pub fn Cushions.look_up_below(self, level: Int, place: Int) -> Amount {
   require level >= 0, place >= 0
 
-  claim result == @largest_of_lower(level, place)
+  claim result == @largest_below(level, place)
 
   var largest: Amount = 0
   for lower in 0..min(level, @rows.size) {
-    invariant largest == @largest_of_lower(lower, place)
+    invariant largest == @largest_below(lower, place)
 
-    largest = max(largest, @amount(lower, place))
+    largest = max(largest, @look_up(lower, place))
   }
 
   largest
 }
 
-pub spec fn Cushions.largest_of_lower(self, level: Int, place: Int) -> Amount {
-  require place >= 0
+// Claims are written in these terms.
+
+pub spec fn Cushions.amount(self, level: Int, place: Int) -> Amount {
+  if 0 <= level < @rows.size and place >= 0 { @rows[level][place % @places] } else { 0 }
+}
+
+pub spec fn Cushions.largest_below(self, level: Int, place: Int) -> Amount {
+  claim every lower in 0..level { result >= @amount(lower, place) }
+  claim result == 0 or any lower in 0..level { result == @amount(lower, place) }
 
   if level <= 0 {
     0
   } else {
-    max(@largest_of_lower(level - 1, place), @amount(level - 1, place))
+    max(@largest_below(level - 1, place), @amount(level - 1, place))
   }
 }
 

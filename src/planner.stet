@@ -43,7 +43,14 @@ pub type Planner {
   claim @forecaster.slots_per_cycle() % @autonomy.lean_incomes.size == 0
   claim @plan.slots.size > 0
   // The plan is never stale, so the rules that are proved of planning.plan always hold of it.
-  claim @plan == plan_ahead(@autonomy, @forecaster, @cycles_ahead, @stored, @carry_over)
+  claim @plan == planning.plan(
+    @device,
+    @stored,
+    outlook(@forecaster, @cycles_ahead),
+    @carry_over,
+    @autonomy.cushions,
+    @forecaster.slot,
+  )
   // The settings never change. A carry-over that followed the store would let a fuller store lower
   // the weakest slot.
   claim every method {

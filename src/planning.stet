@@ -127,7 +127,7 @@ fn Problem.work_early(self, idle: [Slot]) -> List<Slot> {
 
     // A carry-over that level 1 mayn't spend isn't borrowed here, since paying it back would be put
     // off in the same way.
-    floor = max(@floor(at, 1), @must_carry_over(1))
+    floor = max(@find_floor(at, 1), @must_carry_over(1))
     can_work = store.balance(stored, income, @device.costs[1]) >= max(floor, must_leave[at])
     level: Size = if can_work { 1 } else { 0 }
     flow = store.flow(stored, income, @device.costs[level])
@@ -165,7 +165,7 @@ fn Problem.raise_to(self, level: Size, slots: [Slot]) -> List<Slot> {
     }
 
     flow = slot.flow
-    floor = @floor(at, level)
+    floor = @find_floor(at, level)
     needed_to_rise = store.least_before(flow.income, @device.costs[level], max(floor, needed_later))
     if needed_to_rise is some(least) and least <= flow.before {
       levels[at] = level
@@ -183,26 +183,19 @@ fn Problem.raise_to(self, level: Size, slots: [Slot]) -> List<Slot> {
 }
 
 // The least that a slot which keeps its level can start with, if earlier ones rise to `level`.
-fn Problem.needed_to_stay(self, at: Int, slot: Slot, level: Int, needed_later: Amount) -> Amount {
+fn Problem.needed_to_stay(self, at: Size, slot: Slot, level: Size, needed_later: Amount) -> Amount {
   // A slot that already ends below its floor mustn't be made any worse.
   flow = slot.flow
-  goal = max(min(@floor(at, level), flow.after), needed_later) - flow.shortage
+  goal = max(min(@find_floor(at, level), flow.after), needed_later) - flow.shortage
   @device.store.least_before(flow.income, @device.costs[slot.level], goal)
     else panic("a slot that isn't raised already meets its goal")
 }
 
 // What activity at `level`, in this slot or an earlier one, has to leave at the end of this slot.
-fn Problem.floor(self, at: Size, level: Size) -> Amount {
-  // Other claims are stated with this, so a floor that was too high would excuse an idle plan.
-  spec always = max(@device.store.reserve, @cushions.largest_of_lower(level, @start + at + 1))
+fn Problem.find_floor(self, at: Size, level: Size) -> Amount {
+  claim result == @floor(at, level)
 
-  claim if at != @incomes.size - 1 or level <= @carry_over.spend_up_to_level {
-    result == always
-  } else {
-    result == max(always, @carry_over.amount)
-  }
-
-  cushion = @cushions.largest_below(level, @start + at + 1)
+  cushion = @cushions.look_up_below(level, @start + at + 1)
   carry_over = if at == @incomes.size - 1 { @must_carry_over(level) } else { 0 }
   max(@device.store.reserve, max(cushion, carry_over))
 }
@@ -233,6 +226,14 @@ fn Problem.run(self, levels: [Size]) -> List<Slot> {
 }
 
 // The claims above are written in these terms.
+
+// The largest of the reserve, the lower levels' cushions and, at the end of the plan, a carry-over
+// that the level mayn't spend. A floor that was too high would excuse an idle plan.
+spec fn Problem.floor(self, at: Int, level: Int) -> Amount {
+  always = max(@device.store.reserve, @cushions.largest_below(level, @start + at + 1))
+  is_saving = at == @incomes.size - 1 and level > @carry_over.spend_up_to_level
+  if is_saving { max(always, @carry_over.amount) } else { always }
+}
 
 // There's a slot for each income, which starts where the last one ended and has sound accounts.
 spec fn Problem.adds_up(self, slots: [Slot]) -> Bool {
@@ -295,7 +296,7 @@ spec fn Problem.is_safe_raise_at(self, slot: Slot, raised: Slot, at: Int, level:
 spec fn Problem.can_work_now(self) -> Bool {
   @device.costs.size > 1
     and @incomes.size > 0
-    and @eager_balance(0) >= @must_carry_over(1)
+    and (@carry_over.spend_up_to_level >= 1 or @eager_balance(0) >= @carry_over.amount)
     and every at in 0..@incomes.size { @eager_balance(at) >= @floor(at, 1) }
 }
 

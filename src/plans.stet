@@ -45,7 +45,7 @@ pub fn Plan.shortages(self) -> List<Prediction> {
 
 // The slots that will end short of a level's cushion, soonest first, if the first is at `start`.
 internal fn Plan.warnings(self, cushions: Cushions, level: Size, start: Size) -> List<Prediction> {
-  @predictions((at, flow) => max(cushions.amount(level, start + at + 1) - flow.after, 0))
+  @predictions((at, flow) => max(cushions.look_up(level, start + at + 1) - flow.after, 0))
 }
 
 fn Plan.predictions(self, amount_of: fn(Size, Flow) -> Amount) -> List<Prediction> {
