@@ -53,6 +53,7 @@ fn Problem.solve(self) -> List<Slot> {
   claim @spares_reserve(result)
   claim @optional_slots_leave_floors(result)
   claim @spares_carry_over(result)
+  claim @spares_cushions(result)
 
   // The weakest slot is at the highest level that could be kept up throughout.
   claim every level in 1..@device.costs.size { all_reach(result, level) == @can_keep_up(level) }
@@ -60,15 +61,18 @@ fn Problem.solve(self) -> List<Slot> {
 
   idle = @run(List.filled(@incomes.size, Size(0)))
   proof lower_levels_leave_more(self, idle, 0, idle.size)
-  proof capped_run_has_capped_accounts(self, idle, idle, idle.size)
+  proof capped_run_has_capped_accounts(self, idle, idle, @carry_over.spend_up_to_level, idle.size)
+  proof idling_spares_cushions(self, idle)
   if @device.costs.size == 1 { return idle }
 
   var slots = @work_early(idle)
   proof raising_spares_carry_over(self, idle, slots, 1)
+  proof raising_spares_cushions(self, idle, slots, 1)
   for level in 1..@device.costs.size {
     // Each round leaves a plan that's safe to run.
     invariant @adds_up(slots) and @spares_reserve(slots)
     invariant @optional_slots_leave_floors(slots) and @spares_carry_over(slots)
+    invariant @spares_cushions(slots)
     invariant every lower in 1..level {
       if @can_keep_up(lower) { all_reach(slots, lower) }
     }
@@ -76,6 +80,7 @@ fn Problem.solve(self) -> List<Slot> {
     spec previous = slots
     slots = @raise_to(level, slots)
     proof raising_spares_carry_over(self, previous, slots, level)
+    proof raising_spares_cushions(self, previous, slots, level)
   }
 
   prove every level in 1..@device.costs.size {
@@ -277,7 +282,27 @@ spec fn Problem.spares_carry_over(self, slots: [Slot]) -> Bool {
 
   last = slots.size - 1
   slots.is_empty()
-    or slots[last].flow.net() >= min(@carry_over.amount, @capped_balance(slots, last))
+    or slots[last].flow.net()
+      >= min(@carry_over.amount, @capped_balance(slots, @carry_over.spend_up_to_level, last))
+}
+
+spec fn Problem.spares_cushions(self, slots: [Slot]) -> Bool {
+  opaque
+
+  require @adds_up(slots)
+
+  every level in 0..@device.costs.size { @spares_cushion(slots, level) }
+}
+
+// Each slot leaves the level's cushion, or else would have ended no better with every slot capped
+// at that level.
+spec fn Problem.spares_cushion(self, slots: [Slot], level: Int) -> Bool {
+  require @adds_up(slots), level >= 0
+
+  every at, slot in slots {
+    slot.flow.net()
+      >= min(@cushions.amount(level, @start + at + 1), @capped_balance(slots, level, at))
+  }
 }
 
 // Each slot has risen to `level` and leaves its floor, or has stayed and is no further below that.
@@ -353,27 +378,29 @@ spec fn Problem.steady_balance(self, level: Int, at: Int) -> Int {
   @device.store.balance(@steady_store(level, at), @incomes[at], @device.costs[level])
 }
 
-// What's in the store as a slot starts, if no slot goes above the levels that may spend the
-// carry-over.
-spec fn Problem.capped_store(self, slots: [Slot], at: Int) -> Amount {
-  require @adds_up(slots), 0 <= at <= slots.size
+// What's in the store as a slot starts, if no slot goes above the level `cap`.
+spec fn Problem.capped_store(self, slots: [Slot], cap: Int, at: Int) -> Amount {
+  require @adds_up(slots), cap >= 0, 0 <= at <= slots.size
 
   claim result <= @device.store.capacity
 
   if at == 0 { return @stored }
   store = @device.store
-  store.balance(@capped_store(slots, at - 1), @incomes[at - 1], @capped_cost(slots[at - 1]))
-    .clamp(0, store.capacity)
+  store.balance(
+    @capped_store(slots, cap, at - 1),
+    @incomes[at - 1],
+    @capped_cost(slots[at - 1], cap),
+  ).clamp(0, store.capacity)
 }
 
-spec fn Problem.capped_balance(self, slots: [Slot], at: Int) -> Int {
-  require @adds_up(slots), 0 <= at < slots.size
+spec fn Problem.capped_balance(self, slots: [Slot], cap: Int, at: Int) -> Int {
+  require @adds_up(slots), cap >= 0, 0 <= at < slots.size
 
-  @device.store.balance(@capped_store(slots, at), @incomes[at], @capped_cost(slots[at]))
+  @device.store.balance(@capped_store(slots, cap, at), @incomes[at], @capped_cost(slots[at], cap))
 }
 
-spec fn Problem.capped_cost(self, slot: Slot) -> Amount {
-  require slot.level < @device.costs.size
+spec fn Problem.capped_cost(self, slot: Slot, cap: Int) -> Amount {
+  require slot.level < @device.costs.size, cap >= 0
 
-  @device.costs[min(slot.level, @carry_over.spend_up_to_level)]
+  @device.costs[min(slot.level, cap)]
 }

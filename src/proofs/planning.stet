@@ -110,10 +110,41 @@ proof fn raising_spares_carry_over(problem: Problem, slots: [Slot], raised: [Slo
 
   claim problem.spares_carry_over(raised)
 
-  if level <= problem.carry_over.spend_up_to_level {
-    capped_run_has_capped_accounts(problem, raised, raised, raised.size)
+  cap = problem.carry_over.spend_up_to_level
+  if level <= cap {
+    capped_run_has_capped_accounts(problem, raised, raised, cap, raised.size)
   } else {
-    raised_slots_leave_less_when_capped(problem, slots, raised, slots.size)
+    raised_slots_leave_less_when_capped(problem, slots, raised, cap, slots.size)
+  }
+}
+
+// The same goes for each level's cushion, in every slot.
+proof fn raising_spares_cushions(problem: Problem, slots: [Slot], raised: [Slot], level: Int) {
+  require problem.adds_up(slots), problem.adds_up(raised), problem.spares_cushions(slots)
+  require every at, slot in slots { slot.level <= raised[at].level <= level }
+  require every at, slot in slots {
+    raised[at].flow.net() >= min(problem.floor(at, level), slot.flow.net())
+  }
+
+  claim problem.spares_cushions(raised)
+
+  prove every cap in 0..problem.device.costs.size { problem.spares_cushion(raised, cap) } by {
+    prove problem.spares_cushion(slots, cap)
+    if level <= cap {
+      capped_run_has_capped_accounts(problem, raised, raised, cap, raised.size)
+    } else {
+      raised_slots_leave_less_when_capped(problem, slots, raised, cap, slots.size)
+    }
+  }
+}
+
+proof fn idling_spares_cushions(problem: Problem, idle: [Slot]) {
+  require problem.adds_up(idle), every slot in idle { slot.level == 0 }
+
+  claim problem.spares_cushions(idle)
+
+  prove every cap in 0..problem.device.costs.size { problem.spares_cushion(idle, cap) } by {
+    capped_run_has_capped_accounts(problem, idle, idle, cap, idle.size)
   }
 }
 
@@ -122,20 +153,20 @@ proof fn capped_run_has_capped_accounts(
   problem: Problem,
   slots: [Slot],
   capped: [Slot],
+  cap: Size,
   count: Int,
 ) {
   require problem.adds_up(slots), problem.adds_up(capped), 0 <= count <= slots.size
-  require every at, slot in slots {
-    capped[at].level == min(slot.level, problem.carry_over.spend_up_to_level)
-  }
+  require every at, slot in slots { capped[at].level == min(slot.level, cap) }
 
-  claim problem.stored_before(capped, count) == problem.capped_store(slots, count)
+  claim problem.stored_before(capped, count) == problem.capped_store(slots, cap, count)
   claim every at in 0..count {
-    capped[at].flow.net() == min(problem.capped_balance(slots, at), problem.device.store.capacity)
+    capped[at].flow.net()
+      == min(problem.capped_balance(slots, cap, at), problem.device.store.capacity)
   }
 
   if count > 0 {
-    capped_run_has_capped_accounts(problem, slots, capped, count - 1)
+    capped_run_has_capped_accounts(problem, slots, capped, cap, count - 1)
   }
 }
 
@@ -143,26 +174,27 @@ proof fn raised_slots_leave_less_when_capped(
   problem: Problem,
   slots: [Slot],
   raised: [Slot],
+  cap: Size,
   count: Int,
 ) {
   require problem.adds_up(slots), problem.adds_up(raised), 0 <= count <= slots.size
   require every at, slot in slots { slot.level <= raised[at].level }
 
-  claim problem.capped_store(raised, count) <= problem.capped_store(slots, count)
+  claim problem.capped_store(raised, cap, count) <= problem.capped_store(slots, cap, count)
   claim every at in 0..count {
-    problem.capped_balance(raised, at) <= problem.capped_balance(slots, at)
+    problem.capped_balance(raised, cap, at) <= problem.capped_balance(slots, cap, at)
   }
 
   if count > 0 {
     last = count - 1
-    raised_slots_leave_less_when_capped(problem, slots, raised, last)
+    raised_slots_leave_less_when_capped(problem, slots, raised, cap, last)
     more_stored_and_less_used_leave_more(
       problem.device.store,
       problem.incomes[last],
-      problem.capped_store(raised, last),
-      problem.capped_store(slots, last),
-      problem.capped_cost(raised[last]),
-      problem.capped_cost(slots[last]),
+      problem.capped_store(raised, cap, last),
+      problem.capped_store(slots, cap, last),
+      problem.capped_cost(raised[last], cap),
+      problem.capped_cost(slots[last], cap),
     )
   }
 }

@@ -206,7 +206,61 @@ pub proof fn higher_levels_spare_the_carry_over(
   problem = Problem { device, stored, incomes, carry_over, cushions, start }
   if plan(device, stored, incomes, carry_over, cushions, start) returns planned
       and (every at, slot in planned.slots { capped[at].level == min(slot.level, cap) }) {
-    capped_run_has_capped_accounts(problem, planned.slots, capped, incomes.size)
+    capped_run_has_capped_accounts(problem, planned.slots, capped, cap, incomes.size)
+  }
+}
+
+// Each slot leaves the cushion of every level below its own.
+pub proof fn a_slot_leaves_the_cushions_below_its_level(
+  device: Device,
+  stored: Amount,
+  incomes: [Amount],
+  carry_over: CarryOver,
+  cushions: Cushions,
+  start: Size,
+) {
+  require stored <= device.store.capacity, carry_over.amount <= device.store.capacity
+  require cushions.fit_in(device.store)
+
+  claim if plan(device, stored, incomes, carry_over, cushions, start) returns planned {
+    every at, slot in planned.slots {
+      every lower in 0..slot.level { slot.flow.after >= cushions.amount(lower, start + at + 1) }
+    }
+  }
+}
+
+// `capped` is the same plan, with each slot held to `level`. Where the plan ends a slot short of
+// that level's cushion, the higher levels had no part in that, in any slot.
+pub proof fn higher_levels_spare_a_cushion(
+  device: Device,
+  stored: Amount,
+  incomes: [Amount],
+  carry_over: CarryOver,
+  cushions: Cushions,
+  start: Size,
+  level: Size,
+  capped: [Slot],
+) {
+  require stored <= device.store.capacity, carry_over.amount <= device.store.capacity
+  require cushions.fit_in(device.store)
+  require level < device.costs.size, is_a_run(device, stored, incomes, capped)
+
+  claim if plan(device, stored, incomes, carry_over, cushions, start) returns planned
+      and (every at, slot in planned.slots { capped[at].level == min(slot.level, level) }) {
+    every at, slot in planned.slots {
+      if slot.flow.after < cushions.amount(level, start + at + 1) {
+        slot.level <= level
+          and slot.flow.after >= capped[at].flow.after
+          and slot.flow.shortage <= capped[at].flow.shortage
+      }
+    }
+  }
+
+  problem = Problem { device, stored, incomes, carry_over, cushions, start }
+  if plan(device, stored, incomes, carry_over, cushions, start) returns planned
+      and (every at, slot in planned.slots { capped[at].level == min(slot.level, level) }) {
+    prove problem.spares_cushion(planned.slots, level)
+    capped_run_has_capped_accounts(problem, planned.slots, capped, level, incomes.size)
   }
 }
 
