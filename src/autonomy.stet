@@ -2,11 +2,13 @@
 
 must only panic explicitly
 
+part proofs/autonomy
+
 import ./cushions { Cushions }
 import ./devices { Device, OverCapacity, check_fits }
 import ./planning { CarryOver }
 import ./plans { Plan, Prediction }
-import ./storage { Amount, Store }
+import ./storage { Amount }
 
 // How many lean slots a level must be able to outlast.
 pub type Stretch = Int where 0 <= it <= 1_000_000
@@ -19,6 +21,8 @@ pub type Autonomy {
   internal readonly cushions: Cushions,
 }
   claim @cushions.fit_in(@device.store)
+  claim @cushions.places == @lean_incomes.size and @cushions.rows.size == @stretches.size
+  claim are_least(@device, @stretches, @lean_incomes, @cushions)
 
 pub type AutonomyError =
   | no_lean_incomes
@@ -44,6 +48,28 @@ AutonomyError is Shown {
 // Levels left off the end have a stretch of 0.
 pub fn Autonomy.new(device: Device, stretches: [Stretch], lean_incomes: [Amount] = [0]) -> Autonomy
     fails AutonomyError {
+  claim if succeeds {
+    result.device == device
+      and result.stretches == stretches
+      and result.lean_incomes == lean_incomes
+  }
+
+  claim (fails :no_lean_incomes) == lean_incomes.is_empty()
+  claim if fails :too_many_stretches(given, levels) {
+    given == stretches.size > device.costs.size == levels
+  }
+
+  // The levels below the one that's refused all have their cushions.
+  claim if fails :stretch_too_long(level, longest) {
+    level < stretches.size <= device.costs.size
+      and longest < stretches[level]
+      and any cushions: Cushions {
+        cushions.rows.size == level
+          and are_least(device, stretches, lean_incomes, cushions)
+          and LeanSpell { device, lean_incomes, cushions, level }.is_longest(longest)
+      }
+  }
+
   if lean_incomes.is_empty() { fail :no_lean_incomes }
   if stretches.size > device.costs.size {
     fail :too_many_stretches(stretches: stretches.size, levels: device.costs.size)
@@ -51,21 +77,14 @@ pub fn Autonomy.new(device: Device, stretches: [Stretch], lean_incomes: [Amount]
 
   var cushions = Cushions.new(lean_incomes.size)
   for level, stretch in stretches {
-    floors: List<Amount> = List.filled_by(lean_incomes.size, place => {
-      if level == 0 {
-        0
-      } else {
-        max(device.store.reserve, cushions.look_up_below(level, place))
-      }
-    })
+    invariant cushions.rows.size == level and cushions.places == lean_incomes.size
+    invariant cushions.fit_in(device.store)
+    invariant are_least(device, stretches, lean_incomes, cushions)
 
-    spell = LeanSpell { store: device.store, cost: device.costs[level], lean_incomes, floors }
-    var needs = List.filled(lean_incomes.size, Amount(0))
-    for longest in 0..stretch {
-      needs = spell.needs_for_one_more(needs) else fail :stretch_too_long(level, longest)
-    }
-
-    cushions.add_level(needs)
+    spec lower = cushions
+    row = LeanSpell { device, lean_incomes, cushions, level }.needs(stretch)
+    cushions.add_level(row)
+    proof adding_a_level_keeps_cushions_least(device, stretches, lean_incomes, lower, cushions)
   }
 
   Autonomy { device, stretches, lean_incomes, cushions }
@@ -79,6 +98,13 @@ internal fn Autonomy.without_stretches(take device: Device) -> Autonomy {
 // The least that the store can hold, as a slot at `place` in the lean incomes starts, for `level`
 // to run through its whole stretch. The list repeats, so any slot of a planner's cycle is a place.
 pub fn Autonomy.cushion(self, level: Size, place: Size) -> Amount {
+  claim result == @cushions.amount(level, place) and result <= @device.store.capacity
+  claim every stored: Amount {
+    if level < @device.costs.size and stored <= @device.store.capacity {
+      @outlasts(level, place, stored) == (stored >= result)
+    }
+  }
+
   @cushions.look_up(level, place)
 }
 
@@ -105,21 +131,134 @@ pub fn Autonomy.warnings(self, planned: Plan, level: Size, start: Size) -> List<
   planned.warnings(@cushions, level, start)
 }
 
-// One level, run on the lean incomes. A slot must leave the floor of the place that follows it.
-type LeanSpell { store: Store, cost: Amount, lean_incomes: [Amount], floors: [Amount] }
-  where floors.size == lean_incomes.size
+// One level, run on the lean incomes above the lower levels' cushions.
+type LeanSpell { device: read Device, lean_incomes: [Amount], cushions: read Cushions, level: Size }
+  where level < device.costs.size and lean_incomes.size > 0
+
+// The least that outlasts the stretch from each place.
+fn LeanSpell.needs(self, stretch: Stretch) -> List<Amount> fails AutonomyError {
+  proved require @cushions.fit_in(@device.store)
+
+  claim if succeeds { @are_needs(result, stretch) }
+  claim if fails {
+    fails :stretch_too_long(level, longest)
+      and level == @level
+      and longest < stretch
+      and @is_longest(longest)
+  }
+
+  floors: List<Amount> = List.filled_by(@lean_incomes.size, place => {
+    reserve = if @level > 0 { @device.store.reserve } else { 0 }
+    max(reserve, @cushions.look_up_below(@level, place))
+  })
+
+  // Losses are rounded in every slot, so there's no exact formula for many slots at once.
+  var needs = List.filled(@lean_incomes.size, Amount(0))
+  for slots in 0..stretch {
+    invariant @are_needs(needs, slots)
+
+    needs = @needs_for_one_more(floors, needs, proof_only(slots))
+      else fail :stretch_too_long(@level, longest: slots)
+  }
+
+  needs
+}
 
 // Given the least that outlasts some number of slots from each place, returns the least that
-// outlasts one more, or none if a full store isn't enough at some place. Losses are rounded in
-// every slot, so there's no exact formula for many slots at once.
-fn LeanSpell.needs_for_one_more(self, needs: [Amount]) -> List<Amount>? {
-  require needs.size == @lean_incomes.size
+// outlasts one more, or none if a full store isn't enough at some place.
+fn LeanSpell.needs_for_one_more(
+  self,
+  floors: [Amount],
+  needs: [Amount],
+  slots: ProofOnly<Int>,
+) -> List<Amount>? {
+  proved require slots >= 0 and @are_needs(needs, slots)
+  proved require floors.size == needs.size
+    and every place, floor in floors { floor == @floor(place) and floor <= @device.store.capacity }
 
+  claim if result is some(longer) {
+    @are_needs(longer, slots + 1)
+  } else {
+    not @full_store_outlasts(slots + 1)
+  }
+
+  store = @device.store
+  cost = @device.costs[@level]
   var longer = List.filled(needs.size, Amount(0))
   for place, income in @lean_incomes {
+    invariant every done in 0..place { @is_need(done, longer[done], slots + 1) }
+
     next = if place + 1 < needs.size { place + 1 } else { 0 }
-    longer[place] = try @store.least_before(income, @cost, max(@floors[next], needs[next]))
+    proof one_more_slot(self, place, next, needs[next], slots)
+    longer[place] = try store.least_before(income, cost, max(floors[next], needs[next]))
   }
 
   longer
+}
+
+// The claims above are written in these terms.
+
+// The store can carry the level through its whole stretch, from `place` in the lean incomes.
+pub spec fn Autonomy.outlasts(self, level: Size, place: Int, stored: Amount) -> Bool {
+  require level < @device.costs.size, place >= 0, stored <= @device.store.capacity
+
+  spell = LeanSpell { device: @device, lean_incomes: @lean_incomes, cushions: @cushions, level }
+  spell.outlasts(place % @lean_incomes.size, stored, @stretches.get(level) else 0)
+}
+
+// From `stored`, the level runs through this many lean slots with no shortage. Above level 0, each
+// of them also leaves the reserve and the next place's lower cushions.
+spec fn LeanSpell.outlasts(self, place: Int, stored: Amount, slots: Int) -> Bool {
+  require 0 <= place < @lean_incomes.size, stored <= @device.store.capacity
+  decreases slots
+
+  if slots <= 0 { return true }
+  flow = @device.store.flow(stored, @lean_incomes[place], @device.costs[@level])
+  next = (place + 1) % @lean_incomes.size
+  flow.shortage == 0 and flow.after >= @floor(next) and @outlasts(next, flow.after, slots - 1)
+}
+
+spec fn LeanSpell.floor(self, place: Int) -> Amount {
+  if @level == 0 {
+    0
+  } else {
+    max(@device.store.reserve, @cushions.largest_below(@level, place))
+  }
+}
+
+// This much is enough, and so is anything more, but nothing less.
+spec fn LeanSpell.is_need(self, place: Int, need: Amount, slots: Int) -> Bool {
+  require 0 <= place < @lean_incomes.size
+
+  need <= @device.store.capacity and every stored: Amount {
+    if stored <= @device.store.capacity { @outlasts(place, stored, slots) == (stored >= need) }
+  }
+}
+
+spec fn LeanSpell.are_needs(self, needs: [Amount], slots: Int) -> Bool {
+  needs.size == @lean_incomes.size and every place, need in needs { @is_need(place, need, slots) }
+}
+
+spec fn LeanSpell.full_store_outlasts(self, slots: Int) -> Bool {
+  every place in 0..@lean_incomes.size { @outlasts(place, @device.store.capacity, slots) }
+}
+
+spec fn LeanSpell.is_longest(self, slots: Int) -> Bool {
+  @full_store_outlasts(slots) and not @full_store_outlasts(slots + 1)
+}
+
+// Each row of cushions holds the least that outlasts its level's stretch.
+spec fn are_least(
+  device: Device,
+  stretches: [Stretch],
+  lean_incomes: [Amount],
+  cushions: Cushions,
+) -> Bool {
+  opaque
+
+  cushions.rows.size <= stretches.size <= device.costs.size
+    and cushions.places == lean_incomes.size
+    and every level, row in cushions.rows {
+      LeanSpell { device, lean_incomes, cushions, level }.are_needs(row, stretches[level])
+    }
 }

@@ -1,0 +1,69 @@
+// The lemmas behind the claims of autonomy.
+
+part of autonomy
+
+// A stretch is outlasted exactly when its first slot leaves the floor, and enough for the rest.
+proof fn one_more_slot(spell: LeanSpell, place: Int, next: Int, need: Amount, slots: Int) {
+  spec store = spell.device.store
+
+  require 0 <= place < spell.lean_incomes.size, slots >= 0
+  require next == if place + 1 < spell.lean_incomes.size { place + 1 } else { 0 }
+  require spell.is_need(next, need, slots), spell.floor(next) <= store.capacity
+
+  claim every stored: Amount {
+    if stored <= store.capacity {
+      spell.outlasts(place, stored, slots + 1)
+        == (store.balance(stored, spell.lean_incomes[place], spell.device.costs[spell.level])
+          >= max(spell.floor(next), need))
+    }
+  }
+
+  prove next == (place + 1) % spell.lean_incomes.size
+}
+
+proof fn adding_a_level_keeps_cushions_least(
+  device: Device,
+  stretches: [Stretch],
+  lean_incomes: [Amount],
+  lower: Cushions,
+  cushions: Cushions,
+) {
+  spec top = lower.rows.size
+
+  require are_least(device, stretches, lean_incomes, lower), top < stretches.size
+  require cushions.places == lower.places, cushions.rows.size == top + 1
+  require every level in 0..top { cushions.rows[level] == lower.rows[level] }
+  require LeanSpell { device, lean_incomes, cushions: lower, level: top }.are_needs(
+    cushions.rows[top],
+    stretches[top],
+  )
+
+  claim are_least(device, stretches, lean_incomes, cushions)
+
+  prove every level, row in cushions.rows {
+    LeanSpell { device, lean_incomes, cushions, level }.are_needs(row, stretches[level])
+  } by {
+    before = LeanSpell { device, lean_incomes, cushions: lower, level }
+    after = LeanSpell { device, lean_incomes, cushions, level }
+    prove before.are_needs(row, stretches[level])
+    prove every place in 0..lean_incomes.size { before.floor(place) == after.floor(place) }
+    same_floors_outlast_alike(before, after, stretches[level])
+  }
+}
+
+proof fn same_floors_outlast_alike(one: LeanSpell, other: LeanSpell, slots: Size) {
+  require one.device == other.device,
+    one.lean_incomes == other.lean_incomes,
+    one.level == other.level
+  require every place in 0..one.lean_incomes.size { one.floor(place) == other.floor(place) }
+
+  claim every place in 0..one.lean_incomes.size {
+    every stored: Amount {
+      if stored <= one.device.store.capacity {
+        one.outlasts(place, stored, slots) == other.outlasts(place, stored, slots)
+      }
+    }
+  }
+
+  if slots > 0 { same_floors_outlast_alike(one, other, slots - 1) }
+}
