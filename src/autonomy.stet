@@ -128,6 +128,8 @@ pub fn Autonomy.plan(
 // The slots of a plan that will end short of a level's cushion, and by how much, soonest first.
 // `start` is the place of the plan's first slot, which is 0 for a single plan.
 pub fn Autonomy.warnings(self, planned: Plan, level: Size, start: Size) -> List<Prediction> {
+  claim planned.lists_gaps(result, @cushions, level, start)
+
   planned.warnings(@cushions, level, start)
 }
 

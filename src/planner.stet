@@ -157,6 +157,8 @@ pub fn Planner.level(self) -> Size {
 
 // The slots of the plan that will end short of a level's cushion, and by how much, soonest first.
 pub fn Planner.warnings(self, level: Size) -> List<Prediction> {
+  claim @plan.lists_gaps(result, @autonomy.cushions, level, @forecaster.slot)
+
   @autonomy.warnings(@plan, level, start: @forecaster.slot)
 }
 

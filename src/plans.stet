@@ -45,6 +45,8 @@ pub fn Plan.shortages(self) -> List<Prediction> {
 
 // The slots that will end short of a level's cushion, soonest first, if the first is at `start`.
 internal fn Plan.warnings(self, cushions: Cushions, level: Size, start: Size) -> List<Prediction> {
+  claim @lists_gaps(result, cushions, level, start)
+
   @predictions((at, flow) => max(cushions.look_up(level, start + at + 1) - flow.after, 0))
 }
 
@@ -56,6 +58,19 @@ fn Plan.predictions(self, amount_of: fn(Size, Flow) -> Amount) -> List<Predictio
   }
 
   predictions
+}
+
+// The end of a slot is measured against the next place's cushion.
+internal spec fn Plan.lists_gaps(
+  self,
+  warnings: [Prediction],
+  cushions: Cushions,
+  level: Size,
+  start: Size,
+) -> Bool {
+  lists_each(warnings, range_list(0, @slots.size).map(at => {
+    Amount(max(cushions.amount(level, start + at + 1) - @slots[at].flow.after, 0))
+  }))
 }
 
 // Each amount above 0 is listed once, with its place and in order, and nothing else is.

@@ -2,6 +2,46 @@
 
 part of autonomy
 
+// After a slot of a single plan that ran above some level, brought at least its forecast and used
+// no more than its cost, the store can carry that level through its whole stretch.
+pub proof fn a_higher_slot_leaves_enough_for_a_stretch(
+  autonomy: Autonomy,
+  stored: Amount,
+  incomes: [Amount],
+  carry_over: CarryOver,
+  at: Size,
+  income: Amount,
+  used: Amount,
+  lower: Size,
+) {
+  spec device = autonomy.device
+
+  require at < incomes.size, income >= incomes[at]
+
+  claim if autonomy.plan(stored, incomes, carry_over) returns planned {
+    slot = planned.slots[at]
+    if lower < slot.level and used <= device.costs[slot.level] {
+      autonomy.outlasts(lower, at + 1, device.store.flow(slot.flow.before, income, used).after)
+    }
+  }
+
+  if autonomy.plan(stored, incomes, carry_over) returns planned {
+    slot = planned.slots[at]
+    planning.a_slot_leaves_the_cushions_below_its_level(
+      device,
+      stored,
+      incomes,
+      carry_over,
+      autonomy.cushions,
+      0,
+    )
+    if lower < slot.level and used <= device.costs[slot.level] {
+      prove slot.flow.after >= autonomy.cushion(lower, at + 1)
+      prove device.store.flow(slot.flow.before, income, used).after >= slot.flow.after
+    }
+  }
+}
+
 // A stretch is outlasted exactly when its first slot leaves the floor, and enough for the rest.
 proof fn one_more_slot(spell: LeanSpell, place: Int, next: Int, need: Amount, slots: Int) {
   spec store = spell.device.store

@@ -16,6 +16,48 @@ proof fn the_coming_slot_is_affordable(planner: Planner) {
   prove slot.level == 0 or slot.flow.net() >= store.reserve
 }
 
+// After a slot that ran above some level, brought at least its forecast and used no more than its
+// cost, the store can carry that level through its whole stretch, from where the planner then is.
+pub fn report_as_planned(edit planner: Planner, income: Amount, used: Amount, lower: Size) {
+  proved require lower < planner.level() and used <= planner.device.costs[planner.level()]
+  proved require income >= planner.plan.slots[0].flow.income
+
+  claim planner.autonomy.outlasts(lower, planner.forecaster.slot, planner.stored)
+
+  spec place = planner.forecaster.slot + 1
+  proof the_coming_slot_leaves_the_cushion(planner, income, used, lower)
+  proof wrapping_keeps_the_place(
+    place,
+    planner.forecaster.slots_per_cycle(),
+    planner.autonomy.lean_incomes.size,
+  )
+  planner.report(income, used)
+  prove planner.stored >= planner.autonomy.cushion(lower, planner.forecaster.slot)
+}
+
+proof fn the_coming_slot_leaves_the_cushion(
+  planner: Planner,
+  income: Amount,
+  used: Amount,
+  lower: Size,
+) {
+  spec slot = planner.plan.slots[0]
+
+  require lower < slot.level < planner.device.costs.size
+  require income >= slot.flow.income, used <= planner.device.costs[slot.level]
+
+  claim planner.device.store.flow(planner.stored, income, used).after
+    >= planner.autonomy.cushions.amount(lower, planner.forecaster.slot + 1)
+
+  prove slot.flow.after >= planner.autonomy.cushions.amount(lower, planner.forecaster.slot + 1)
+}
+
+proof fn wrapping_keeps_the_place(slot: Int, cycle: Count, places: Count) {
+  require 0 <= slot <= cycle, cycle % places == 0
+
+  claim slot % cycle % places == slot % places
+}
+
 // A fuller store never lowers a planner's weakest slot. Two planners that start alike but for their
 // stores stay so through every call, and the fuller one's weakest slot is then never the lower.
 
