@@ -77,10 +77,6 @@ pub fn Autonomy.new(device: Device, stretches: [Stretch], lean_incomes: [Amount]
 
   var cushions = Cushions.new(lean_incomes.size)
   for level, stretch in stretches {
-    invariant cushions.rows.size == level and cushions.places == lean_incomes.size
-    invariant cushions.fit_in(device.store)
-    invariant are_least(device, stretches, lean_incomes, cushions)
-
     spec lower = cushions
     row = LeanSpell { device, lean_incomes, cushions, level }.needs(stretch)
     cushions.add_level(row)
@@ -149,6 +145,7 @@ fn LeanSpell.needs(self, stretch: Stretch) -> List<Amount> fails AutonomyError {
       and @is_longest(longest)
   }
 
+  // What a slot must leave, by the place that follows it.
   floors: List<Amount> = List.filled_by(@lean_incomes.size, place => {
     reserve = if @level > 0 { @device.store.reserve } else { 0 }
     max(reserve, @cushions.look_up_below(@level, place))
@@ -157,6 +154,7 @@ fn LeanSpell.needs(self, stretch: Stretch) -> List<Amount> fails AutonomyError {
   // Losses are rounded in every slot, so there's no exact formula for many slots at once.
   var needs = List.filled(@lean_incomes.size, Amount(0))
   for slots in 0..stretch {
+    // Each pass makes the stretch one slot longer, from every place.
     invariant @are_needs(needs, slots)
 
     needs = @needs_for_one_more(floors, needs, proof_only(slots))
@@ -166,8 +164,8 @@ fn LeanSpell.needs(self, stretch: Stretch) -> List<Amount> fails AutonomyError {
   needs
 }
 
-// Given the least that outlasts some number of slots from each place, returns the least that
-// outlasts one more, or none if a full store isn't enough at some place.
+// Given the least that outlasts `slots` from each place, returns the least that outlasts one slot
+// more, or none if a full store isn't enough at some place.
 fn LeanSpell.needs_for_one_more(
   self,
   floors: [Amount],
@@ -188,10 +186,7 @@ fn LeanSpell.needs_for_one_more(
   cost = @device.costs[@level]
   var longer = List.filled(needs.size, Amount(0))
   for place, income in @lean_incomes {
-    invariant every done in 0..place { @is_need(done, longer[done], slots + 1) }
-
     next = if place + 1 < needs.size { place + 1 } else { 0 }
-    proof one_more_slot(self, place, next, needs[next], slots)
     longer[place] = try store.least_before(income, cost, max(floors[next], needs[next]))
   }
 

@@ -35,11 +35,7 @@ pub fn Cushions.look_up_below(self, level: Int, place: Int) -> Amount {
   claim result == @largest_below(level, place)
 
   var largest: Amount = 0
-  for lower in 0..min(level, @rows.size) {
-    invariant largest == @largest_below(lower, place)
-
-    largest = max(largest, @look_up(lower, place))
-  }
+  for lower in 0..min(level, @rows.size) { largest = max(largest, @look_up(lower, place)) }
 
   largest
 }

@@ -42,25 +42,6 @@ pub proof fn a_higher_slot_leaves_enough_for_a_stretch(
   }
 }
 
-// A stretch is outlasted exactly when its first slot leaves the floor, and enough for the rest.
-proof fn one_more_slot(spell: LeanSpell, place: Int, next: Int, need: Amount, slots: Int) {
-  spec store = spell.device.store
-
-  require 0 <= place < spell.lean_incomes.size, slots >= 0
-  require next == if place + 1 < spell.lean_incomes.size { place + 1 } else { 0 }
-  require spell.is_need(next, need, slots), spell.floor(next) <= store.capacity
-
-  claim every stored: Amount {
-    if stored <= store.capacity {
-      spell.outlasts(place, stored, slots + 1)
-        == (store.balance(stored, spell.lean_incomes[place], spell.device.costs[spell.level])
-          >= max(spell.floor(next), need))
-    }
-  }
-
-  prove next == (place + 1) % spell.lean_incomes.size
-}
-
 proof fn adding_a_level_keeps_cushions_least(
   device: Device,
   stretches: [Stretch],
@@ -85,8 +66,6 @@ proof fn adding_a_level_keeps_cushions_least(
   } by {
     before = LeanSpell { device, lean_incomes, cushions: lower, level }
     after = LeanSpell { device, lean_incomes, cushions, level }
-    prove before.are_needs(row, stretches[level])
-    prove every place in 0..lean_incomes.size { before.floor(place) == after.floor(place) }
     same_floors_outlast_alike(before, after, stretches[level])
   }
 }

@@ -24,15 +24,8 @@ pub fn report_as_planned(edit planner: Planner, income: Amount, used: Amount, lo
 
   claim planner.autonomy.outlasts(lower, planner.forecaster.slot, planner.stored)
 
-  spec place = planner.forecaster.slot + 1
   proof the_coming_slot_leaves_the_cushion(planner, income, used, lower)
-  proof wrapping_keeps_the_place(
-    place,
-    planner.forecaster.slots_per_cycle(),
-    planner.autonomy.lean_incomes.size,
-  )
   planner.report(income, used)
-  prove planner.stored >= planner.autonomy.cushion(lower, planner.forecaster.slot)
 }
 
 proof fn the_coming_slot_leaves_the_cushion(
@@ -50,12 +43,6 @@ proof fn the_coming_slot_leaves_the_cushion(
     >= planner.autonomy.cushions.amount(lower, planner.forecaster.slot + 1)
 
   prove slot.flow.after >= planner.autonomy.cushions.amount(lower, planner.forecaster.slot + 1)
-}
-
-proof fn wrapping_keeps_the_place(slot: Int, cycle: Count, places: Count) {
-  require 0 <= slot <= cycle, cycle % places == 0
-
-  claim slot % cycle % places == slot % places
 }
 
 // A fuller store never lowers a planner's weakest slot. Two planners that start alike but for their

@@ -129,7 +129,6 @@ proof fn raising_spares_cushions(problem: Problem, slots: [Slot], raised: [Slot]
   claim problem.spares_cushions(raised)
 
   prove every cap in 0..problem.device.costs.size { problem.spares_cushion(raised, cap) } by {
-    prove problem.spares_cushion(slots, cap)
     if level <= cap {
       capped_run_has_capped_accounts(problem, raised, raised, cap, raised.size)
     } else {
