@@ -1,7 +1,7 @@
 # Notes
 
 ## Open questions
-None.
+- **Should a level run to the very end of its stretch, whatever the forecast?** It may stop early, since rule 3 still has it leave what level 0 is expected to need afterward. The ticket's small device has a cushion of 40 for six slots at level 1. From 40, it works in all of six dark slots, but in only five if ten are forecast. A longer stretch makes up for that. The alternative is to let a level spend its cushion regardless, which would break rule 3.
 
 ## Rules that must always hold
 1. No unit appears or vanishes: the planned store equals its previous level plus income, minus use, losses and spill.

@@ -47,6 +47,35 @@ day   sun  level in each hour        stored  predicted at midnight
  15   70%  111111111111112222222222    1337  -
 ```
 
+## Days of autonomy
+
+A plan trusts its forecast, so a dark spell that nobody forecast can stop the work. To guard against that, say how many lean slots each level must be able to outlast. This asks that one reading an hour outlast five dark days:
+
+```stet
+import local/harvest { Autonomy, Device, Forecaster, Losses, Planner, Store }
+
+fn main() {
+  losses = Losses { charging_ppm: 100_000, leak_ppm: 200 }
+  sensor = Device.new(Store { capacity: 6000, reserve: 300, losses }, [2, 22, 42, 82])
+
+  // A stretch for each level from 0 up, in slots: none for level 0, and five days for level 1.
+  autonomy = Autonomy.new(sensor, stretches: [0, 5 * 24])
+  Console.print("level 1 needs {autonomy.cushion(level: 1, place: 0)}")  // 3060
+
+  // Use it like any other planner.
+  planner = Planner.with_autonomy(autonomy, Forecaster.new(slots_per_cycle: 24), stored: 1500)
+  if planner.warnings(level: 1).first() is some(warning) {
+    Console.print("{warning.amount} short of that in {warning.slots_ahead} hours")
+  }
+}
+```
+
+That amount is level 1's *cushion*: the least that the store can hold for the level to run through its whole stretch, with the usual losses and no shortage. Above level 0, each slot of the stretch must also leave the reserve and the lower levels' cushions. A level may spend its own cushion, and higher levels never take the store below it. It's fine to start with less.
+
+- **Dark days bring nothing by default.** If they bring something, also pass `lean_incomes`, a list of what each slot brings at worst, such as 24 hours at 5% sun. It repeats from slot 0 of a planner's cycle, so its length must divide the cycle, or from a single plan's first slot. It's never learned or scaled. A level has a cushion for each *place* in that list.
+- **Too long a stretch is refused,** with the longest that would do: "even a full store can't outlast level 1's stretch, which can be 246 slots at most".
+- **Ask for a little more than you need.** A slot at a higher level that brings less than its forecast can dip into the cushion. And level 1 stops early if level 0 is expected to need what's left.
+
 ## What you give it
 
 You choose the unit, the slot and the cycle: joules in each hour of a day, say, or liters in each week of a year. An `Amount` is a whole number from 0 to 10^12. Passing any other panics, so check a sensor's reading with `Amount.of(n)`, which returns none for one that's out of range.
@@ -54,13 +83,14 @@ You choose the unit, the slot and the cycle: joules in each hour of a day, say, 
 | Setting | Meaning |
 |-|-|
 | costs | The whole cost of a slot at each level, cheapest first. Level 0 is essential, and may cost 0. The rest are optional. To run something half the time, give that a level of its own. |
-| `Store.reserve` | What's kept for level 0 alone, 0 by default. In a lean stretch level 1 spends the rest, so make it enough to run level 0 through the worst stretch that the forecast could miss. |
+| `Store.reserve` | What's kept for level 0 alone, 0 by default. In a lean stretch level 1 spends the rest, so make it enough to run level 0 through the worst stretch that the forecast could miss, or give level 0 a stretch. A larger reserve doesn't keep level 1 running, which takes a stretch for level 1. |
 | `Losses` | `charging_ppm` of the income that a slot doesn't use at once, and in each slot `leak_ppm` of what's stored and a fixed `drain`. Shares are parts per million, and losses are rounded up, so choose a small unit. |
 | `Horizon.cycles_ahead` | A plan covers the rest of this cycle and this many more, 6 by default. Make it about as long as the lean stretches that the store should bridge. |
 | `Horizon.carry_over` | What a plan saves for the time after its end. By default that's halfway from the reserve to the capacity, and level 1 may spend it, so the device doesn't stop work just to save. Higher levels wait until it's in reach, so give a smaller one if the store is too large or too leaky to get halfway full. |
+| stretches | How many lean slots each level must be able to outlast, from 0 to 1,000,000. Levels left off the end have 0, and so a cushion of 0. |
 | `Learning` | How many cycles the pattern remembers (10), how many slots count as recent (a quarter of a cycle), how long conditions last (a cycle), and how far they may lift a forecast (100%). |
 
-`Horizon` is an optional last argument of `Planner.new`, and `Learning` of `Forecaster.new`.
+`Horizon` is an optional last argument of `Planner.new` and `Planner.with_autonomy`, and `Learning` of `Forecaster.new`.
 
 ## Calls
 
@@ -72,43 +102,53 @@ You choose the unit, the slot and the cycle: joules in each hour of a day, say, 
 | `planner.resume(missed_slots, stored)` | Picks up after the device was off, and plans again. |
 | `planner.plan.slots` | Each coming slot's `level`, and its `flow`: before, income, used, lost, spill, after and shortage. |
 | `planner.plan.spills()`, `shortages()` | Say when, and how much. There are also `levels()` and `weakest_level()`. |
+| `planner.warnings(level)` | Lists the slots that will end short of that level's cushion, and by how much, soonest first. |
+| `autonomy.cushion(level, place)` | Gives a cushion, as a slot at that place starts. The end of a slot is measured against the next place's. A planner keeps its own as `planner.autonomy`. |
 | `forecaster.record(income)` | Learns one slot of past income, before the forecaster is given to a planner. |
 | `forecaster.skip(slots)` | Moves on without learning, as when starting in the middle of a cycle. |
 | `planner.forecaster.usual_incomes()`, `conditions()` | Show what has been learned. |
 | `bytes.encode(planner.forecaster)` | Saves it. Give `bytes.try_decode<Forecaster>`'s result to a new planner, and then `resume` with the slots since it was saved. The bytes have no checksum, so most damage to them goes unnoticed. |
 | `harvest.plan(device, stored, incomes)` | Plans once from a forecast of your own. It saves nothing for afterward, unless you also pass a `CarryOver`. |
+| `autonomy.plan(stored, incomes)` | Does the same, and leaves the cushions. Its warnings are `autonomy.warnings(plan, level, start: 0)`. |
 
 A slot that has never been recorded is expected to bring nothing. So unless you record some past or typical income first, the first cycle is cautious, and may predict shortages that don't come.
 
 ## How levels are chosen
 
-Every slot that can afford level 1 gets it before any gets level 2, and so on. When only some can have level 1, the earliest do, so that the device works now and not in a future that each new plan puts off. It borrows a carry-over that it mayn't spend only in the latest slots. When only some can rise above level 1, the latest do, so that the supply is still there if the forecast was too hopeful.
+Every slot that can afford level 1 gets it before any gets level 2, and so on. To be affordable, a level must leave the largest of the reserve, the lower levels' cushions and, at the end of the plan, a carry-over that it mayn't spend. When only some can have level 1, the earliest do, so that the device works now and not in a future that each new plan puts off. It borrows a carry-over that it mayn't spend only in the latest slots. When only some can rise above level 1, the latest do, so that the supply is still there if the forecast was too hopeful.
 
-The time that a plan takes grows with its slots times its levels: about 15 µs for a week of hours at 6 levels, and 3 ms for a week of minutes at 16.
+The time that a plan takes grows with its slots times its levels: about 15 µs for a week of hours at 6 levels, and 3 ms for a week of minutes at 16. Each level that has a stretch adds a little, however long the stretch is. Cushions are worked out once, by `Autonomy.new`, in a time that grows with the stretches times the lean incomes: about 0.2 s for each level that has a month of minutes on 1,440 lean incomes.
 
 ## What's proved
 
-**Of every plan,** for every device, starting amount and forecast. Real income may fall short of a forecast. src/proofs/rules.stet states these rules as a caller would see them.
+**Of every plan,** for every device, starting amount, forecast and set of cushions. Real income may fall short of a forecast. src/proofs/rules.stet states these rules as a caller would see them.
 
 - Each planned slot's store equals the previous one plus income, minus use, losses and spill. Its use and its shortage add up to its level's cost.
 - The losses are the ones that you gave. The store stays between empty and full, spills only when full, and runs short only when empty.
 - A slot that ends short or below the reserve has no optional activity, and would have ended no better with none before it.
 - A plan that ends short of its carry-over would have ended no better if every slot had kept to the levels that may spend it.
+- A slot that ends short of a level's cushion is at that level or lower, and would have ended no better if every earlier slot had been held to that level.
 - A fuller store never lowers the plan's weakest slot.
-- The weakest slot is at the highest level that could run in every slot and still leave the reserve, and the carry-over if that level mayn't spend it.
-- Work isn't put off. The first slot is above level 0 whenever running level 1 in that slot alone would leave the reserve in every slot, with no shortage. If level 1 mayn't spend the carry-over, the first and last slots have to leave that too.
-- `spills()` and `shortages()` list each one in the plan, with its amount, soonest first, and nothing else.
+- The weakest slot is at the highest level that could run in every slot and still leave the reserve and the lower levels' cushions, and the carry-over if that level mayn't spend it.
+- Work isn't put off. The first slot is above level 0 whenever running level 1 in that slot alone would leave the reserve and level 0's cushion in every slot, with no shortage. If level 1 mayn't spend the carry-over, the first and last slots have to leave that too.
+- `spills()`, `shortages()` and `warnings` list each one in the plan, with its amount, soonest first, and nothing else.
 - Planning from a forecast never overflows or otherwise panics, given enough memory.
+
+**Of cushions.** These are in src/autonomy.stet, src/proofs/autonomy.stet and src/proofs/planner.stet.
+
+- A store can carry a level through its whole stretch exactly when it holds at least the cushion. So a cushion is enough, and never larger than it needs to be.
+- After a slot that ran above some level, brought at least its forecast and used no more than its cost, the store can carry that level through its whole stretch. That holds of each slot of a single plan that starts with what was planned, and of each of a planner's reports.
+- Stretches are refused only if there are more than levels, there are no lean incomes, or a full store couldn't outlast one from some place. That error gives the lowest such level, and the longest stretch that a full store could outlast from every place.
 
 **Of a planner,** after any calls that return. These are in src/planner.stet and src/proofs/planner.stet.
 
 - Its plan always comes from its present store and forecaster, so the rules above hold of it. The plan covers the rest of this cycle and `cycles_ahead` more.
 - `level()` is the coming slot's level. An optional level leaves the reserve and causes no shortage in that slot, if at least the forecast income arrives and no more than the level's cost is used.
-- It keeps the device, horizon and carry-over that you gave. With no carry-over given, it has the default that's stated above, whatever is stored.
+- It keeps the device, autonomy, horizon and carry-over that you gave. With no carry-over given, it has the default that's stated above, whatever is stored.
 - A report moves the store by the same accounts as a planned slot, and has the forecaster record all of the income, even what spilled.
 - `resume` moves on in the cycle by the slots that were missed, and `set_stored` by none. Neither changes the usual incomes.
 - A fuller store never lowers its weakest slot, whether it started fuller, used less or was given a higher reading. That compares planners with the same settings and forecaster, which then get the same incomes and miss the same slots.
-- `new`, `resume` and `set_stored` fail exactly when an amount is over the capacity, and then change nothing.
+- `new`, `resume` and `set_stored` fail exactly when an amount is over the capacity, and then change nothing. `with_autonomy` fails just then too, or when the lean incomes don't divide the cycle.
 
 **The proofs stop at the forecaster's arithmetic,** which is in floats. They show that it keeps its place in the cycle, and that recording a slot changes no other slot's usual income. They don't show that a forecast is right, or that learning and forecasting never panic.
 
@@ -116,7 +156,8 @@ The time that a plan takes grows with its slots times its levels: about 15 µs f
 
 - Learning and forecasting. They're compared with a slow model, to within a float's rounding, after each step of drawn runs: of a forecaster's records and skips, and of a planner's reports, readings and resumes.
 - The defaults of `cycles_ahead` and `Learning`.
+- How long cushions take to work out, and that a longer stretch doesn't slow a report.
 - Saving a forecaster and carrying on from it.
 - The levels above the weakest, apart from that rule on the first slot. They're compared with a slow model, in single plans and in a planner's runs, and with every schedule of small cases, to show that no slot could be raised without lowering another to its level or below.
 
-**Checked at run time:** the ranges of amounts and settings, and of the forecaster's averages. A horizon has no limit of its own, so an enormous one panics or runs out of memory. `Device.new` fails with a `DeviceError` for missing or falling costs, or a reserve above the capacity. A stored amount or a carry-over above the capacity fails with `OverCapacity`.
+**Checked at run time:** the ranges of amounts, stretches and settings, and of the forecaster's averages. A horizon has no limit of its own, so an enormous one panics or runs out of memory. `Device.new` fails with a `DeviceError` for missing or falling costs, or a reserve above the capacity. A stored amount or a carry-over above the capacity fails with `OverCapacity`. `Autonomy.new` fails with an `AutonomyError`, and lean incomes that don't divide a planner's cycle with `CycleMismatch`.

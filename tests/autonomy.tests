@@ -31,6 +31,13 @@ test "a stretch that a full store couldn't outlast is refused, with the longest 
   expect small_cushions([101, 50]) fails AutonomyError.stretch_too_long(level: 0, longest: 100)
 }
 
+test "README.md's sensor has the cushion and the limit that it says" {
+  losses = Losses { charging_ppm: 100_000, leak_ppm: 200 }
+  sensor = Device.new(Store { capacity: 6000, reserve: 300, losses }, [2, 22, 42, 82])
+  expect Autonomy.new(sensor, stretches: [0, 5 * 24]).cushion(level: 1, place: 0) == 3060
+  expect Autonomy.new(sensor, [0, 247]) fails :stretch_too_long(level: 1, longest: 246)
+}
+
 test "lean income that would spill doesn't lengthen a stretch" {
   night = List.filled(19, Amount(0))
   expect Autonomy.new(small_device(), [0, 19], [1000] + night) fails :stretch_too_long(
@@ -85,6 +92,13 @@ test "a level may spend its own cushion, and higher levels don't bring that abou
 test "a plan may start short of a cushion" {
   expect dark_plan(31).levels() == [1, 0, 0, 0]
   expect dark_plan(0).levels() == [0, 0, 0, 0]
+}
+
+test "a level stops short of its stretch if level 0 is expected to need the rest" {
+  autonomy = Autonomy.new(small_device(), [0, 6])
+  expect autonomy.cushion(1, place: 0) == 40
+  expect autonomy.plan(40, List.filled(6, Amount(0))).levels() == [1, 1, 1, 1, 1, 1]
+  expect autonomy.plan(40, List.filled(10, Amount(0))).levels() == [1, 1, 1, 1, 1, 0, 0, 0, 0, 0]
 }
 
 test "a plan warns of each slot that will end short of a cushion" {
