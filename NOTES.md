@@ -1,13 +1,15 @@
 # Notes
 
 ## Open questions
-- **Should a level run to the very end of its stretch, whatever the forecast?** It may stop early, since rule 3 still has it leave what level 0 is expected to need afterward. The ticket's small device has a cushion of 40 for six slots at level 1. From 40, it works in all of six dark slots, but in only five if ten are forecast. A longer stretch makes up for that. The alternative is to let a level spend its cushion regardless, which would break rule 3.
+- **May a hold lower the plan's weakest slot?** It doesn't, since rules 4 and 5 outrank the ticket. After the ticket's case 1, a reading of 14 gives 2, 1, 1, 1, 1, 1, and not 2, 2, 1, 1, 1, 0. So a hold only takes what later slots would have spent above the weakest level.
+- **May a hold take level 1 from later slots, when some slot would be idle anyway?** It does, since no rule forbids it. That can cost more than the held slots use: while the hold leaves the store lower, later slots can't spend level 1's cushion or the carry-over (rules 8 and 10), so they're planned idle until the hold is over. The alternative is to give level 1 to every slot that can afford it before holding anything higher.
+- **What should a hold do when it can't be kept in full?** It keeps as many slots in a row as it can, from the coming one. The others get no preference, even for a level in between, or for the held level after a gap. The hold still runs, so a later plan may return to its level.
 
 ## Rules that must always hold
 1. No unit appears or vanishes: the planned store equals its previous level plus income, minus use, losses and spill.
 2. The store is never below empty or above its capacity. It spills only when full, and runs short only when empty.
 3. Optional activity never takes the store below its reserve, in its own slot or a later one, and never causes or worsens a shortage.
-4. A fuller store never lowers the plan's weakest slot, in a single plan or a planner's. So nothing else that a plan depends on may follow the store.
+4. A fuller store never lowers the plan's weakest slot, in a single plan or a planner's. So nothing else that the weakest slot depends on may follow the store. A hold does follow it, and so never changes the weakest slot.
 5. The plan's weakest slot is at the highest level that the device could keep up throughout, while leaving the reserve, each lower level's cushion, and the carry-over if that level mayn't spend it.
 6. The plan is never stale: after each report, it starts from what's in the store and uses the latest forecast.
 7. The level that a planner gives is the coming slot's.
@@ -16,6 +18,8 @@
 10. Activity above a level never takes the store below that level's cushion, in its own slot or a later one.
 11. After a slot that ran above some level, brought at least its forecast and used no more than its cost, the store can carry that level through its whole lean stretch.
 12. A cushion is never larger than it needs to be.
+13. When no hold is running, the plan is the one that a planner with a hold of 1 would give from the same store and forecast.
+14. A running hold changes nothing if that plan already has its remaining slots at the held level or higher.
 
 ## Other rules
 - A slot's income arrives alongside its use, so the capacity, the reserve and the cushions apply at the ends of slots.
@@ -23,14 +27,20 @@
 - A slot that can't pay for level 0 uses whatever there is, and the rest is its shortage.
 - Reported use that the store can't explain is accepted, since it really happened. It empties the store, and the excess comes back as that slot's shortage.
 - Two levels may cost the same. The higher is still optional, so it isn't planned below the reserve.
-- "Steadiest" means that the weakest slot is as high as it can be. The number of changes of level isn't minimized.
+- "Steadiest" means that the weakest slot is as high as it can be. The number of changes of level isn't minimized, even with a hold.
 - In a stretch too lean for level 1 in every slot, a device works and doesn't save, down to the reserve or level 0's cushion.
 - A forecast may be above any income that has been seen, since a lasting change is counted twice for a while. After a cycle of 100 a slot and one of 200, the next slot is forecast at 300.
 - A carry-over that can't be reached isn't an error. Levels that mayn't spend it then run only where they make no difference to it.
 - The reserve, the cushions and the carry-over aren't added together. Activity leaves the largest of those that it may not spend.
 - A level may spend its own cushion, and a store may start short of any cushion.
+- A level may stop a little before the end of its stretch, since rule 3 still has it leave what level 0 is expected to need afterward.
 - A warning's amount is the cushion less what the slot leaves in the store. A shortage in that slot isn't added to it.
 - A level that the device doesn't have has a cushion of 0, and so no warnings.
 - The lean incomes are checked even if every stretch is 0.
 - Rule 4 is about the weakest slot alone. A fuller store may lower another slot, by raising a weaker one first.
+- A slot's level, for a hold, is what `level()` gives just before the slot is reported. So a gauge's reading in the middle of a slot can change it.
+- A rise is measured against the slot before, and not against the held level. So a rise after a drop begins a new hold, even at a lower level.
+- A `resume` with no missed slots is a gauge's reading, and doesn't end a hold.
+- A hold may outlast the plan, and then applies to all of the plan's slots.
+- A held slot is paid for as if it rose straight from the weakest level. So later slots must still leave what the held level has to, even if a level in between costs the same.
 - A refused call changes nothing.
