@@ -6,6 +6,7 @@ pub module
 import ./src/autonomy
 import ./src/devices
 import ./src/forecasting
+import ./src/holds
 import ./src/planner
 import ./src/planning
 import ./src/plans
@@ -33,6 +34,9 @@ pub type Prediction = plans.Prediction
 pub type Count = forecasting.Count
 pub type Learning = forecasting.Learning
 pub type Forecaster = forecasting.Forecaster
+
+pub type Hold = holds.Hold
+pub type RunningHold = holds.RunningHold
 
 pub type Horizon = planner.Horizon
 pub type CycleMismatch = planner.CycleMismatch

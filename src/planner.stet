@@ -5,6 +5,7 @@ part proofs/planner
 import ./autonomy { Autonomy }
 import ./devices { Device, OverCapacity, check_fits }
 import ./forecasting { Count, Forecaster }
+import ./holds { Hold, RunningHold }
 import ./planning { CarryOver }
 import ./plans { Plan, Prediction }
 import ./storage { Amount, Flow }
@@ -35,13 +36,21 @@ pub type Planner {
   pub readonly forecaster: Forecaster,
   pub readonly cycles_ahead: Count,
   pub readonly carry_over: CarryOver,
+  pub readonly hold: Hold,
   pub readonly stored: Amount,
   pub readonly plan: Plan,
+  // The level of the slot just before the coming one, or none if that slot wasn't reported.
+  pub readonly previous_level: Size? = none,
+  pub readonly running_hold: RunningHold? = none,
 }
   claim @stored <= @device.store.capacity and @carry_over.amount <= @device.store.capacity
   claim @autonomy.device == @device
   claim @forecaster.slots_per_cycle() % @autonomy.lean_incomes.size == 0
   claim @plan.slots.size > 0
+  // So a hold of 1 holds nothing.
+  claim if @running_hold is some(running) {
+    running.level < @device.costs.size and running.slots_left < @hold
+  }
   // The plan is never stale, so the rules that are proved of planning.plan always hold of it.
   claim @plan == planning.plan(
     @device,
@@ -58,6 +67,7 @@ pub type Planner {
       and @autonomy == old @autonomy
       and @cycles_ahead == old @cycles_ahead
       and @carry_over == old @carry_over
+      and @hold == old @hold
   }
 
 // The forecaster may be new, or may already have learned from past income.
@@ -66,15 +76,16 @@ pub fn Planner.new(
   take forecaster: Forecaster,
   stored: Amount,
   horizon: Horizon = Horizon {},
+  hold: Hold = 1,
 ) -> Planner fails OverCapacity {
   claim fails == (max(stored, horizon.carry_over?.amount else 0) > (old device).store.capacity)
   claim if succeeds {
     result.device == old device
       and result.autonomy.stretches.is_empty()
-      and result.starts_as_given(old forecaster, stored, horizon)
+      and result.starts_as_given(old forecaster, stored, horizon, hold)
   }
 
-  Planner.start(Autonomy.without_stretches(device), forecaster, stored, horizon)
+  Planner.start(Autonomy.without_stretches(device), forecaster, stored, horizon, hold)
 }
 
 // A planner whose plans leave the cushions. The lean incomes start at slot 0 of the cycle.
@@ -83,18 +94,20 @@ pub fn Planner.with_autonomy(
   take forecaster: Forecaster,
   stored: Amount,
   horizon: Horizon = Horizon {},
+  hold: Hold = 1,
 ) -> Planner fails OverCapacity | CycleMismatch {
   claim fails
     == ((old forecaster).slots_per_cycle() % (old autonomy).lean_incomes.size != 0
       or max(stored, horizon.carry_over?.amount else 0) > (old autonomy).device.store.capacity)
   claim if succeeds {
-    result.autonomy == old autonomy and result.starts_as_given(old forecaster, stored, horizon)
+    result.autonomy == old autonomy
+      and result.starts_as_given(old forecaster, stored, horizon, hold)
   }
 
   lean_slots = autonomy.lean_incomes.size
   slots_per_cycle = forecaster.slots_per_cycle()
   if slots_per_cycle % lean_slots != 0 { fail CycleMismatch { lean_slots, slots_per_cycle } }
-  Planner.start(autonomy, forecaster, stored, horizon)
+  Planner.start(autonomy, forecaster, stored, horizon, hold)
 }
 
 fn Planner.start(
@@ -102,6 +115,7 @@ fn Planner.start(
   take forecaster: Forecaster,
   stored: Amount,
   horizon: Horizon,
+  hold: Hold,
 ) -> Planner fails OverCapacity {
   proved require forecaster.slots_per_cycle() % autonomy.lean_incomes.size == 0
 
@@ -113,7 +127,8 @@ fn Planner.start(
   check_fits(store, carry_over.amount)
 
   plan = plan_ahead(autonomy, forecaster, cycles_ahead, stored, carry_over)
-  Planner { device: autonomy.device, autonomy, forecaster, cycles_ahead, carry_over, stored, plan }
+  device = autonomy.device
+  Planner { device, autonomy, forecaster, cycles_ahead, carry_over, hold, stored, plan }
 }
 
 spec fn Planner.starts_as_given(
@@ -121,6 +136,7 @@ spec fn Planner.starts_as_given(
   forecaster: Forecaster,
   stored: Amount,
   horizon: Horizon,
+  hold: Hold,
 ) -> Bool {
   // Halfway leaves as much room above it as supply below, to within a unit.
   room = @device.store.capacity - @carry_over.amount
@@ -131,6 +147,9 @@ spec fn Planner.starts_as_given(
     and @stored == stored
     and @cycles_ahead == horizon.cycles_ahead
     and if horizon.carry_over is some(given) { @carry_over == given } else { is_default }
+    and @hold == hold
+    and @previous_level is none
+    and @running_hold is none
 }
 
 // The level to run in the coming slot.
@@ -170,7 +189,15 @@ pub fn Planner.report(edit self, income: Amount, used: Amount) -> ignorable Flow
   // All of the income is learned, whatever was used, lost or spilled.
   claim identical(@forecaster, after_recording(old @forecaster, income))
 
+  // The slot's level is the one that was given for it, whatever was used.
+  spec given = (old @plan).slots[0].level
+  claim @previous_level == given
+  claim @running_hold == holds.after_slot(old @running_hold, @hold, old @previous_level, given)
+
+  level = @level()
   flow = @device.store.flow(@stored, income, used)
+  @running_hold = holds.after_slot(@running_hold, @hold, @previous_level, level)
+  @previous_level = level
   @forecaster.record(income)
   @stored = flow.after
   @plan = plan_ahead(@autonomy, @forecaster, @cycles_ahead, @stored, @carry_over)
@@ -187,6 +214,8 @@ pub fn Planner.set_stored(edit self, stored: Amount) fails OverCapacity {
     identical(self, old self)
   }
 
+  claim @running_hold == old @running_hold and @previous_level == old @previous_level
+
   @resume(0, stored)
 }
 
@@ -199,7 +228,18 @@ pub fn Planner.resume(edit self, missed_slots: Size, stored: Amount) fails OverC
     identical(self, old self)
   }
 
+  claim if succeeds and missed_slots > 0 {
+    @running_hold is none and @previous_level is none
+  } else {
+    @running_hold == old @running_hold and @previous_level == old @previous_level
+  }
+
   check_fits(@device.store, stored)
+  if missed_slots > 0 {
+    @running_hold = none
+    @previous_level = none
+  }
+
   @forecaster.skip(missed_slots)
   @stored = stored
   @plan = plan_ahead(@autonomy, @forecaster, @cycles_ahead, stored, @carry_over)

@@ -1,0 +1,93 @@
+import harvest {
+  Amount, Autonomy, CarryOver, Device, Forecaster, Hold, Horizon, OverCapacity, Planner,
+  RunningHold, Store,
+}
+
+const horizon = Horizon { cycles_ahead: 1, carry_over: CarryOver {} }
+
+// Level 1 costs what a slot brings, and each level above it takes 4 more from the store.
+fn device() -> Device {
+  Device.new(Store { capacity: 100, reserve: 10 }, [1, 5, 9, 13])
+}
+
+fn forecaster() -> Forecaster {
+  var trained = Forecaster.new(4)
+  for _ in 0..4 { trained.record(5) }
+  trained
+}
+
+fn started(stored: Amount, hold: Hold = 3) -> Planner {
+  Planner.new(device(), forecaster(), stored, horizon, hold)
+}
+
+fn run_slot(edit planner: Planner, level: Size) {
+  expect planner.level() == level
+  planner.report(income: 5, used: planner.device.costs[level])
+}
+
+// It has run a slot at level 1, and then one at level 2.
+fn risen(hold: Hold = 3) -> Planner {
+  var planner = started(10, hold)
+  run_slot(edit planner, level: 1)
+  planner.set_stored(38)
+  run_slot(edit planner, level: 2)
+  planner
+}
+
+fn held(level: Size, slots_left: Hold) -> RunningHold { RunningHold { level, slots_left } }
+
+test "a rise begins a hold, and counts as its first slot" {
+  expect risen().running_hold == held(level: 2, slots_left: 2)
+  expect risen(hold: 1_000_000).running_hold == held(level: 2, slots_left: 999_999)
+  expect risen(hold: 1).running_hold is none
+}
+
+test "a hold is from 1 to 1,000,000 slots, and by default 1" {
+  expect Hold.of(0) is none and Hold.of(1_000_001) is none
+  expect Planner.new(device(), forecaster(), 10).hold == 1
+  expect Planner.with_autonomy(Autonomy.new(device(), [0, 4]), forecaster(), 10).hold == 1
+}
+
+test "a hold counts down through a drop, and a rise after that begins a new one" {
+  var planner = risen(hold: 5)
+  planner.set_stored(0)
+  run_slot(edit planner, level: 0)
+  expect planner.running_hold == held(level: 2, slots_left: 3)
+
+  planner.set_stored(10)
+  run_slot(edit planner, level: 1)
+  expect planner.running_hold == held(level: 1, slots_left: 4)
+}
+
+test "a reading, a resume that missed nothing and a refused call all leave a hold running" {
+  var planner = risen()
+  planner.set_stored(100)
+  planner.resume(missed_slots: 0, stored: 0)
+  expect planner.resume(missed_slots: 1, stored: 101) fails OverCapacity { .. }
+  expect planner.running_hold == held(level: 2, slots_left: 2)
+}
+
+test "missed slots end a hold" {
+  var planner = risen()
+  planner.set_stored(22)
+  planner.resume(missed_slots: 1, stored: 18)
+  expect planner.running_hold is none and planner.plan.levels() == [1, 1, 1, 2, 2]
+}
+
+test "a new planner's first slot begins no hold" {
+  var planner = started(42)
+  run_slot(edit planner, level: 2)
+  expect planner.running_hold is none
+  planner.set_stored(22)
+  expect planner.plan.levels() == [1, 1, 1, 1, 2, 2, 2]
+}
+
+test "the first slot after missed ones begins no hold" {
+  var planner = started(10)
+  run_slot(edit planner, level: 1)
+  planner.resume(missed_slots: 1, stored: 34)
+  run_slot(edit planner, level: 2)
+  expect planner.running_hold is none
+  planner.set_stored(18)
+  expect planner.plan.levels() == [1, 1, 1, 2, 2]
+}
