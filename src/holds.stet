@@ -2,6 +2,8 @@
 
 must only panic explicitly
 
+import ./devices { Device }
+
 // How many slots a planner aims to stay at a level that it has risen to. The slot that rose counts
 // as the first, so 1 holds nothing.
 pub type Hold = Int where 1 <= it <= 1_000_000
@@ -26,4 +28,9 @@ pub fn after_slot(
   has_risen = previous_level is some(previous) and level > previous
   held = if has_risen { RunningHold { level, slots_left: hold } } else { try running }
   RunningHold { ..held, slots_left: try Hold.of(held.slots_left - 1) }
+}
+
+// The held level, if there is one, is a level of the device.
+pub spec fn fits(running: RunningHold?, device: Device) -> Bool {
+  (running?.level else 0) < device.costs.size
 }

@@ -48,9 +48,8 @@ pub type Planner {
   claim @forecaster.slots_per_cycle() % @autonomy.lean_incomes.size == 0
   claim @plan.slots.size > 0
   // So a hold of 1 holds nothing.
-  claim if @running_hold is some(running) {
-    running.level < @device.costs.size and running.slots_left < @hold
-  }
+  claim (@running_hold?.slots_left else 0) < @hold
+  claim holds.fits(@running_hold, @device)
   // The plan is never stale, so the rules that are proved of planning.plan always hold of it.
   claim @plan == planning.plan(
     @device,
@@ -59,6 +58,7 @@ pub type Planner {
     @carry_over,
     @autonomy.cushions,
     @forecaster.slot,
+    @running_hold,
   )
   // The settings never change. A carry-over that followed the store would let a fuller store lower
   // the weakest slot.
@@ -126,7 +126,7 @@ fn Planner.start(
   check_fits(store, stored)
   check_fits(store, carry_over.amount)
 
-  plan = plan_ahead(autonomy, forecaster, cycles_ahead, stored, carry_over)
+  plan = plan_ahead(autonomy, forecaster, cycles_ahead, stored, carry_over, hold: none)
   device = autonomy.device
   Planner { device, autonomy, forecaster, cycles_ahead, carry_over, hold, stored, plan }
 }
@@ -200,7 +200,7 @@ pub fn Planner.report(edit self, income: Amount, used: Amount) -> ignorable Flow
   @previous_level = level
   @forecaster.record(income)
   @stored = flow.after
-  @plan = plan_ahead(@autonomy, @forecaster, @cycles_ahead, @stored, @carry_over)
+  @plan = plan_ahead(@autonomy, @forecaster, @cycles_ahead, @stored, @carry_over, @running_hold)
   flow
 }
 
@@ -242,7 +242,7 @@ pub fn Planner.resume(edit self, missed_slots: Size, stored: Amount) fails OverC
 
   @forecaster.skip(missed_slots)
   @stored = stored
-  @plan = plan_ahead(@autonomy, @forecaster, @cycles_ahead, stored, @carry_over)
+  @plan = plan_ahead(@autonomy, @forecaster, @cycles_ahead, stored, @carry_over, @running_hold)
 }
 
 fn plan_ahead(
@@ -251,11 +251,14 @@ fn plan_ahead(
   cycles_ahead: Count,
   stored: Amount,
   carry_over: CarryOver,
+  hold: RunningHold?,
 ) -> Plan {
   require max(stored, carry_over.amount) <= autonomy.device.store.capacity
+  proved require holds.fits(hold, autonomy.device)
 
   incomes = outlook(forecaster, cycles_ahead)
-  planning.plan(autonomy.device, stored, incomes, carry_over, autonomy.cushions, forecaster.slot)
+  start = forecaster.slot
+  planning.plan(autonomy.device, stored, incomes, carry_over, autonomy.cushions, start, hold)
 }
 
 // The incomes to plan for. They always stop at the end of a cycle, since a carry-over that was due

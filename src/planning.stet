@@ -4,10 +4,11 @@
 // and so on. Level 1 goes first to the earliest slots, and the higher levels to the latest. Each
 // round takes one pass back and one forward, whatever the size of the store.
 
-part proofs/planning, proofs/rules
+part holding, proofs/planning, proofs/rules
 
 import ./cushions { Cushions }
 import ./devices { Device }
+import ./holds { RunningHold }
 import ./plans { Plan, Slot }
 import ./storage { Amount, Store }
 
@@ -18,7 +19,7 @@ pub data CarryOver {
   spend_up_to_level: Size = 0,
 }
 
-// All that a plan depends on.
+// All that a plan depends on, apart from a hold.
 type Problem {
   device: read Device,
   stored: Amount,
@@ -29,6 +30,10 @@ type Problem {
 } where stored <= device.store.capacity and carry_over.amount <= device.store.capacity
   claim @cushions.fit_in(@device.store)
 
+// A pass over the plan, which raises those of the slots in `from..to` that can afford it to
+// `level`. They and the slots after them must leave the floors of `floor_level`.
+data Round { level: Size, floor_level: Size, from: Size, to: Size }
+
 // Plans a slot for each of `incomes`, starting with `stored` in the store. The first slot is at the
 // place `start` among the cushions.
 pub fn plan(
@@ -38,14 +43,17 @@ pub fn plan(
   carry_over: CarryOver = CarryOver {},
   cushions: Cushions = Cushions.new(),
   start: Size = 0,
+  hold: RunningHold? = none,
 ) -> Plan {
   require stored <= device.store.capacity, carry_over.amount <= device.store.capacity
-  proved require cushions.fit_in(device.store)
+  proved require cushions.fit_in(device.store) and holds.fits(hold, device)
 
   claim result.slots.size == incomes.size
   claim never panics
 
-  Plan { slots: Problem { device, stored, incomes, carry_over, cushions, start }.solve() }
+  problem = Problem { device, stored, incomes, carry_over, cushions, start }
+  usual = problem.solve()
+  Plan { slots: if hold is some(running) { problem.keep_hold(running, usual) } else { usual } }
 }
 
 fn Problem.solve(self) -> List<Slot> {
@@ -65,7 +73,7 @@ fn Problem.solve(self) -> List<Slot> {
   proof idling_spares_cushions(self, idle)
   if @device.costs.size == 1 { return idle }
 
-  var slots = @work_early(idle)
+  var slots = @work_early(@whole_round(1), idle)
   proof raising_spares_carry_over(self, idle, slots, 1)
   proof raising_spares_cushions(self, idle, slots, 1)
   for level in 1..@device.costs.size {
@@ -78,7 +86,7 @@ fn Problem.solve(self) -> List<Slot> {
     }
 
     spec previous = slots
-    slots = @raise_to(level, slots)
+    slots = @raise_late(@whole_round(level), slots)
     proof raising_spares_carry_over(self, previous, slots, level)
     proof raising_spares_cushions(self, previous, slots, level)
   }
@@ -92,99 +100,77 @@ fn Problem.solve(self) -> List<Slot> {
   slots
 }
 
-// Raises every slot that can afford it to level 1, from the first slot on. Work that was left to
-// the last slots would be put off again by each new plan, and so might never be done.
-fn Problem.work_early(self, idle: [Slot]) -> List<Slot> {
-  proved require @device.costs.size > 1 and @adds_up(idle)
-  proved require every slot in idle { slot.level == 0 }
+fn Problem.whole_round(self, level: Size) -> Round {
+  Round { level, floor_level: level, from: 0, to: @incomes.size }
+}
 
-  claim @adds_up(result) and @is_safe_raise(idle, result, 1)
-  claim if @can_work_now() { result[0].level == 1 }
+// Runs a round of level 1, from the first slot on. Work that was left to the last slots would be
+// put off again by each new plan, and so might never be done.
+fn Problem.work_early(self, round: Round, slots: [Slot]) -> List<Slot> {
+  proved require round.level == 1 and @device.costs.size > 1 and @adds_up(slots)
 
-  // What each slot must leave for the ones after it, if they all stay idle.
-  var must_leave = List.filled(idle.size, Amount(0)), needed_later: Amount = 0
-  spec var needs: [Amount] = idle.map(_ => Amount(0)) + [0]
-  for at, slot in reverse idle {
-    invariant needs[at] == needed_later and needed_later <= @stored_before(idle, at)
-    invariant every i in at..idle.size {
-      must_leave[i] == needs[i + 1] and @is_safe_choice(i, idle[i], 1, 0, needs[i], needs[i + 1])
-    }
+  claim @adds_up(result)
 
-    invariant if @can_work_now() {
-      every i in max(at, 1)..=idle.size { needs[i] <= @eager_store(i) }
-    }
-
-    must_leave[at] = needed_later
-    needed_later = @needed_to_stay(at, slot, 1, needed_later)
-    spec needs[at] = needed_later
-  }
-
+  must_leave = @must_leave(slots, round.floor_level)
   store = @device.store
-  var slots = List<Slot>(), stored = @stored
-  slots.reserve(idle.size)
+  var raised = List<Slot>(), stored = @stored
+  raised.reserve(slots.size)
   for at, income in @incomes {
-    invariant slots.size == at and stored == @stored_before(slots, at) and stored >= needs[at]
-    invariant every i in 0..at {
-      @slot_adds_up(slots, i) and @is_safe_raise_at(idle[i], slots[i], i, 1)
-    }
-
-    invariant if at > 0 and @can_work_now() { slots[0].level == 1 }
-
     // A carry-over that level 1 mayn't spend isn't borrowed here, since paying it back would be put
     // off in the same way.
-    floor = max(@find_floor(at, 1), @must_carry_over(1))
+    floor = max(@find_floor(at, round.floor_level), @must_carry_over(1))
     can_work = store.balance(stored, income, @device.costs[1]) >= max(floor, must_leave[at])
-    level: Size = if can_work { 1 } else { 0 }
+    level: Size = if can_work and round.covers(at, slots[at]) { 1 } else { slots[at].level }
     flow = store.flow(stored, income, @device.costs[level])
-    slots.push(Slot { level, flow })
+    raised.push(Slot { level, flow })
     stored = flow.after
   }
 
-  slots
+  raised
 }
 
-// Raises every slot that can afford it to `level`. It works from the last slot back, so that what
-// can't be shared evenly is spent late, and is still in the store if the forecast proves too
-// hopeful. That order also means that a slot's `before` is still right when its turn comes.
-fn Problem.raise_to(self, level: Size, slots: [Slot]) -> List<Slot> {
-  proved require level < @device.costs.size and @adds_up(slots)
-  proved require every slot in slots { slot.level <= level }
+// Runs a round from the last slot back, so that what can't be shared evenly is spent late, and is
+// still in the store if the forecast proves too hopeful. That order also means that a slot's
+// `before` is still right when its turn comes.
+fn Problem.raise_late(self, round: Round, slots: [Slot]) -> List<Slot> {
+  proved require round.level < @device.costs.size and @adds_up(slots)
 
-  claim @adds_up(result) and @is_safe_raise(slots, result, level)
-  claim if @can_keep_up(level) { all_reach(result, level) }
+  claim @adds_up(result)
 
-  proof lower_levels_leave_more(self, slots, level, slots.size)
   store = @device.store
+  cost = @device.costs[round.level]
   var levels = slots.map(slot => slot.level)
   var needed_later: Amount = 0  // What this slot must leave for the ones after it.
-  spec var needs: [Amount] = slots.map(_ => Amount(0)) + [0]
   for at, slot in reverse slots {
-    invariant needs[at] == needed_later
-    invariant needed_later <= @stored_before(slots, at)
-    invariant every i in at..slots.size {
-      @is_safe_choice(i, slots[i], level, levels[i], needs[i], needs[i + 1])
-    }
-
-    invariant if @can_keep_up(level) {
-      needed_later <= @steady_store(level, at) and every i in at..slots.size { levels[i] == level }
-    }
-
     flow = slot.flow
-    floor = @find_floor(at, level)
-    needed_to_rise = store.least_before(flow.income, @device.costs[level], max(floor, needed_later))
-    if needed_to_rise is some(least) and least <= flow.before {
-      levels[at] = level
+    floor = @find_floor(at, round.floor_level)
+    needed_to_rise = store.least_before(flow.income, cost, max(floor, needed_later))
+    if needed_to_rise is some(least) and least <= flow.before and round.covers(at, slot) {
+      levels[at] = round.level
       needed_later = least
     } else {
-      needed_later = @needed_to_stay(at, slot, level, needed_later)
+      needed_later = @needed_to_stay(at, slot, round.floor_level, needed_later)
     }
-
-    spec needs[at] = needed_later
   }
 
-  raised = @run(levels)
-  proof needs_are_met(self, raised, needs, slots.size)
-  raised
+  @run(levels)
+}
+
+// A held slot may already be above the round's level.
+fn Round.covers(self, at: Size, slot: Slot) -> Bool { @from <= at < @to and slot.level <= @level }
+
+// What each slot must leave for the ones after it, if they keep their levels and it rises to
+// `level`.
+fn Problem.must_leave(self, slots: [Slot], level: Size) -> List<Amount> {
+  proved require @adds_up(slots)
+
+  var amounts = List.filled(slots.size, Amount(0)), needed_later: Amount = 0
+  for at, slot in reverse slots {
+    amounts[at] = needed_later
+    needed_later = @needed_to_stay(at, slot, level, needed_later)
+  }
+
+  amounts
 }
 
 // The least that a slot which keeps its level can start with, if earlier ones rise to `level`.

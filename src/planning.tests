@@ -76,3 +76,38 @@ test "the levels that may spend the carry-over still leave the reserve" {
   expect plan(device, 70, [0, 0, 0, 0], carry_over).levels() == [1, 1, 1, 1]
   expect plan(device, 40, [0, 0, 0, 0], carry_over).levels() == [1, 1, 1, 0]
 }
+
+fn held_levels(
+  device: Device,
+  stored: Amount,
+  incomes: [Amount],
+  level: Size,
+  carry_over: CarryOver = CarryOver {},
+) -> List<Size> {
+  plan(device, stored, incomes, carry_over, hold: RunningHold { level, slots_left: 2 }).levels()
+}
+
+test "a hold takes level 1 from later slots, if one of them would be idle anyway" {
+  device = Device.new(Store { capacity: 100 }, [0, 10, 20])
+  expect held_levels(device, 50, [0, 0, 0, 0, 0, 0], level: 2) == [2, 2, 1, 0, 0, 0]
+  expect held_levels(device, 50, [0, 0, 0, 0, 0], level: 2) == [1, 1, 1, 1, 1]
+}
+
+test "a hold that can't be kept in the coming slot changes nothing" {
+  device = Device.new(Store { capacity: 100 }, [0, 10, 20])
+  expect held_levels(device, 10, [0, 10, 0, 0], level: 2) == [1, 1, 0, 0]
+}
+
+test "a held slot leaves a carry-over that its level mayn't spend" {
+  device = Device.new(Store { capacity: 100 }, [0, 10, 20])
+  carry_over = CarryOver { amount: 50, spend_up_to_level: 1 }
+  expect held_levels(device, 100, [0, 0, 0, 0], level: 2, carry_over) == [2, 1, 1, 1]
+  expect held_levels(device, 90, [0, 0, 0, 0], level: 2, carry_over) == [1, 1, 1, 1]
+}
+
+test "a lower level spends the carry-over only once the store has recovered from the hold" {
+  device = Device.new(Store { capacity: 50 }, [0, 20, 30])
+  carry_over = CarryOver { amount: 25, spend_up_to_level: 1 }
+  expect held_levels(device, 25, [30, 30, 40, 0, 0, 0], 2, carry_over) == [2, 2, 1, 1, 0, 0]
+  expect held_levels(device, 25, [30, 30, 45, 0, 0, 0], 2, carry_over) == [2, 2, 1, 1, 1, 0]
+}

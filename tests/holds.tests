@@ -91,3 +91,78 @@ test "the first slot after missed ones begins no hold" {
   planner.set_stored(18)
   expect planner.plan.levels() == [1, 1, 1, 2, 2]
 }
+
+fn plan_after_reading(take planner: Planner, reading: Amount) -> List<Size> {
+  planner.set_stored(reading) catch _ { panic("it fits") }
+  planner.plan.levels()
+}
+
+test "a hold moves supply from later slots to its own" {
+  expect plan_after_reading(risen(), 22) == [2, 2, 1, 1, 1, 2]
+  expect plan_after_reading(risen(hold: 1), 22) == [1, 1, 1, 2, 2, 2]
+}
+
+test "a hold runs out" {
+  var planner = risen()
+  planner.set_stored(22)
+  run_slot(edit planner, level: 2)
+  expect planner.running_hold == held(level: 2, slots_left: 1)
+  expect planner.plan.levels() == [2, 1, 1, 1, 2]
+
+  run_slot(edit planner, level: 2)
+  expect planner.running_hold is none and planner.stored == 14
+  expect planner.plan.levels() == [1, 1, 1, 1, 1, 1, 1, 2]
+}
+
+test "a rise of two levels is held" {
+  (hold, running, levels) = each<(Hold, RunningHold?, List<Size>)>(
+    (3, held(level: 3, slots_left: 2), [3, 3, 1, 1, 1, 2]),
+    (1, none, [1, 2, 2, 2, 2, 2]),
+  )
+  var planner = started(10, hold)
+  run_slot(edit planner, level: 1)
+  planner.set_stored(66)
+  run_slot(edit planner, level: 3)
+  planner.set_stored(30)
+  expect planner.running_hold == running and planner.plan.levels() == levels
+}
+
+test "a held slot may go higher, which begins a new hold" {
+  var planner = risen()
+  planner.set_stored(58)
+  run_slot(edit planner, level: 3)
+  expect planner.running_hold == held(level: 3, slots_left: 2)
+  expect plan_after_reading(planner, 26) == [3, 3, 1, 1, 1]
+}
+
+test "a slot's level is the one that was given, whatever was used" {
+  var planner = started(10)
+  run_slot(edit planner, level: 1)
+  planner.set_stored(38)
+  planner.report(income: 5, used: 5)
+  expect planner.running_hold == held(level: 2, slots_left: 2)
+  expect plan_after_reading(planner, 22) == [2, 2, 1, 1, 1, 2]
+}
+
+test "a hold works with stretches, and leaves their cushions" {
+  autonomy = Autonomy.new(device(), stretches: [0, 4])
+  var planner = Planner.with_autonomy(autonomy, forecaster(), 30, horizon, hold: 3)
+  run_slot(edit planner, level: 1)
+  planner.set_stored(58)
+  run_slot(edit planner, level: 2)
+
+  (reading, levels) =
+    each((42, [2, 2, 1, 1, 1, 2]), (34, [2, 1, 1, 1, 1, 1]), (33, [1, 1, 1, 1, 1, 1]))
+  planner.set_stored(reading)
+  expect planner.plan.levels() == levels and planner.warnings(level: 1) == []
+}
+
+test "a hold never lowers the weakest slot, or takes the reserve" {
+  expect plan_after_reading(risen(), 14) == [2, 1, 1, 1, 1, 1]
+  expect plan_after_reading(risen(), 10) == [1, 1, 1, 1, 1, 1]
+  expect plan_after_reading(risen(), 6) == [0, 1, 1, 1, 1, 1]
+}
+
+test "a hold may outlast the plan" {
+  expect plan_after_reading(risen(hold: 1_000_000), 22) == [2, 2, 2, 1, 1, 1]
+}
