@@ -72,7 +72,7 @@ pub fn World.outcomes(self, levels: [Size]) -> List<Outcome> {
   outcomes
 }
 
-fn World.is_affordable(self, levels: [Size]) -> Bool {
+pub fn World.is_affordable(self, levels: [Size]) -> Bool {
   @spares_reserve(levels) and @spares_carry_over(levels) and @spares_cushions(levels)
 }
 
@@ -115,7 +115,7 @@ fn World.spares_cushions(self, levels: [Size]) -> Bool {
   true
 }
 
-fn World.cushion_after(self, level: Int, at: Int) -> Int {
+pub fn World.cushion_after(self, level: Int, at: Int) -> Int {
   row = @cushions[level]
   row[(@start + at + 1) % row.size]
 }
@@ -132,18 +132,29 @@ pub fn World.warnings(self, levels: [Size], level: Int) -> List<Prediction> {
 
 // Tries each raise by running the whole plan again.
 pub fn World.slow_levels(self) -> List<Size> {
-  var levels = List.filled(@incomes.size, Size(0))
+  @share_out(List.filled(@incomes.size, Size(0)), (levels, _, _) => @is_affordable(levels))
+}
+
+// Raises slots in the usual order. `allows` is asked of the levels with a slot raised, and is also
+// given that slot and the level that it had.
+pub fn World.share_out(
+  self,
+  take levels: List<Size>,
+  allows: fn([Size], Size, Size) -> Bool,
+) -> List<Size> {
   if @costs.size == 1 { return levels }
 
   for at in 0..levels.size {
+    if levels[at] > 0 { continue }
     levels[at] = 1
-    if not @is_affordable(levels) or @borrows_carry_over(levels, at) { levels[at] = 0 }
+    if not allows(levels, at, 0) or @borrows_carry_over(levels, at) { levels[at] = 0 }
   }
 
   for level in 1..@costs.size {
     for at in reverse 0..levels.size {
+      if levels[at] >= level { continue }
       previous = replace(edit levels[at], level)
-      if not @is_affordable(levels) { levels[at] = previous }
+      if not allows(levels, at, previous) { levels[at] = previous }
     }
   }
 

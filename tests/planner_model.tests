@@ -2,9 +2,12 @@
 // with one slow model, and what it plans with the other.
 
 import bytes
-import harvest { Amount, CarryOver, Count, Device, Forecaster, Horizon, OverCapacity, Planner }
+import harvest {
+  Amount, CarryOver, Count, Device, Forecaster, Hold, Horizon, OverCapacity, Planner,
+}
 import random
 import ./history { History, random_amount, random_forecaster, random_gap }
+import ./hold_model { held_levels, running_after }
 import ./lean_model { Lean, add_random_lean }
 import ./model { World, outcome_of, random_world }
 
@@ -12,14 +15,17 @@ type Run {
   planner: Planner,
   horizon: Horizon,
   lean: Lean?,
+  hold: Hold,
   // The rest is what the planner should have, and is never read from it.
   cycles_ahead: Int,
   world: World,
   history: History,
+  // The levels of the slots that have been reported since the last gap or restart.
+  reported: List<Size> = [],
 }
 
 // A third of the runs have the default horizon, as README.md states it.
-fn random_run(edit rng: random.Rng, scale: Int, has_stretches: Bool) -> Run {
+fn random_run(edit rng: random.Rng, scale: Int, has_stretches: Bool, hold: Hold) -> Run {
   var world = random_world(edit rng, scale, max_slots: 6)
   var (forecaster, history) = random_forecaster(edit rng, max_cycle: 5)
   for past_income in world.incomes[1..] {
@@ -42,19 +48,26 @@ fn random_run(edit rng: random.Rng, scale: Int, has_stretches: Bool) -> Run {
     lean = add_random_lean(edit rng, edit world, scale, places: sizes[rng.below(sizes.size)])
   }
 
-  planner = new_planner(world, lean, forecaster, horizon)
-  Run { planner, horizon, lean, cycles_ahead, world, history }
+  planner = new_planner(world, lean, forecaster, horizon, hold)
+  Run { planner, horizon, lean, hold, cycles_ahead, world, history }
 }
 
-fn new_planner(world: World, lean: Lean?, forecaster: Forecaster, horizon: Horizon) -> Planner {
+fn new_planner(
+  world: World,
+  lean: Lean?,
+  forecaster: Forecaster,
+  horizon: Horizon,
+  hold: Hold,
+) -> Planner {
   if lean is some(given) {
-    Planner.with_autonomy(given.real_autonomy(world), forecaster, world.stored, horizon)
+    Planner.with_autonomy(given.real_autonomy(world), forecaster, world.stored, horizon, hold)
   } else {
-    Planner.new(Device.new(world.store, world.costs), forecaster, world.stored, horizon)
+    Planner.new(Device.new(world.store, world.costs), forecaster, world.stored, horizon, hold)
   }
 }
 
 fn Run.report(edit self, income: Amount, used: Amount) {
+  @reported.push(@planner.level())
   outcome = @world.outcome(@world.stored, income, used)
   expect outcome_of(@planner.report(income, used)) == outcome
   @world.stored = outcome.after
@@ -65,6 +78,7 @@ fn Run.resume(edit self, missed_slots: Size, stored: Amount) {
   @planner.resume(missed_slots, stored)
   @world.stored = stored
   @history.skip(missed_slots)
+  if missed_slots > 0 { @reported.clear() }
 }
 
 fn Run.set_stored(edit self, stored: Amount) {
@@ -80,11 +94,12 @@ fn Run.overfill(edit self, missed_slots: Size) {
   expect @planner.resume(missed_slots, amount) fails OverCapacity { .. }
 }
 
-// Nor are they told of this, since a device that saved its forecaster carries on as before.
+// A device that saved its forecaster carries on as before, but for its hold.
 fn Run.restart(edit self) {
   saved = bytes.encode(@planner.forecaster)
   forecaster = bytes.try_decode<Forecaster>(saved) else panic("it was just saved")
-  @planner = new_planner(@world, @lean, forecaster, @horizon)
+  @planner = new_planner(@world, @lean, forecaster, @horizon, @hold)
+  @reported.clear()
 }
 
 fn Run.expect_agreement(self) {
@@ -99,7 +114,10 @@ fn Run.expect_agreement(self) {
   @history.expect_forecast(incomes)
 
   world = World { ..@world, incomes, start: @history.now }
-  levels = world.slow_levels()
+  running = running_after(@reported, @hold)
+  expect @planner.running_hold == running
+
+  levels = if running is some(hold) { held_levels(world, hold) } else { world.slow_levels() }
   expect @planner.plan.levels() == levels and @planner.level() == levels[0]
   expect slots.map(slot => outcome_of(slot.flow)) == world.outcomes(levels)
   for level in 0..world.cushions.size {
@@ -112,7 +130,8 @@ test "a planner agrees with the models through reports, readings, resumes and re
 ) {
   var rng = random.new(seed)
   scale = [12, 60, 1_000_000_000_000][rng.below(3)]
-  var run = random_run(edit rng, scale, has_stretches: each(false, true))
+  hold: Hold = each(1, [2, 3, 6, 1_000_000][rng.below(4)])
+  var run = random_run(edit rng, scale, has_stretches: each(false, true), hold)
   run.expect_agreement()
   for _ in 0..25 {
     income = random_amount(edit rng, scale)
