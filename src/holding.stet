@@ -7,17 +7,39 @@ part of planning
 
 // `usual` is the plan that there would be with no hold.
 fn Problem.keep_hold(self, hold: RunningHold, take usual: List<Slot>) -> List<Slot> {
-  proved require hold.level < @device.costs.size and @adds_up(usual)
+  proved require hold.level < @device.costs.size
+  proved require @adds_up(usual) and @is_safe(usual) and @has_best_weakest_slot(usual)
+
+  spec before = old usual
+  spec held_slots = min(hold.slots_left, before.size)
+
+  claim @adds_up(result) and @is_safe(result)
+  claim @has_best_weakest_slot(result)
+  claim if starts_at(before, hold.level, held_slots) { result == before }
+  claim if before.size > 0 { result[0].level >= min(before[0].level, hold.level) }
 
   weakest = usual.min_by(slot => slot.level)?.level else return usual
   if weakest >= hold.level { return usual }
 
-  kept = @slots_kept(hold, steady: @run(List.filled(usual.size, weakest)))
+  steady = @run(List.filled(usual.size, weakest))
+  must_leave = @must_leave(steady, hold.level)
+  kept = @slots_kept(hold, must_leave)
   if usual[..kept].all(slot => slot.level >= hold.level) { return usual }
 
   var slots = @run(List.filled_by(usual.size, at => if at < kept { hold.level } else { weakest }))
+  proof a_steady_run_is_safe(self, steady, weakest)
+  proof a_kept_hold_is_safe(
+    self,
+    Burst { level: hold.level, slots: kept, rest: weakest },
+    steady,
+    must_leave,
+    slots,
+  )
   if weakest == 0 { slots = @work_early_after_hold(hold.level, slots) }
   for level in weakest + 1..@device.costs.size {
+    invariant @adds_up(slots) and @is_safe(slots) and none_above(slots, max(level, hold.level))
+    invariant all_reach(slots, weakest) and starts_at(slots, hold.level, kept)
+
     slots = if level < hold.level {
       @raise_late_after_hold(level, hold.level, slots)
     } else {
@@ -25,20 +47,28 @@ fn Problem.keep_hold(self, hold: RunningHold, take usual: List<Slot>) -> List<Sl
     }
   }
 
+  proof a_safe_weakest_slot_can_be_kept_up(self, slots)
   slots
 }
 
-// How many of the hold's slots can rise to its level, in a row from the first, if the rest stay as
-// they are in `steady`. One after a gap would be a new rise, paid for by an earlier slot.
-fn Problem.slots_kept(self, hold: RunningHold, steady: [Slot]) -> Size {
-  proved require hold.level < @device.costs.size and @adds_up(steady)
+// How many of the hold's slots can rise to its level, in a row from the first, and leave enough for
+// the rest. One after a gap would be a new rise, paid for by an earlier slot.
+fn Problem.slots_kept(self, hold: RunningHold, must_leave: [Amount]) -> Size {
+  proved require hold.level < @device.costs.size and must_leave.size == @incomes.size
 
-  must_leave = @must_leave(steady, hold.level)
+  spec held_slots = min(hold.slots_left, @incomes.size)
+
+  claim result <= held_slots and every at in 0..result { @can_hold(hold.level, must_leave, at) }
+  claim result == held_slots or not @can_hold(hold.level, must_leave, result)
+
   store = @device.store
   cost = @device.costs[hold.level]
   incomes = @incomes.first_items(hold.slots_left)
   var stored = @stored
   for at, income in incomes {
+    invariant stored == @steady_store(hold.level, at)
+    invariant every i in 0..at { @can_hold(hold.level, must_leave, i) }
+
     floor = @find_floor(at, hold.level)
     if store.balance(stored, income, cost) < max(floor, must_leave[at]) { return at }
     stored = store.flow(stored, income, cost).after
@@ -53,6 +83,11 @@ fn Problem.slots_kept(self, hold: RunningHold, steady: [Slot]) -> Size {
 // it.
 
 fn Problem.work_early_after_hold(self, held_level: Size, slots: [Slot]) -> List<Slot> {
+  proved require 1 <= held_level < @device.costs.size and none_above(slots, held_level)
+  proved require @adds_up(slots) and @is_safe(slots)
+
+  claim @adds_up(result) and @is_safe(result) and @whole_round(1).only_raises(slots, result)
+
   round = @whole_round(1)
   careful = Round { ..round, floor_level: held_level }
 
@@ -63,6 +98,11 @@ fn Problem.work_early_after_hold(self, held_level: Size, slots: [Slot]) -> List<
 }
 
 fn Problem.raise_late_after_hold(self, level: Size, held_level: Size, slots: [Slot]) -> List<Slot> {
+  proved require level < held_level < @device.costs.size and none_above(slots, held_level)
+  proved require @adds_up(slots) and @is_safe(slots)
+
+  claim @adds_up(result) and @is_safe(result) and @whole_round(level).only_raises(slots, result)
+
   round = @whole_round(level)
   raised = @raise_late(Round { ..round, from: @recovery(slots, level) }, slots)
   @raise_late(Round { ..round, floor_level: held_level }, raised)
@@ -71,10 +111,28 @@ fn Problem.raise_late_after_hold(self, level: Size, held_level: Size, slots: [Sl
 // The first slot from which the plan is as it would be if no slot went above `level`, as after a
 // spill. It's the plan's size if there's no such slot.
 fn Problem.recovery(self, slots: [Slot], level: Size) -> Size {
+  proved require @adds_up(slots)
+
+  claim @has_recovered(slots, level, result)
+
   capped = @run(slots.map(slot => Size(min(slot.level, level))))
+  proof capped_run_has_capped_accounts(self, slots, capped, level, slots.size)
   for at, slot in reverse slots {
     if slot != capped[at] { return at + 1 }
   }
 
   0
+}
+
+// The claims above are written in these terms.
+
+spec fn starts_at(slots: [Slot], level: Size, count: Int) -> Bool {
+  count <= slots.size and every at in 0..count { slots[at].level >= level }
+}
+
+// The slot would leave enough, if it and all before it ran at `level`.
+spec fn Problem.can_hold(self, level: Size, must_leave: [Amount], at: Int) -> Bool {
+  require level < @device.costs.size, 0 <= at < must_leave.size == @incomes.size
+
+  @steady_balance(level, at) >= max(@floor(at, level), must_leave[at])
 }

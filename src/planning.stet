@@ -4,7 +4,7 @@
 // and so on. Level 1 goes first to the earliest slots, and the higher levels to the latest. Each
 // round takes one pass back and one forward, whatever the size of the store.
 
-part holding, proofs/planning, proofs/rules
+part holding, proofs/holding, proofs/planning, proofs/rules
 
 import ./cushions { Cushions }
 import ./devices { Device }
@@ -57,46 +57,28 @@ pub fn plan(
 }
 
 fn Problem.solve(self) -> List<Slot> {
-  claim @adds_up(result)
-  claim @spares_reserve(result)
-  claim @optional_slots_leave_floors(result)
-  claim @spares_carry_over(result)
-  claim @spares_cushions(result)
-
-  // The weakest slot is at the highest level that could be kept up throughout.
-  claim every level in 1..@device.costs.size { all_reach(result, level) == @can_keep_up(level) }
+  claim @adds_up(result) and @is_safe(result)
+  claim @has_best_weakest_slot(result)
   claim if @can_work_now() { result[0].level > 0 }
 
   idle = @run(List.filled(@incomes.size, Size(0)))
-  proof lower_levels_leave_more(self, idle, 0, idle.size)
-  proof capped_run_has_capped_accounts(self, idle, idle, @carry_over.spend_up_to_level, idle.size)
-  proof idling_spares_cushions(self, idle)
+  proof a_steady_run_is_safe(self, idle, 0)
   if @device.costs.size == 1 { return idle }
 
   var slots = @work_early(@whole_round(1), idle)
-  proof raising_spares_carry_over(self, idle, slots, 1)
-  proof raising_spares_cushions(self, idle, slots, 1)
   for level in 1..@device.costs.size {
     // Each round leaves a plan that's safe to run.
-    invariant @adds_up(slots) and @spares_reserve(slots)
-    invariant @optional_slots_leave_floors(slots) and @spares_carry_over(slots)
-    invariant @spares_cushions(slots)
+    invariant @adds_up(slots) and @is_safe(slots)
+    invariant every slot in slots { slot.level <= level }
+    invariant if @can_work_now() { slots[0].level > 0 }
     invariant every lower in 1..level {
       if @can_keep_up(lower) { all_reach(slots, lower) }
     }
 
-    spec previous = slots
     slots = @raise_late(@whole_round(level), slots)
-    proof raising_spares_carry_over(self, previous, slots, level)
-    proof raising_spares_cushions(self, previous, slots, level)
   }
 
-  prove every level in 1..@device.costs.size {
-    if all_reach(slots, level) { @can_keep_up(level) }
-  } by {
-    higher_levels_leave_less(self, slots, level, slots.size)
-  }
-
+  proof a_safe_weakest_slot_can_be_kept_up(self, slots)
   slots
 }
 
@@ -107,15 +89,31 @@ fn Problem.whole_round(self, level: Size) -> Round {
 // Runs a round of level 1, from the first slot on. Work that was left to the last slots would be
 // put off again by each new plan, and so might never be done.
 fn Problem.work_early(self, round: Round, slots: [Slot]) -> List<Slot> {
-  proved require round.level == 1 and @device.costs.size > 1 and @adds_up(slots)
+  proved require round.level == 1 and @adds_up(slots) and @is_safe(slots) and @suits(round, slots)
 
-  claim @adds_up(result)
+  spec works_now = round == @whole_round(1) and none_above(slots, 0) and @can_work_now()
+
+  claim @adds_up(result) and @is_safe(result) and round.only_raises(slots, result)
+  claim if works_now { result[0].level == 1 }
 
   must_leave = @must_leave(slots, round.floor_level)
+  proof if works_now {
+    eager = Burst { level: 1, slots: 1, rest: 0 }
+    an_affordable_burst_leaves_enough(self, eager, slots, must_leave, 0)
+  }
+
   store = @device.store
   var raised = List<Slot>(), stored = @stored
   raised.reserve(slots.size)
   for at, income in @incomes {
+    invariant raised.size == at and stored == @stored_before(raised, at)
+    invariant at == 0 or stored >= must_leave[at - 1]
+    invariant every i in 0..at {
+      @slot_adds_up(raised, i) and @is_safe_raise_at(slots[i], raised[i], i, round)
+    }
+
+    invariant if at > 0 and works_now { raised[0].level == 1 }
+
     // A carry-over that level 1 mayn't spend isn't borrowed here, since paying it back would be put
     // off in the same way.
     floor = max(@find_floor(at, round.floor_level), @must_carry_over(1))
@@ -126,6 +124,7 @@ fn Problem.work_early(self, round: Round, slots: [Slot]) -> List<Slot> {
     stored = flow.after
   }
 
+  proof a_safe_raise_leaves_a_safe_plan(self, slots, raised, round)
   raised
 }
 
@@ -133,15 +132,34 @@ fn Problem.work_early(self, round: Round, slots: [Slot]) -> List<Slot> {
 // still in the store if the forecast proves too hopeful. That order also means that a slot's
 // `before` is still right when its turn comes.
 fn Problem.raise_late(self, round: Round, slots: [Slot]) -> List<Slot> {
-  proved require round.level < @device.costs.size and @adds_up(slots)
+  proved require @adds_up(slots) and @is_safe(slots) and @suits(round, slots)
 
-  claim @adds_up(result)
+  spec is_whole = round == @whole_round(round.level) and none_above(slots, round.level)
+
+  claim @adds_up(result) and @is_safe(result) and round.only_raises(slots, result)
+  claim if is_whole and @can_keep_up(round.level) { all_reach(result, round.level) }
+
+  proof if is_whole {
+    lower_levels_leave_more(self, slots, round.level, slots.size)
+  }
 
   store = @device.store
   cost = @device.costs[round.level]
   var levels = slots.map(slot => slot.level)
   var needed_later: Amount = 0  // What this slot must leave for the ones after it.
+  spec var needs: [Amount] = slots.map(_ => Amount(0)) + [0]
   for at, slot in reverse slots {
+    invariant needs[at] == needed_later
+    invariant needed_later <= @stored_before(slots, at)
+    invariant every i in at..slots.size {
+      @is_safe_choice(i, slots[i], round, levels[i], needs[i], needs[i + 1])
+    }
+
+    invariant if is_whole and @can_keep_up(round.level) {
+      needed_later <= @steady_store(round.level, at)
+        and every i in at..slots.size { levels[i] == round.level }
+    }
+
     flow = slot.flow
     floor = @find_floor(at, round.floor_level)
     needed_to_rise = store.least_before(flow.income, cost, max(floor, needed_later))
@@ -151,9 +169,14 @@ fn Problem.raise_late(self, round: Round, slots: [Slot]) -> List<Slot> {
     } else {
       needed_later = @needed_to_stay(at, slot, round.floor_level, needed_later)
     }
+
+    spec needs[at] = needed_later
   }
 
-  @run(levels)
+  raised = @run(levels)
+  proof needs_are_met(self, raised, needs, slots.size)
+  proof a_safe_raise_leaves_a_safe_plan(self, slots, raised, round)
+  raised
 }
 
 // A held slot may already be above the round's level.
@@ -164,8 +187,19 @@ fn Round.covers(self, at: Size, slot: Slot) -> Bool { @from <= at < @to and slot
 fn Problem.must_leave(self, slots: [Slot], level: Size) -> List<Amount> {
   proved require @adds_up(slots)
 
+  claim @are_least_to_leave(result, slots, level)
+
   var amounts = List.filled(slots.size, Amount(0)), needed_later: Amount = 0
   for at, slot in reverse slots {
+    invariant needed_later <= @stored_before(slots, at)
+    invariant if at == slots.size {
+      needed_later == 0
+    } else {
+      @is_least_to_stay(at, slots[at], level, needed_later, amounts[at])
+    }
+
+    invariant every i in at..slots.size { @is_least_to_leave(amounts, slots, level, i) }
+
     amounts[at] = needed_later
     needed_later = @needed_to_stay(at, slot, level, needed_later)
   }
@@ -247,6 +281,23 @@ spec fn Problem.stored_before(self, slots: [Slot], at: Int) -> Amount {
   if at == 0 { @stored } else { slots[at - 1].flow.after }
 }
 
+// No level spends what it mayn't, in its own slot or a later one.
+spec fn Problem.is_safe(self, slots: [Slot]) -> Bool {
+  opaque
+
+  require @adds_up(slots)
+
+  @spares_reserve(slots)
+    and @optional_slots_leave_floors(slots)
+    and @spares_carry_over(slots)
+    and @spares_cushions(slots)
+}
+
+// The weakest slot is at the highest level that could be kept up throughout.
+spec fn Problem.has_best_weakest_slot(self, slots: [Slot]) -> Bool {
+  every level in 1..@device.costs.size { all_reach(slots, level) == @can_keep_up(level) }
+}
+
 // A slot ends short or below the reserve only if it does nothing optional, and would have ended no
 // better with nothing optional before it.
 spec fn Problem.spares_reserve(self, slots: [Slot]) -> Bool {
@@ -291,52 +342,74 @@ spec fn Problem.spares_cushion(self, slots: [Slot], level: Int) -> Bool {
   }
 }
 
-// Each slot has risen to `level` and leaves its floor, or has stayed and is no further below that.
-spec fn Problem.is_safe_raise(self, slots: [Slot], raised: [Slot], level: Int) -> Bool {
-  raised.size == slots.size
-    and every at, slot in slots { @is_safe_raise_at(slot, raised[at], at, level) }
+// From the round's first slot on, the plan owes nothing to levels above its `floor_level`.
+spec fn Problem.suits(self, round: Round, slots: [Slot]) -> Bool {
+  require @adds_up(slots)
+
+  round.level <= round.floor_level < @device.costs.size
+    and @has_recovered(slots, round.floor_level, round.from)
 }
 
-spec fn Problem.is_safe_raise_at(self, slot: Slot, raised: Slot, at: Int, level: Int) -> Bool {
-  (raised.level == level and raised.flow.net() >= @floor(at, level))
-    or (raised.level == slot.level and raised.flow.net() >= min(@floor(at, level), slot.flow.net()))
+spec fn Problem.has_recovered(self, slots: [Slot], level: Size, from: Size) -> Bool {
+  require @adds_up(slots)
+
+  from <= slots.size
+    and (from == slots.size or @stored_before(slots, from) == @capped_store(slots, level, from))
+    and every at in from..slots.size { slots[at].level <= level }
+}
+
+spec fn Round.only_raises(self, slots: [Slot], raised: [Slot]) -> Bool {
+  raised.size == slots.size
+    and every at, slot in slots { slot.level <= raised[at].level <= max(slot.level, @level) }
 }
 
 // Working in the first slot and in no other would leave each slot's floor in the store, and
 // wouldn't borrow a carry-over that level 1 mayn't spend.
 spec fn Problem.can_work_now(self) -> Bool {
+  eager = Burst { level: 1, slots: 1, rest: 0 }
   @device.costs.size > 1
     and @incomes.size > 0
-    and (@carry_over.spend_up_to_level >= 1 or @eager_balance(0) >= @carry_over.amount)
-    and every at in 0..@incomes.size { @eager_balance(at) >= @floor(at, 1) }
+    and (@carry_over.spend_up_to_level >= 1 or @burst_balance(eager, 0) >= @carry_over.amount)
+    and @can_afford(eager)
 }
 
-// What's in the store as a slot starts, if the first slot runs at level 1 and the rest at level 0.
-spec fn Problem.eager_store(self, at: Int) -> Amount {
-  require @device.costs.size > 1, 0 <= at <= @incomes.size
+// A schedule that runs its first `slots` at `level`, and the others at `rest`.
+spec data Burst { level: Size, slots: Size, rest: Size }
+
+spec fn Burst.level_at(self, at: Int) -> Size {
+  if at < @slots { @level } else { @rest }
+}
+
+// Every slot would leave the floor of the burst's higher level.
+spec fn Problem.can_afford(self, burst: Burst) -> Bool {
+  burst.rest <= burst.level < @device.costs.size
+    and every at in 0..@incomes.size { @burst_balance(burst, at) >= @floor(at, burst.level) }
+}
+
+// What's in the store as a slot of the burst starts.
+spec fn Problem.burst_store(self, burst: Burst, at: Int) -> Amount {
+  require burst.rest <= burst.level < @device.costs.size, 0 <= at <= @incomes.size
 
   claim result <= @device.store.capacity
 
   if at == 0 { return @stored }
   store = @device.store
-  store.balance(@eager_store(at - 1), @incomes[at - 1], @eager_cost(at - 1))
-    .clamp(0, store.capacity)
+  cost = @device.costs[burst.level_at(at - 1)]
+  store.balance(@burst_store(burst, at - 1), @incomes[at - 1], cost).clamp(0, store.capacity)
 }
 
-spec fn Problem.eager_balance(self, at: Int) -> Int {
-  require @device.costs.size > 1, 0 <= at < @incomes.size
+spec fn Problem.burst_balance(self, burst: Burst, at: Int) -> Int {
+  require burst.rest <= burst.level < @device.costs.size, 0 <= at < @incomes.size
 
-  @device.store.balance(@eager_store(at), @incomes[at], @eager_cost(at))
-}
-
-spec fn Problem.eager_cost(self, at: Int) -> Amount {
-  require @device.costs.size > 1
-
-  @device.costs[if at == 0 { 1 } else { 0 }]
+  @device.store.balance(@burst_store(burst, at), @incomes[at], @device.costs[burst.level_at(at)])
 }
 
 spec fn all_reach(slots: [Slot], level: Int) -> Bool {
   every slot in slots { slot.level >= level }
+}
+
+spec fn none_above(slots: [Slot], level: Int) -> Bool {
+  every slot in slots { slot.level <= level }
 }
 
 // Running at `level` in every slot would leave each slot's floor in the store.

@@ -34,6 +34,7 @@ pub proof fn a_higher_slot_leaves_enough_for_a_stretch(
       carry_over,
       autonomy.cushions,
       0,
+      none,
     )
     if lower < slot.level and used <= device.costs[slot.level] {
       prove slot.flow.after >= autonomy.cushion(lower, at + 1)

@@ -47,6 +47,7 @@ proof fn the_coming_slot_leaves_the_cushion(
 
 // A fuller store never lowers a planner's weakest slot. Two planners that start alike but for their
 // stores stay so through every call, and the fuller one's weakest slot is then never the lower.
+// That says nothing of their holds, which may differ.
 
 spec fn differ_only_in_store(emptier: Planner, fuller: Planner) -> Bool {
   emptier.stored <= fuller.stored
@@ -72,6 +73,8 @@ pub proof fn the_fuller_planner_is_never_weaker(emptier: Planner, fuller: Planne
     fuller.carry_over,
     fuller.autonomy.cushions,
     fuller.forecaster.slot,
+    emptier.running_hold,
+    fuller.running_hold,
   )
 }
 
@@ -81,11 +84,12 @@ pub proof fn a_fuller_start_changes_nothing_else(
   less: Amount,
   more: Amount,
   horizon: Horizon,
+  hold: Hold,
 ) {
   require less <= more
 
-  claim if Planner.new(device, forecaster, less, horizon) returns emptier
-      and Planner.new(device, forecaster, more, horizon) returns fuller {
+  claim if Planner.new(device, forecaster, less, horizon, hold) returns emptier
+      and Planner.new(device, forecaster, more, horizon, hold) returns fuller {
     differ_only_in_store(emptier, fuller)
   }
 }
@@ -96,11 +100,12 @@ pub proof fn a_fuller_start_with_autonomy_changes_nothing_else(
   less: Amount,
   more: Amount,
   horizon: Horizon,
+  hold: Hold,
 ) {
   require less <= more
 
-  claim if Planner.with_autonomy(autonomy, forecaster, less, horizon) returns emptier
-      and Planner.with_autonomy(autonomy, forecaster, more, horizon) returns fuller {
+  claim if Planner.with_autonomy(autonomy, forecaster, less, horizon, hold) returns emptier
+      and Planner.with_autonomy(autonomy, forecaster, more, horizon, hold) returns fuller {
     differ_only_in_store(emptier, fuller)
   }
 }

@@ -2,24 +2,81 @@
 
 part of planning
 
-// What `raise_to` knows of a slot once it has chosen its level: if the slot starts with `need`, it
-// ends well enough, and leaves `next_need` for the next.
-spec fn Problem.is_safe_choice(
+// Each slot has risen and leaves its floor, or has stayed and is no further below that.
+spec fn Problem.is_safe_raise(self, slots: [Slot], raised: [Slot], round: Round) -> Bool {
+  raised.size == slots.size
+    and every at, slot in slots { @is_safe_raise_at(slot, raised[at], at, round) }
+}
+
+spec fn Problem.is_safe_raise_at(self, slot: Slot, raised: Slot, at: Size, round: Round) -> Bool {
+  floor = @floor(at, round.floor_level)
+  (raised.level == round.level and round.covers(at, slot) and raised.flow.net() >= floor)
+    or (raised.level == slot.level and raised.flow.net() >= min(floor, slot.flow.net()))
+}
+
+// What `must_leave` works out. No slot is asked for more than it leaves already.
+spec fn Problem.are_least_to_leave(self, amounts: [Amount], slots: [Slot], level: Size) -> Bool {
+  require @adds_up(slots)
+
+  amounts.size == slots.size
+    and every at in 0..slots.size { @is_least_to_leave(amounts, slots, level, at) }
+}
+
+spec fn Problem.is_least_to_leave(
+  self,
+  amounts: [Amount],
+  slots: [Slot],
+  level: Size,
+  at: Int,
+) -> Bool {
+  require @adds_up(slots), amounts.size == slots.size, 0 <= at < slots.size
+
+  amounts[at] <= slots[at].flow.after
+    and if at + 1 == slots.size {
+      amounts[at] == 0
+    } else {
+      @is_least_to_stay(at + 1, slots[at + 1], level, amounts[at], amounts[at + 1])
+    }
+}
+
+// A slot that keeps its level ends well enough, and leaves `next_need`, just if it starts with
+// `need`.
+spec fn Problem.is_least_to_stay(
   self,
   at: Int,
   slot: Slot,
-  level: Int,
+  level: Size,
+  need: Amount,
+  next_need: Amount,
+) -> Bool {
+  require 0 <= at < @incomes.size, slot.level < @device.costs.size
+
+  store = @device.store
+  every before: Amount {
+    balance = store.balance(before, @incomes[at], @device.costs[slot.level])
+    is_enough = balance >= min(@floor(at, level), slot.flow.net()) and max(balance, 0) >= next_need
+    before > store.capacity or is_enough == (before >= need)
+  }
+}
+
+// What `raise_late` knows of a slot once it has chosen its level: if the slot starts with `need`,
+// it ends well enough, and leaves `next_need` for the next.
+spec fn Problem.is_safe_choice(
+  self,
+  at: Size,
+  slot: Slot,
+  round: Round,
   chosen: Int,
   need: Amount,
   next_need: Amount,
 ) -> Bool {
-  require 0 <= at < @incomes.size
+  require at < @incomes.size
 
   if not (0 <= chosen < @device.costs.size) { return false }
   balance = @device.store.balance(need, @incomes[at], @device.costs[chosen])
-  floor = @floor(at, level)
+  floor = @floor(at, round.floor_level)
   next_need <= balance.clamp(0, @device.store.capacity)
-    and ((chosen == level and balance >= floor)
+    and ((chosen == round.level and round.covers(at, slot) and balance >= floor)
       or (chosen == slot.level and balance >= min(floor, slot.flow.net())))
 }
 
@@ -71,17 +128,54 @@ proof fn higher_levels_leave_less(problem: Problem, slots: [Slot], level: Int, c
   if count > 0 { higher_levels_leave_less(problem, slots, level, count - 1) }
 }
 
-// A run that works in its first slot alone has the eager accounts.
-proof fn eager_run_has_eager_accounts(problem: Problem, eager: [Slot], count: Int) {
-  require problem.device.costs.size > 1, problem.adds_up(eager), 0 <= count <= eager.size
-  require every at, slot in eager {
-    slot.level == if at == 0 { 1 } else { 0 }
+// A run at a burst's levels has the burst's accounts.
+proof fn burst_run_has_burst_accounts(problem: Problem, burst: Burst, slots: [Slot], count: Int) {
+  require burst.rest <= burst.level < problem.device.costs.size
+  require problem.adds_up(slots), 0 <= count <= slots.size
+  require every at, slot in slots { slot.level == burst.level_at(at) }
+
+  claim problem.stored_before(slots, count) == problem.burst_store(burst, count)
+  claim every at in 0..count {
+    slots[at].flow.net() == min(problem.burst_balance(burst, at), problem.device.store.capacity)
   }
 
-  claim problem.stored_before(eager, count) == problem.eager_store(count)
-  claim every at in 0..count { eager[at].flow.net() <= problem.eager_balance(at) }
+  if count > 0 {
+    burst_run_has_burst_accounts(problem, burst, slots, count - 1)
+  }
+}
 
-  if count > 0 { eager_run_has_eager_accounts(problem, eager, count - 1) }
+// `must_leave` asks no slot for more than an affordable burst would leave.
+proof fn an_affordable_burst_leaves_enough(
+  problem: Problem,
+  burst: Burst,
+  steady: [Slot],
+  must_leave: [Amount],
+  from: Int,
+) {
+  require problem.can_afford(burst), problem.adds_up(steady), 0 <= from <= steady.size
+  require every slot in steady { slot.level == burst.rest }
+  require problem.are_least_to_leave(must_leave, steady, burst.level)
+
+  claim every at in from..steady.size { must_leave[at] <= problem.burst_store(burst, at + 1) }
+
+  decreases steady.size - from
+
+  if from + 1 < steady.size {
+    next = from + 1
+    an_affordable_burst_leaves_enough(problem, burst, steady, must_leave, next)
+    before = problem.burst_store(burst, next)
+    costs = problem.device.costs
+    more_stored_and_less_used_leave_more(
+      problem.device.store,
+      problem.incomes[next],
+      before,
+      before,
+      costs[burst.level_at(next)],
+      costs[burst.rest],
+    )
+    prove problem.is_least_to_leave(must_leave, steady, burst.level, from)
+    prove must_leave[from] <= before
+  }
 }
 
 // At the same steady cost, a store that starts at least as full stays at least as full.
@@ -99,51 +193,149 @@ proof fn fuller_stays_fuller(emptier: Problem, fuller: Problem, level: Int, coun
   if count > 0 { fuller_stays_fuller(emptier, fuller, level, count - 1) }
 }
 
-// While the cap is above every slot, the capped plan is the plan itself. After that, a round takes
-// the last slot no lower than the carry-over, and can only lower what the capped plan leaves.
-proof fn raising_spares_carry_over(problem: Problem, slots: [Slot], raised: [Slot], level: Int) {
-  require problem.adds_up(slots), problem.adds_up(raised), problem.spares_carry_over(slots)
-  require every at, slot in slots { slot.level <= raised[at].level <= level }
-  require every at, slot in slots {
-    raised[at].flow.net() >= min(problem.floor(at, level), slot.flow.net())
-  }
+proof fn a_steady_run_is_safe(problem: Problem, steady: [Slot], level: Size) {
+  require problem.adds_up(steady), level < problem.device.costs.size
+  require every slot in steady { slot.level == level }
+  require level == 0 or problem.can_keep_up(level)
 
-  claim problem.spares_carry_over(raised)
+  claim problem.is_safe(steady)
 
-  cap = problem.carry_over.spend_up_to_level
-  if level <= cap {
-    capped_run_has_capped_accounts(problem, raised, raised, cap, raised.size)
-  } else {
-    raised_slots_leave_less_when_capped(problem, slots, raised, cap, slots.size)
-  }
-}
-
-// The same goes for each level's cushion, in every slot.
-proof fn raising_spares_cushions(problem: Problem, slots: [Slot], raised: [Slot], level: Int) {
-  require problem.adds_up(slots), problem.adds_up(raised), problem.spares_cushions(slots)
-  require every at, slot in slots { slot.level <= raised[at].level <= level }
-  require every at, slot in slots {
-    raised[at].flow.net() >= min(problem.floor(at, level), slot.flow.net())
-  }
-
-  claim problem.spares_cushions(raised)
-
-  prove every cap in 0..problem.device.costs.size { problem.spares_cushion(raised, cap) } by {
+  lower_levels_leave_more(problem, steady, level, steady.size)
+  prove problem.optional_slots_leave_floors(steady)
+  prove problem.spares_reserve(steady)
+  prove problem.spares_carry_over(steady) by {
+    cap = problem.carry_over.spend_up_to_level
     if level <= cap {
-      capped_run_has_capped_accounts(problem, raised, raised, cap, raised.size)
-    } else {
-      raised_slots_leave_less_when_capped(problem, slots, raised, cap, slots.size)
+      capped_run_has_capped_accounts(problem, steady, steady, cap, steady.size)
     }
   }
+
+  prove every cap in 0..problem.device.costs.size { problem.spares_cushion(steady, cap) } by {
+    if level <= cap {
+      capped_run_has_capped_accounts(problem, steady, steady, cap, steady.size)
+    }
+  }
+
+  prove problem.spares_cushions(steady)
 }
 
-proof fn idling_spares_cushions(problem: Problem, idle: [Slot]) {
-  require problem.adds_up(idle), every slot in idle { slot.level == 0 }
+proof fn a_safe_weakest_slot_can_be_kept_up(problem: Problem, slots: [Slot]) {
+  require problem.adds_up(slots), problem.is_safe(slots)
 
-  claim problem.spares_cushions(idle)
+  claim every level in 1..problem.device.costs.size {
+    if all_reach(slots, level) { problem.can_keep_up(level) }
+  }
 
-  prove every cap in 0..problem.device.costs.size { problem.spares_cushion(idle, cap) } by {
-    capped_run_has_capped_accounts(problem, idle, idle, cap, idle.size)
+  prove problem.optional_slots_leave_floors(slots)
+  prove every level in 1..problem.device.costs.size {
+    if all_reach(slots, level) { problem.can_keep_up(level) }
+  } by {
+    higher_levels_leave_less(problem, slots, level, slots.size)
+  }
+}
+
+proof fn a_safe_raise_leaves_a_safe_plan(
+  problem: Problem,
+  slots: [Slot],
+  raised: [Slot],
+  round: Round,
+) {
+  require problem.adds_up(slots), problem.is_safe(slots), problem.suits(round, slots)
+  require problem.adds_up(raised), problem.is_safe_raise(slots, raised, round)
+
+  claim problem.is_safe(raised)
+
+  same_levels_have_same_accounts(problem, slots, raised, round.from)
+  prove problem.spares_reserve(slots) and problem.optional_slots_leave_floors(slots)
+  prove problem.spares_carry_over(slots) and problem.spares_cushions(slots)
+  prove problem.spares_reserve(raised)
+  prove problem.optional_slots_leave_floors(raised)
+  prove problem.spares_carry_over(raised) by {
+    raising_spares_a_cap(problem, slots, raised, round, problem.carry_over.spend_up_to_level)
+  }
+
+  prove every cap in 0..problem.device.costs.size { problem.spares_cushion(raised, cap) } by {
+    prove problem.spares_cushion(slots, cap)
+    raising_spares_a_cap(problem, slots, raised, round, cap)
+  }
+
+  prove problem.spares_cushions(raised)
+}
+
+// A round can only lower what a capped plan leaves. If the cap is below its `floor_level`, it
+// spares the floor that stands for the cap. If not, the slots that it covers end as the capped
+// plan's do.
+proof fn raising_spares_a_cap(
+  problem: Problem,
+  slots: [Slot],
+  raised: [Slot],
+  round: Round,
+  cap: Size,
+) {
+  require problem.adds_up(slots), problem.suits(round, slots)
+  require problem.adds_up(raised), problem.is_safe_raise(slots, raised, round)
+
+  claim every at in 0..slots.size {
+    problem.capped_balance(raised, cap, at) <= problem.capped_balance(slots, cap, at)
+  }
+
+  claim every at in 0..round.from { raised[at].flow.net() == slots[at].flow.net() }
+  claim if cap >= round.floor_level {
+    every at in round.from..slots.size {
+      raised[at].flow.net()
+        >= min(problem.capped_balance(raised, cap, at), problem.device.store.capacity)
+    }
+  }
+
+  same_levels_have_same_accounts(problem, slots, raised, round.from)
+  raised_slots_leave_less_when_capped(problem, slots, raised, cap, cap, slots.size)
+  if cap >= round.floor_level and round.from < slots.size {
+    raised_slots_leave_less_when_capped(problem, slots, raised, round.floor_level, cap, round.from)
+    a_recovered_plan_keeps_up_with_the_capped(problem, raised, cap, round.from, slots.size)
+  }
+}
+
+proof fn same_levels_have_same_accounts(problem: Problem, one: [Slot], other: [Slot], count: Int) {
+  require problem.adds_up(one), problem.adds_up(other), 0 <= count <= one.size
+  require every at in 0..count { one[at].level == other[at].level }
+
+  claim problem.stored_before(one, count) == problem.stored_before(other, count)
+  claim every at in 0..count { one[at].flow.net() == other[at].flow.net() }
+
+  if count > 0 {
+    same_levels_have_same_accounts(problem, one, other, count - 1)
+  }
+}
+
+proof fn a_recovered_plan_keeps_up_with_the_capped(
+  problem: Problem,
+  slots: [Slot],
+  cap: Size,
+  from: Int,
+  count: Int,
+) {
+  require problem.adds_up(slots), 0 <= from <= count <= slots.size
+  require problem.stored_before(slots, from) >= problem.capped_store(slots, cap, from)
+  require every at in from..slots.size { slots[at].level <= cap }
+
+  claim problem.stored_before(slots, count) >= problem.capped_store(slots, cap, count)
+  claim every at in from..count {
+    slots[at].flow.net()
+      >= min(problem.capped_balance(slots, cap, at), problem.device.store.capacity)
+  }
+
+  if count > from {
+    last = count - 1
+    a_recovered_plan_keeps_up_with_the_capped(problem, slots, cap, from, last)
+    cost = problem.device.costs[slots[last].level]
+    more_stored_and_less_used_leave_more(
+      problem.device.store,
+      problem.incomes[last],
+      problem.capped_store(slots, cap, last),
+      problem.stored_before(slots, last),
+      cost,
+      cost,
+    )
   }
 }
 
@@ -158,7 +350,10 @@ proof fn capped_run_has_capped_accounts(
   require problem.adds_up(slots), problem.adds_up(capped), 0 <= count <= slots.size
   require every at, slot in slots { capped[at].level == min(slot.level, cap) }
 
-  claim problem.stored_before(capped, count) == problem.capped_store(slots, cap, count)
+  claim every at in 0..=count {
+    problem.stored_before(capped, at) == problem.capped_store(slots, cap, at)
+  }
+
   claim every at in 0..count {
     capped[at].flow.net()
       == min(problem.capped_balance(slots, cap, at), problem.device.store.capacity)
@@ -174,25 +369,29 @@ proof fn raised_slots_leave_less_when_capped(
   slots: [Slot],
   raised: [Slot],
   cap: Size,
+  raised_cap: Size,
   count: Int,
 ) {
-  require problem.adds_up(slots), problem.adds_up(raised), 0 <= count <= slots.size
+  require problem.adds_up(slots),
+    problem.adds_up(raised),
+    0 <= count <= slots.size,
+    cap <= raised_cap
   require every at, slot in slots { slot.level <= raised[at].level }
 
-  claim problem.capped_store(raised, cap, count) <= problem.capped_store(slots, cap, count)
+  claim problem.capped_store(raised, raised_cap, count) <= problem.capped_store(slots, cap, count)
   claim every at in 0..count {
-    problem.capped_balance(raised, cap, at) <= problem.capped_balance(slots, cap, at)
+    problem.capped_balance(raised, raised_cap, at) <= problem.capped_balance(slots, cap, at)
   }
 
   if count > 0 {
     last = count - 1
-    raised_slots_leave_less_when_capped(problem, slots, raised, cap, last)
+    raised_slots_leave_less_when_capped(problem, slots, raised, cap, raised_cap, last)
     more_stored_and_less_used_leave_more(
       problem.device.store,
       problem.incomes[last],
-      problem.capped_store(raised, cap, last),
+      problem.capped_store(raised, raised_cap, last),
       problem.capped_store(slots, cap, last),
-      problem.capped_cost(raised[last], cap),
+      problem.capped_cost(raised[last], raised_cap),
       problem.capped_cost(slots[last], cap),
     )
   }

@@ -9,11 +9,12 @@ pub proof fn every_unit_is_accounted_for(
   carry_over: CarryOver,
   cushions: Cushions,
   start: Size,
+  hold: RunningHold?,
 ) {
   require stored <= device.store.capacity, carry_over.amount <= device.store.capacity
-  require cushions.fit_in(device.store)
+  require cushions.fit_in(device.store), holds.fits(hold, device)
 
-  claim if plan(device, stored, incomes, carry_over, cushions, start) returns planned {
+  claim if plan(device, stored, incomes, carry_over, cushions, start, hold) returns planned {
     planned.slots.size == incomes.size and every at, slot in planned.slots {
       flow = slot.flow
       previous = if at == 0 { stored } else { planned.slots[at - 1].flow.after }
@@ -31,11 +32,12 @@ pub proof fn a_plan_is_what_its_levels_would_do(
   carry_over: CarryOver,
   cushions: Cushions,
   start: Size,
+  hold: RunningHold?,
 ) {
   require stored <= device.store.capacity, carry_over.amount <= device.store.capacity
-  require cushions.fit_in(device.store)
+  require cushions.fit_in(device.store), holds.fits(hold, device)
 
-  claim if plan(device, stored, incomes, carry_over, cushions, start) returns planned {
+  claim if plan(device, stored, incomes, carry_over, cushions, start, hold) returns planned {
     is_a_run(device, stored, incomes, planned.slots)
   }
 }
@@ -50,12 +52,13 @@ pub proof fn optional_activity_spares_the_reserve(
   carry_over: CarryOver,
   cushions: Cushions,
   start: Size,
+  hold: RunningHold?,
 ) {
   require stored <= device.store.capacity, carry_over.amount <= device.store.capacity
-  require cushions.fit_in(device.store)
+  require cushions.fit_in(device.store), holds.fits(hold, device)
   require frugal.store == device.store, frugal.costs == [device.costs[0]]
 
-  claim if plan(device, stored, incomes, carry_over, cushions, start) returns planned
+  claim if plan(device, stored, incomes, carry_over, cushions, start, hold) returns planned
       and plan(frugal, stored, incomes, carry_over, cushions, start) returns essential {
     every at, slot in planned.slots {
       flow = slot.flow
@@ -80,6 +83,7 @@ pub proof fn optional_activity_spares_the_reserve(
   }
 }
 
+// The two may have different holds, since a fuller store may have risen where the other didn't.
 pub proof fn a_fuller_store_never_lowers_the_weakest_slot(
   device: Device,
   less: Amount,
@@ -88,12 +92,14 @@ pub proof fn a_fuller_store_never_lowers_the_weakest_slot(
   carry_over: CarryOver,
   cushions: Cushions,
   start: Size,
+  hold: RunningHold?,
+  fuller_hold: RunningHold?,
 ) {
   require less <= more <= device.store.capacity, carry_over.amount <= device.store.capacity
-  require cushions.fit_in(device.store)
+  require cushions.fit_in(device.store), holds.fits(hold, device), holds.fits(fuller_hold, device)
 
-  claim if plan(device, less, incomes, carry_over, cushions, start) returns emptier
-      and plan(device, more, incomes, carry_over, cushions, start) returns fuller
+  claim if plan(device, less, incomes, carry_over, cushions, start, hold) returns emptier
+      and plan(device, more, incomes, carry_over, cushions, start, fuller_hold) returns fuller
       and emptier.weakest_level() is some(weakest) {
     fuller.weakest_level() is some(level) and level >= weakest
   }
@@ -104,6 +110,14 @@ pub proof fn a_fuller_store_never_lowers_the_weakest_slot(
     if low.can_keep_up(level) { high.can_keep_up(level) }
   } by {
     fuller_stays_fuller(low, high, level, incomes.size)
+  }
+
+  if plan(device, less, incomes, carry_over, cushions, start, hold) returns emptier
+      and plan(device, more, incomes, carry_over, cushions, start, fuller_hold) returns fuller
+      and emptier.weakest_level() is some(weakest) {
+    prove low.has_best_weakest_slot(emptier.slots) and high.has_best_weakest_slot(fuller.slots)
+    prove weakest < device.costs.size and all_reach(emptier.slots, weakest)
+    prove all_reach(fuller.slots, weakest)
   }
 }
 
@@ -117,11 +131,12 @@ pub proof fn the_weakest_slot_is_the_best_that_could_be_kept_up(
   carry_over: CarryOver,
   cushions: Cushions,
   start: Size,
+  hold: RunningHold?,
   level: Size,
   steady: [Slot],
 ) {
   require stored <= device.store.capacity, carry_over.amount <= device.store.capacity
-  require cushions.fit_in(device.store)
+  require cushions.fit_in(device.store), holds.fits(hold, device)
   require incomes.size > 0, is_a_run(device, stored, incomes, steady)
   require level > 0, every slot in steady { slot.level == level }
 
@@ -132,7 +147,7 @@ pub proof fn the_weakest_slot_is_the_best_that_could_be_kept_up(
     and (level <= carry_over.spend_up_to_level
       or steady[incomes.size - 1].flow.after >= carry_over.amount)
 
-  claim if plan(device, stored, incomes, carry_over, cushions, start) returns planned {
+  claim if plan(device, stored, incomes, carry_over, cushions, start, hold) returns planned {
     planned.weakest_level() is some(weakest) and (weakest >= level) == is_affordable
   }
 
@@ -151,10 +166,11 @@ pub proof fn work_that_is_affordable_now_is_not_put_off(
   carry_over: CarryOver,
   cushions: Cushions,
   start: Size,
+  hold: RunningHold?,
   eager: [Slot],
 ) {
   require stored <= device.store.capacity, carry_over.amount <= device.store.capacity
-  require cushions.fit_in(device.store)
+  require cushions.fit_in(device.store), holds.fits(hold, device)
   require incomes.size > 0, is_a_run(device, stored, incomes, eager)
   require every at, slot in eager {
     slot.level == if at == 0 { 1 } else { 0 }
@@ -168,12 +184,12 @@ pub proof fn work_that_is_affordable_now_is_not_put_off(
       or min(eager[0].flow.after, eager[incomes.size - 1].flow.after) >= carry_over.amount)
 
   claim if is_affordable
-      and plan(device, stored, incomes, carry_over, cushions, start) returns planned {
+      and plan(device, stored, incomes, carry_over, cushions, start, hold) returns planned {
     planned.slots[0].level > 0
   }
 
   problem = Problem { device, stored, incomes, carry_over, cushions, start }
-  eager_run_has_eager_accounts(problem, eager, incomes.size)
+  burst_run_has_burst_accounts(problem, Burst { level: 1, slots: 1, rest: 0 }, eager, incomes.size)
   prove if is_affordable { problem.can_work_now() }
 }
 
@@ -186,16 +202,17 @@ pub proof fn higher_levels_spare_the_carry_over(
   carry_over: CarryOver,
   cushions: Cushions,
   start: Size,
+  hold: RunningHold?,
   capped: [Slot],
 ) {
   spec cap = carry_over.spend_up_to_level
   spec last = incomes.size - 1
 
   require stored <= device.store.capacity, carry_over.amount <= device.store.capacity
-  require cushions.fit_in(device.store)
+  require cushions.fit_in(device.store), holds.fits(hold, device)
   require incomes.size > 0, is_a_run(device, stored, incomes, capped)
 
-  claim if plan(device, stored, incomes, carry_over, cushions, start) returns planned
+  claim if plan(device, stored, incomes, carry_over, cushions, start, hold) returns planned
       and (every at, slot in planned.slots { capped[at].level == min(slot.level, cap) })
       and planned.slots[last].flow.after < carry_over.amount {
     planned.slots[last].level <= cap
@@ -204,7 +221,7 @@ pub proof fn higher_levels_spare_the_carry_over(
   }
 
   problem = Problem { device, stored, incomes, carry_over, cushions, start }
-  if plan(device, stored, incomes, carry_over, cushions, start) returns planned
+  if plan(device, stored, incomes, carry_over, cushions, start, hold) returns planned
       and (every at, slot in planned.slots { capped[at].level == min(slot.level, cap) }) {
     capped_run_has_capped_accounts(problem, planned.slots, capped, cap, incomes.size)
   }
@@ -218,11 +235,12 @@ pub proof fn a_slot_leaves_the_cushions_below_its_level(
   carry_over: CarryOver,
   cushions: Cushions,
   start: Size,
+  hold: RunningHold?,
 ) {
   require stored <= device.store.capacity, carry_over.amount <= device.store.capacity
-  require cushions.fit_in(device.store)
+  require cushions.fit_in(device.store), holds.fits(hold, device)
 
-  claim if plan(device, stored, incomes, carry_over, cushions, start) returns planned {
+  claim if plan(device, stored, incomes, carry_over, cushions, start, hold) returns planned {
     every at, slot in planned.slots {
       every lower in 0..slot.level { slot.flow.after >= cushions.amount(lower, start + at + 1) }
     }
@@ -238,14 +256,15 @@ pub proof fn higher_levels_spare_a_cushion(
   carry_over: CarryOver,
   cushions: Cushions,
   start: Size,
+  hold: RunningHold?,
   level: Size,
   capped: [Slot],
 ) {
   require stored <= device.store.capacity, carry_over.amount <= device.store.capacity
-  require cushions.fit_in(device.store)
+  require cushions.fit_in(device.store), holds.fits(hold, device)
   require level < device.costs.size, is_a_run(device, stored, incomes, capped)
 
-  claim if plan(device, stored, incomes, carry_over, cushions, start) returns planned
+  claim if plan(device, stored, incomes, carry_over, cushions, start, hold) returns planned
       and (every at, slot in planned.slots { capped[at].level == min(slot.level, level) }) {
     every at, slot in planned.slots {
       if slot.flow.after < cushions.amount(level, start + at + 1) {
@@ -257,7 +276,7 @@ pub proof fn higher_levels_spare_a_cushion(
   }
 
   problem = Problem { device, stored, incomes, carry_over, cushions, start }
-  if plan(device, stored, incomes, carry_over, cushions, start) returns planned
+  if plan(device, stored, incomes, carry_over, cushions, start, hold) returns planned
       and (every at, slot in planned.slots { capped[at].level == min(slot.level, level) }) {
     prove problem.spares_cushion(planned.slots, level)
     capped_run_has_capped_accounts(problem, planned.slots, capped, level, incomes.size)
