@@ -17,6 +17,11 @@ fn Problem.keep_hold(self, hold: RunningHold, take usual: List<Slot>) -> List<Sl
   claim @has_best_weakest_slot(result)
   claim if starts_at(before, hold.level, held_slots) { result == before }
   claim if before.size > 0 { result[0].level >= min(before[0].level, hold.level) }
+  claim every count in 0..=held_slots {
+    if starts_at(before, hold.level, count) or @can_hold_above_weakest(before, hold.level, count) {
+      starts_at(result, hold.level, count)
+    }
+  }
 
   weakest = usual.min_by(slot => slot.level)?.level else return usual
   if weakest >= hold.level { return usual }
@@ -24,6 +29,15 @@ fn Problem.keep_hold(self, hold: RunningHold, take usual: List<Slot>) -> List<Sl
   steady = @run(List.filled(usual.size, weakest))
   must_leave = @must_leave(steady, hold.level)
   kept = @slots_kept(hold, must_leave)
+  prove every count in 0..=held_slots {
+    if @can_hold_above_weakest(before, hold.level, count) { count <= kept }
+  } by {
+    burst = Burst { level: hold.level, slots: count, rest: weakest }
+    if @can_hold_above_weakest(before, hold.level, count) {
+      an_affordable_burst_can_be_held(self, burst, steady, must_leave)
+    }
+  }
+
   if usual[..kept].all(slot => slot.level >= hold.level) { return usual }
 
   var slots = @run(List.filled_by(usual.size, at => if at < kept { hold.level } else { weakest }))
@@ -126,8 +140,10 @@ fn Problem.recovery(self, slots: [Slot], level: Size) -> Size {
 
 // The claims above are written in these terms.
 
-spec fn starts_at(slots: [Slot], level: Size, count: Int) -> Bool {
-  count <= slots.size and every at in 0..count { slots[at].level >= level }
+// The first slots could run at `level`, with all the others at the usual plan's weakest level.
+spec fn Problem.can_hold_above_weakest(self, usual: [Slot], level: Size, count: Size) -> Bool {
+  usual.min_by(slot => slot.level) is some(weakest)
+    and @can_afford(Burst { level, slots: count, rest: weakest.level })
 }
 
 // The slot would leave enough, if it and all before it ran at `level`.

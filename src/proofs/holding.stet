@@ -14,6 +14,22 @@ proof fn a_burst_starts_steady(problem: Problem, burst: Burst, count: Int) {
   if count > 0 { a_burst_starts_steady(problem, burst, count - 1) }
 }
 
+proof fn an_affordable_burst_can_be_held(
+  problem: Problem,
+  burst: Burst,
+  steady: [Slot],
+  must_leave: [Amount],
+) {
+  require problem.can_afford(burst), problem.adds_up(steady), burst.slots <= steady.size
+  require every slot in steady { slot.level == burst.rest }
+  require problem.are_least_to_leave(must_leave, steady, burst.level)
+
+  claim every at in 0..burst.slots { problem.can_hold(burst.level, must_leave, at) }
+
+  a_burst_starts_steady(problem, burst, burst.slots)
+  an_affordable_burst_leaves_enough(problem, burst, steady, must_leave, 0)
+}
+
 // `held` is `steady` with the burst's first slots raised, as `slots_kept` allows.
 proof fn a_kept_hold_is_safe(
   problem: Problem,

@@ -156,3 +156,29 @@ pub fn set_both_stores(edit emptier: Planner, edit fuller: Planner, less: Amount
   emptier.set_stored(less)
   fuller.set_stored(more)
 }
+
+// `plain` has a hold of 1, and is otherwise like `planner`. Their plans are the same if no hold is
+// running, or if the plain one already has the hold's remaining slots at its level or higher.
+pub proof fn only_a_hold_that_is_needed_changes_the_plan(planner: Planner, plain: Planner) {
+  require differ_only_in_store(plain, planner), plain.stored == planner.stored, plain.hold == 1
+
+  claim plain.running_hold is none
+  claim if planner.running_hold is none { planner.plan == plain.plan }
+  claim if planner.running_hold is some(running)
+      and plain.plan.slots.first_items(running.slots_left)
+        .all(slot => slot.level >= running.level) {
+    planner.plan == plain.plan
+  }
+
+  if planner.running_hold is some(running) {
+    planning.a_hold_does_no_harm(
+      planner.device,
+      planner.stored,
+      outlook(planner.forecaster, planner.cycles_ahead),
+      planner.carry_over,
+      planner.autonomy.cushions,
+      planner.forecaster.slot,
+      running,
+    )
+  }
+}

@@ -283,6 +283,94 @@ pub proof fn higher_levels_spare_a_cushion(
   }
 }
 
+// `held` runs the first `count` of the hold's slots at its level, and all the others at the weakest
+// level of the plan with no hold. If the held level could afford that, the plan keeps those slots.
+pub proof fn a_hold_is_kept_as_far_as_it_can_be_afforded(
+  device: Device,
+  stored: Amount,
+  incomes: [Amount],
+  carry_over: CarryOver,
+  cushions: Cushions,
+  start: Size,
+  hold: RunningHold,
+  count: Size,
+  held: [Slot],
+) {
+  require stored <= device.store.capacity, carry_over.amount <= device.store.capacity
+  require cushions.fit_in(device.store), holds.fits(hold, device)
+  require 0 < count <= min(hold.slots_left, incomes.size), is_a_run(device, stored, incomes, held)
+
+  spec is_affordable = (every slot in held {
+    slot.flow.shortage == 0 and slot.flow.after >= device.store.reserve
+  })
+    and leaves_lower_cushions(held, hold.level, cushions, start)
+    and (hold.level <= carry_over.spend_up_to_level
+      or held[incomes.size - 1].flow.after >= carry_over.amount)
+
+  claim if is_affordable
+      and plan(device, stored, incomes, carry_over, cushions, start) returns usual
+      and plan(device, stored, incomes, carry_over, cushions, start, hold) returns planned
+      and usual.weakest_level() is some(weakest)
+      and every at, slot in held {
+        slot.level == if at < count { hold.level } else { weakest }
+      } {
+    every at in 0..count { planned.slots[at].level >= hold.level }
+  }
+
+  problem = Problem { device, stored, incomes, carry_over, cushions, start }
+  if is_affordable
+      and plan(device, stored, incomes, carry_over, cushions, start) returns usual
+      and usual.weakest_level() is some(weakest)
+      and weakest < hold.level
+      and every at, slot in held {
+        slot.level == if at < count { hold.level } else { weakest }
+      } {
+    burst = Burst { level: hold.level, slots: count, rest: weakest }
+    burst_run_has_burst_accounts(problem, burst, held, incomes.size)
+    prove problem.can_afford(burst)
+    prove problem.can_hold_above_weakest(usual.slots, hold.level, count)
+  }
+}
+
+// Compared with no hold, a hold leaves the weakest slot as it is, and never leaves its level sooner
+// or drops further in the coming slot. It changes nothing if its slots are at its level already.
+pub proof fn a_hold_does_no_harm(
+  device: Device,
+  stored: Amount,
+  incomes: [Amount],
+  carry_over: CarryOver,
+  cushions: Cushions,
+  start: Size,
+  hold: RunningHold,
+) {
+  spec held_slots = min(hold.slots_left, incomes.size)
+
+  require stored <= device.store.capacity, carry_over.amount <= device.store.capacity
+  require cushions.fit_in(device.store), holds.fits(hold, device), incomes.size > 0
+
+  claim if plan(device, stored, incomes, carry_over, cushions, start) returns usual
+      and plan(device, stored, incomes, carry_over, cushions, start, hold) returns planned {
+    planned.weakest_level() == usual.weakest_level()
+      and planned.slots[0].level >= min(usual.slots[0].level, hold.level)
+      and (every count in 0..=held_slots {
+        if starts_at(usual.slots, hold.level, count) { starts_at(planned.slots, hold.level, count) }
+      })
+      and if starts_at(usual.slots, hold.level, held_slots) { planned == usual }
+  }
+
+  a_fuller_store_never_lowers_the_weakest_slot(
+    device, stored, stored, incomes, carry_over, cushions, start, hold, none,
+  )
+  a_fuller_store_never_lowers_the_weakest_slot(
+    device, stored, stored, incomes, carry_over, cushions, start, none, hold,
+  )
+}
+
+// The first `count` slots are at `level` or higher.
+pub spec fn starts_at(slots: [Slot], level: Size, count: Int) -> Bool {
+  count <= slots.size and every at in 0..count { slots[at].level >= level }
+}
+
 // The end of a slot is measured against the next place's cushions.
 pub spec fn leaves_lower_cushions(
   slots: [Slot],
