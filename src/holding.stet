@@ -81,7 +81,6 @@ fn Problem.slots_kept(self, hold: RunningHold, must_leave: [Amount]) -> Size {
   var stored = @stored
   for at, income in incomes {
     invariant stored == @steady_store(hold.level, at)
-    invariant every i in 0..at { @can_hold(hold.level, must_leave, i) }
 
     floor = @find_floor(at, hold.level)
     if store.balance(stored, income, cost) < max(floor, must_leave[at]) { return at }

@@ -69,8 +69,6 @@ fn Problem.solve(self) -> List<Slot> {
   for level in 1..@device.costs.size {
     // Each round leaves a plan that's safe to run.
     invariant @adds_up(slots) and @is_safe(slots)
-    invariant every slot in slots { slot.level <= level }
-    invariant if @can_work_now() { slots[0].level > 0 }
     invariant every lower in 1..level {
       if @can_keep_up(lower) { all_reach(slots, lower) }
     }

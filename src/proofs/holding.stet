@@ -53,9 +53,6 @@ proof fn a_kept_hold_is_safe(
 
   a_burst_starts_steady(problem, burst, burst.slots)
   burst_run_has_burst_accounts(problem, burst, held, held.size)
-  prove every at in 0..burst.slots {
-    held[at].flow.net() >= max(problem.floor(at, burst.level), must_leave[at])
-  }
 
   leaving_enough_spares_later_slots(
     problem, steady, must_leave, held, burst.level, burst.slots, held.size,
@@ -84,7 +81,5 @@ proof fn leaving_enough_spares_later_slots(
 
   if count > from {
     leaving_enough_spares_later_slots(problem, slots, must_leave, raised, level, from, count - 1)
-    prove problem.is_least_to_leave(must_leave, slots, level, count - 2)
-    prove problem.is_least_to_leave(must_leave, slots, level, count - 1)
   }
 }

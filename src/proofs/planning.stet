@@ -174,7 +174,6 @@ proof fn an_affordable_burst_leaves_enough(
       costs[burst.rest],
     )
     prove problem.is_least_to_leave(must_leave, steady, burst.level, from)
-    prove must_leave[from] <= before
   }
 }
 
@@ -201,8 +200,6 @@ proof fn a_steady_run_is_safe(problem: Problem, steady: [Slot], level: Size) {
   claim problem.is_safe(steady)
 
   lower_levels_leave_more(problem, steady, level, steady.size)
-  prove problem.optional_slots_leave_floors(steady)
-  prove problem.spares_reserve(steady)
   prove problem.spares_carry_over(steady) by {
     cap = problem.carry_over.spend_up_to_level
     if level <= cap {
@@ -215,8 +212,6 @@ proof fn a_steady_run_is_safe(problem: Problem, steady: [Slot], level: Size) {
       capped_run_has_capped_accounts(problem, steady, steady, cap, steady.size)
     }
   }
-
-  prove problem.spares_cushions(steady)
 }
 
 proof fn a_safe_weakest_slot_can_be_kept_up(problem: Problem, slots: [Slot]) {
@@ -226,7 +221,6 @@ proof fn a_safe_weakest_slot_can_be_kept_up(problem: Problem, slots: [Slot]) {
     if all_reach(slots, level) { problem.can_keep_up(level) }
   }
 
-  prove problem.optional_slots_leave_floors(slots)
   prove every level in 1..problem.device.costs.size {
     if all_reach(slots, level) { problem.can_keep_up(level) }
   } by {
@@ -245,21 +239,13 @@ proof fn a_safe_raise_leaves_a_safe_plan(
 
   claim problem.is_safe(raised)
 
-  same_levels_have_same_accounts(problem, slots, raised, round.from)
-  prove problem.spares_reserve(slots) and problem.optional_slots_leave_floors(slots)
-  prove problem.spares_carry_over(slots) and problem.spares_cushions(slots)
-  prove problem.spares_reserve(raised)
-  prove problem.optional_slots_leave_floors(raised)
   prove problem.spares_carry_over(raised) by {
     raising_spares_a_cap(problem, slots, raised, round, problem.carry_over.spend_up_to_level)
   }
 
   prove every cap in 0..problem.device.costs.size { problem.spares_cushion(raised, cap) } by {
-    prove problem.spares_cushion(slots, cap)
     raising_spares_a_cap(problem, slots, raised, round, cap)
   }
-
-  prove problem.spares_cushions(raised)
 }
 
 // A round can only lower what a capped plan leaves. If the cap is below its `floor_level`, it

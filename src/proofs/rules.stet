@@ -117,7 +117,6 @@ pub proof fn a_fuller_store_never_lowers_the_weakest_slot(
       and emptier.weakest_level() is some(weakest) {
     prove low.has_best_weakest_slot(emptier.slots) and high.has_best_weakest_slot(fuller.slots)
     prove weakest < device.costs.size and all_reach(emptier.slots, weakest)
-    prove all_reach(fuller.slots, weakest)
   }
 }
 
@@ -328,7 +327,6 @@ pub proof fn a_hold_is_kept_as_far_as_it_can_be_afforded(
     burst = Burst { level: hold.level, slots: count, rest: weakest }
     burst_run_has_burst_accounts(problem, burst, held, incomes.size)
     prove problem.can_afford(burst)
-    prove problem.can_hold_above_weakest(usual.slots, hold.level, count)
   }
 }
 
