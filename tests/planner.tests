@@ -3,6 +3,7 @@ import harvest {
   Amount, Autonomy, CarryOver, CycleMismatch, Device, Forecaster, Horizon, Learning, Losses,
   OverCapacity, Plan, Planner, Prediction, Store,
 }
+import random
 
 const day: List<Amount> = [0, 20, 20, 0]
 
@@ -227,6 +228,28 @@ test "ten days of autonomy keep the demo's sensor working through ten dark days"
   )
   levels = follow(edit planner, clear_day, days: 20) + follow(edit planner, dark_day, days: 10)
   expect levels.count(level => level == 0) == idle_hours
+}
+
+test "a hold cuts the changes of level of a sensor with ten days of autonomy, and costs it no work" {
+  losses = Losses { charging_ppm: 100_000, leak_ppm: 200 }
+  device = Device.new(Store { capacity: 6000, reserve: 300, losses }, [2, 22, 42, 62, 82, 122])
+  autonomy = Autonomy.new(device, [0, 240], clear_day.map(income => Amount(income * 5 / 100)))
+  var rng = random.new(1), weather = List<Amount>()
+  for _ in 0..200 {
+    percent = 5 + rng.below(96)
+    for income in clear_day { weather.push(income * percent / 100) }
+  }
+
+  var plain = Planner.with_autonomy(autonomy, Forecaster.new(24), 1500)
+  var held = Planner.with_autonomy(autonomy, Forecaster.new(24), 1500, hold: 24)
+  usual = follow(edit plain, weather)
+  steadier = follow(edit held, weather)
+  expect changes(steadier) * 3 < changes(usual) * 2
+  expect steadier.sum() >= usual.sum() and not steadier.has(0)
+}
+
+fn changes(levels: [Size]) -> Int {
+  List.filled_by(levels.size - 1, at => levels[at] != levels[at + 1]).count(differs => differs)
 }
 
 // This would stop compiling if these calls gained a failure, or a Plan or a Horizon a field.
