@@ -76,6 +76,35 @@ That amount is level 1's *cushion*: the least that the store can hold for the le
 - **Too long a stretch is refused,** with the longest that would do: "even a full store can't outlast level 1's stretch, which can be 246 slots at most".
 - **Ask for a little more than you need.** A slot at a higher level that brings less than its forecast can dip into the cushion. And level 1 stops early if level 0 is expected to need what's left.
 
+## Staying at a level
+
+A planner often rises for a slot and drops straight back. If each rise costs something, such as priming a pump, give the planner a *hold*: the number of slots for which it should aim to stay at a level that it has risen to.
+
+```stet
+import local/harvest { Device, Forecaster, Planner, Store }
+
+fn main() {
+  pump = Device.new(Store { capacity: 6000, reserve: 300 }, [2, 22, 42, 82])
+
+  // Planner.with_autonomy takes a hold too.
+  var planner = Planner.new(pump, Forecaster.new(slots_per_cycle: 24), stored: 1500, hold: 6)
+
+  for hour in 0..72 {
+    income = if 8 <= hour % 24 < 16 { 150 } else { 0 }
+    planner.report(income, used: pump.costs[planner.level()])
+    if planner.running_hold is some(running) {
+      Console.print("holding level {running.level}, with {running.slots_left} slots left")
+    }
+  }
+}
+```
+
+A hold begins when you report a slot whose level was higher than that of the slot just before it, and that slot counts as its first. A slot's level is the one that the planner gave, whatever use you report. While the hold lasts, the plan moves supply from later slots to keep its remaining ones at that level. A held slot may go higher, and any further rise begins a new hold. A rise that's only planned isn't lengthened or put off.
+
+- **It's an aim, and not a promise.** A hold never lowers the plan's weakest slot, or spends the reserve, a lower level's cushion or a carry-over that its level mayn't spend. If that leaves too little, it keeps as many slots in a row as it can, so the level may drop while a hold is running.
+- **A gauge's reading doesn't end or restart it, but missed slots end it.** The first slot after those begins none, and nor does a new planner's first. A hold isn't saved with the forecaster.
+- **A long hold spends sooner,** which leaves less for a lean stretch that nobody forecast. Give level 1 a stretch to guard against that.
+
 ## What you give it
 
 You choose the unit, the slot and the cycle: joules in each hour of a day, say, or liters in each week of a year. An `Amount` is a whole number from 0 to 10^12. Passing any other panics, so check a sensor's reading with `Amount.of(n)`, which returns none for one that's out of range.
@@ -88,9 +117,10 @@ You choose the unit, the slot and the cycle: joules in each hour of a day, say, 
 | `Horizon.cycles_ahead` | A plan covers the rest of this cycle and this many more, 6 by default. Make it about as long as the lean stretches that the store should bridge. |
 | `Horizon.carry_over` | What a plan saves for the time after its end. By default that's halfway from the reserve to the capacity, and level 1 may spend it, so the device doesn't stop work just to save. Higher levels wait until it's in reach, so give a smaller one if the store is too large or too leaky to get halfway full. |
 | stretches | How many lean slots each level must be able to outlast, from 0 to 1,000,000. Levels left off the end have 0, and so a cushion of 0. |
+| `hold` | How many slots to aim to stay at a level after rising to it, from 1 to 1,000,000. The default of 1 holds nothing. |
 | `Learning` | How many cycles the pattern remembers (10), how many slots count as recent (a quarter of a cycle), how long conditions last (a cycle), and how far they may lift a forecast (100%). |
 
-`Horizon` is an optional last argument of `Planner.new` and `Planner.with_autonomy`, and `Learning` of `Forecaster.new`.
+`Horizon` and `hold` are optional last arguments of `Planner.new` and `Planner.with_autonomy`, and `Learning` is one of `Forecaster.new`.
 
 ## Calls
 
@@ -102,6 +132,7 @@ You choose the unit, the slot and the cycle: joules in each hour of a day, say, 
 | `planner.resume(missed_slots, stored)` | Picks up after the device was off, and plans again. |
 | `planner.plan.slots` | Each coming slot's `level`, and its `flow`: before, income, used, lost, spill, after and shortage. |
 | `planner.plan.spills()`, `shortages()` | Say when, and how much. There are also `levels()` and `weakest_level()`. |
+| `planner.running_hold` | The held `level` and its `slots_left`, which include the coming slot, or none if no hold is running. |
 | `planner.warnings(level)` | Lists the slots that will end short of that level's cushion, and by how much, soonest first. |
 | `autonomy.cushion(level, place)` | Gives a cushion, as a slot at that place starts. The end of a slot is measured against the next place's. A planner keeps its own as `planner.autonomy`. |
 | `forecaster.record(income)` | Learns one slot of past income, before the forecaster is given to a planner. |
@@ -117,11 +148,13 @@ A slot that has never been recorded is expected to bring nothing. So unless you 
 
 Every slot that can afford level 1 gets it before any gets level 2, and so on. To be affordable, a level must leave the largest of the reserve, the lower levels' cushions and, at the end of the plan, a carry-over that it mayn't spend. When only some can have level 1, the earliest do, so that the device works now and not in a future that each new plan puts off. It borrows a carry-over that it mayn't spend only in the latest slots. When only some can rise above level 1, the latest do, so that the supply is still there if the forecast was too hopeful.
 
-The time that a plan takes grows with its slots times its levels: about 15 µs for a week of hours at 6 levels, and 3 ms for a week of minutes at 16. Each level that has a stretch adds a little, however long the stretch is. Cushions are worked out once, by `Autonomy.new`, in a time that grows with the stretches times the lean incomes: about 0.2 s for each level that has a month of minutes on 1,440 lean incomes.
+A running hold changes that order, if its slots would otherwise fall below its level. Every slot gets the weakest level that the plan would have had, then the hold's slots get theirs, and the rest is shared out as above. Until the store has recovered from the hold, as it does when it fills up, later slots at lower levels must also leave what the held level has to.
+
+The time that a plan takes grows with its slots times its levels: about 15 µs for a week of hours at 6 levels, and 3 ms for a week of minutes at 16. Each level that has a stretch adds a little, however long the stretch is. A plan that a hold reshapes takes about three times as long, however long the hold is. Cushions are worked out once, by `Autonomy.new`, in a time that grows with the stretches times the lean incomes: about 0.2 s for each level that has a month of minutes on 1,440 lean incomes.
 
 ## What's proved
 
-**Of every plan,** for every device, starting amount, forecast and set of cushions. Real income may fall short of a forecast. src/proofs/rules.stet states these rules as a caller would see them.
+**Of every plan,** for every device, starting amount, forecast, set of cushions and running hold. Real income may fall short of a forecast. src/proofs/rules.stet states these rules as a caller would see them.
 
 - Each planned slot's store equals the previous one plus income, minus use, losses and spill. Its use and its shortage add up to its level's cost.
 - The losses are the ones that you gave. The store stays between empty and full, spills only when full, and runs short only when empty.
@@ -140,14 +173,21 @@ The time that a plan takes grows with its slots times its levels: about 15 µs f
 - After a slot that ran above some level, brought at least its forecast and used no more than its cost, the store can carry that level through its whole stretch. That holds of each slot of a single plan that starts with what was planned, and of each of a planner's reports.
 - Stretches are refused only if there are more than levels, there are no lean incomes, or a full store couldn't outlast one from some place. That error gives the lowest such level, and the longest stretch that a full store could outlast from every place.
 
+**Of holds.** These are in src/holds.stet, src/planner.stet, src/proofs/rules.stet and src/proofs/planner.stet.
+
+- A hold begins, counts down and ends as described above, and a hold of 1 never runs.
+- When no hold is running, the plan is the one that a planner with a hold of 1 would give from the same store and forecaster. A running hold changes nothing if that plan already has its remaining slots at the held level or higher.
+- Compared with that plan, one with a hold has the same weakest level, never drops below the held level sooner, and never drops further below it in the coming slot.
+- A hold's next slots are at its level or higher whenever they could run at it, with all the others at the weakest level, and every slot would still leave what the held level has to, with no shortage.
+
 **Of a planner,** after any calls that return. These are in src/planner.stet and src/proofs/planner.stet.
 
-- Its plan always comes from its present store and forecaster, so the rules above hold of it. The plan covers the rest of this cycle and `cycles_ahead` more.
+- Its plan always comes from its present store, forecaster and running hold, so the rules above hold of it. The plan covers the rest of this cycle and `cycles_ahead` more.
 - `level()` is the coming slot's level. An optional level leaves the reserve and causes no shortage in that slot, if at least the forecast income arrives and no more than the level's cost is used.
-- It keeps the device, autonomy, horizon and carry-over that you gave. With no carry-over given, it has the default that's stated above, whatever is stored.
+- It keeps the device, autonomy, horizon, carry-over and hold that you gave. With no carry-over given, it has the default that's stated above, whatever is stored.
 - A report moves the store by the same accounts as a planned slot, and has the forecaster record all of the income, even what spilled.
 - `resume` moves on in the cycle by the slots that were missed, and `set_stored` by none. Neither changes the usual incomes.
-- A fuller store never lowers its weakest slot, whether it started fuller, used less or was given a higher reading. That compares planners with the same settings and forecaster, which then get the same incomes and miss the same slots.
+- A fuller store never lowers its weakest slot, whether it started fuller, used less or was given a higher reading. That compares planners with the same settings and forecaster, which then get the same incomes and miss the same slots. They may be holding different levels.
 - `new`, `resume` and `set_stored` fail exactly when an amount is over the capacity, and then change nothing. `with_autonomy` fails just then too, or when the lean incomes don't divide the cycle.
 
 **The proofs stop at the forecaster's arithmetic,** which is in floats. They show that it keeps its place in the cycle, and that recording a slot changes no other slot's usual income. They don't show that a forecast is right, or that learning and forecasting never panic.
@@ -155,9 +195,9 @@ The time that a plan takes grows with its slots times its levels: about 15 µs f
 **Only tested:**
 
 - Learning and forecasting. They're compared with a slow model, to within a float's rounding, after each step of drawn runs: of a forecaster's records and skips, and of a planner's reports, readings and resumes.
-- The defaults of `cycles_ahead` and `Learning`.
-- How long cushions take to work out, and that a longer stretch doesn't slow a report.
+- The defaults of `cycles_ahead`, `hold` and `Learning`.
+- How long cushions take to work out, that a longer stretch doesn't slow a report, and what a hold adds to a plan's time.
 - Saving a forecaster and carrying on from it.
-- The levels above the weakest, apart from that rule on the first slot. They're compared with a slow model, in single plans and in a planner's runs, and with every schedule of small cases, to show that no slot could be raised without lowering another to its level or below.
+- The levels above the weakest, apart from the rules on the first slot and on holds. They're compared with a slow model, in single plans and in a planner's runs. That covers how the rest is shared out around a hold, and holds in plans where some slot can't leave what the held level has to. Plans with no hold are also compared with every schedule of small cases, to show that no slot could be raised without lowering another to its level or below.
 
-**Checked at run time:** the ranges of amounts, stretches and settings, and of the forecaster's averages. A horizon has no limit of its own, so an enormous one panics or runs out of memory. `Device.new` fails with a `DeviceError` for missing or falling costs, or a reserve above the capacity. A stored amount or a carry-over above the capacity fails with `OverCapacity`. `Autonomy.new` fails with an `AutonomyError`, and lean incomes that don't divide a planner's cycle with `CycleMismatch`.
+**Checked at run time:** the ranges of amounts, stretches, holds and settings, and of the forecaster's averages. A horizon has no limit of its own, so an enormous one panics or runs out of memory. `Device.new` fails with a `DeviceError` for missing or falling costs, or a reserve above the capacity. A stored amount or a carry-over above the capacity fails with `OverCapacity`. `Autonomy.new` fails with an `AutonomyError`, and lean incomes that don't divide a planner's cycle with `CycleMismatch`.

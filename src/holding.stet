@@ -92,8 +92,7 @@ fn Problem.slots_kept(self, hold: RunningHold, must_leave: [Amount]) -> Size {
 
 // A level below the held one may spend a cushion or a carry-over that the held one mayn't. But
 // until the store has recovered from the hold, the hold would have a part in that. So such a level
-// gets two rounds: one with the held level's floors up to the recovery, and one with its own after
-// it.
+// gets two rounds: with the held level's floors up to the recovery, and with its own from there on.
 
 fn Problem.work_early_after_hold(self, held_level: Size, slots: [Slot]) -> List<Slot> {
   proved require 1 <= held_level < @device.costs.size and none_above(slots, held_level)
