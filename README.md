@@ -154,7 +154,7 @@ The time that a plan takes grows with its slots times its levels: about 15 µs f
 
 ## What's proved
 
-**Of every plan,** for every device, starting amount, forecast, set of cushions and running hold. Real income may fall short of a forecast. src/proofs/rules.stet states these rules as a caller would see them.
+**Of every plan,** whatever the device, starting amount, forecast, cushions and hold. Each rule is about one plan, as far as its last slot. Real income may fall short of the forecast, and a planner runs only the first slot before it plans again. src/proofs/rules.stet states these rules as a caller would see them.
 
 - Each planned slot's store equals the previous one plus income, minus use, losses and spill. Its use and its shortage add up to its level's cost.
 - The losses are the ones that you gave. The store stays between empty and full, spills only when full, and runs short only when empty.
@@ -163,22 +163,23 @@ The time that a plan takes grows with its slots times its levels: about 15 µs f
 - A slot that ends short of a level's cushion is at that level or lower, and would have ended no better if every earlier slot had been held to that level.
 - A fuller store never lowers the plan's weakest slot.
 - The weakest slot is at the highest level that could run in every slot and still leave the reserve and the lower levels' cushions, and the carry-over if that level mayn't spend it.
-- Work isn't put off. The first slot is above level 0 whenever running level 1 in that slot alone would leave the reserve and level 0's cushion in every slot, with no shortage. If level 1 mayn't spend the carry-over, the first and last slots have to leave that too.
+- Work that's affordable now isn't put off. The first slot is above level 0 if, with level 1 there and level 0 afterward, no slot of the plan would run short or end below the reserve or level 0's cushion. If level 1 mayn't spend the carry-over, the first and last slots have to leave that too.
 - `spills()`, `shortages()` and `warnings` list each one in the plan, with its amount, soonest first, and nothing else.
 - Planning from a forecast never overflows or otherwise panics, given enough memory.
 
-**Of cushions.** These are in src/autonomy.stet, src/proofs/autonomy.stet and src/proofs/planner.stet.
+**Of cushions.** These rules say what the store could pay for, and not that a planner will keep a level running that long. It may drop the level well before its stretch ends, to leave what the lower levels are forecast to need. They're in src/autonomy.stet, src/proofs/autonomy.stet and src/proofs/planner.stet.
 
 - A store can carry a level through its whole stretch exactly when it holds at least the cushion. So a cushion is enough, and never larger than it needs to be.
-- After a slot that ran above some level, brought at least its forecast and used no more than its cost, the store can carry that level through its whole stretch. That holds of each slot of a single plan that starts with what was planned, and of each of a planner's reports.
+- After a slot that ran above some level, brought at least its forecast and used no more than its cost, the store can carry that level through its whole stretch. That's true of each of a planner's reports, and of any slot of a single plan if the store held the planned amount as that slot began.
 - Stretches are refused only if there are more than levels, there are no lean incomes, or a full store couldn't outlast one from some place. That error gives the lowest such level, and the longest stretch that a full store could outlast from every place.
 
-**Of holds.** These are in src/holds.stet, src/planner.stet, src/proofs/rules.stet and src/proofs/planner.stet.
+**Of holds.** Here the *usual plan* is the one that a planner with a hold of 1 would give from the same store and forecaster. It isn't proved that a hold means fewer rises or no more idle slots over time, and it can bring more of both (see REVIEWS.md). These rules are in src/holds.stet, src/planner.stet, src/proofs/rules.stet and src/proofs/planner.stet.
 
 - A hold begins, counts down and ends as described above, and a hold of 1 never runs.
-- When no hold is running, the plan is the one that a planner with a hold of 1 would give from the same store and forecaster. A running hold changes nothing if that plan already has its remaining slots at the held level or higher.
-- Compared with that plan, one with a hold has the same weakest level, never drops below the held level sooner, and never drops further below it in the coming slot.
-- A hold's next slots are at its level or higher whenever they could run at it, with all the others at the weakest level, and every slot would still leave what the held level has to, with no shortage.
+- A planner gives the usual plan when no hold is running, or when that plan already has the hold's remaining slots at the held level or higher.
+- A plan with a hold has the same weakest level as the usual plan, but may spend more slots at it. So if the usual plan has even one slot at level 0, a hold may idle many more.
+- It never drops below the held level sooner than the usual plan does, or further below it in the coming slot.
+- A hold keeps at least as many of its next slots as it can afford. It can afford them if, with those at the held level and the rest at the weakest, no slot of the plan would run short or end below what the held level must leave.
 
 **Of a planner,** after any calls that return. These are in src/planner.stet and src/proofs/planner.stet.
 
@@ -198,6 +199,6 @@ The time that a plan takes grows with its slots times its levels: about 15 µs f
 - The defaults of `cycles_ahead`, `hold` and `Learning`.
 - How long cushions take to work out, that a longer stretch doesn't slow a report, and what a hold adds to a plan's time.
 - Saving a forecaster and carrying on from it.
-- The levels above the weakest, apart from the rules on the first slot and on holds. They're compared with a slow model, in single plans and in a planner's runs. That covers how the rest is shared out around a hold, and holds in plans where some slot can't leave what the held level has to. Plans with no hold are also compared with every schedule of small cases, to show that no slot could be raised without lowering another to its level or below.
+- Which slots rise above the weakest level, apart from the rules above on putting off work and on holds. That includes working now, or keeping a hold, in a plan where some slot will end too low anyway. The levels are compared with a slow model, in single plans and in a planner's runs. Plans with no hold are also compared with every schedule of small cases, to show that no slot could be raised without lowering another to its level or below.
 
 **Checked at run time:** the ranges of amounts, stretches, holds and settings, and of the forecaster's averages. A horizon has no limit of its own, so an enormous one panics or runs out of memory. `Device.new` fails with a `DeviceError` for missing or falling costs, or a reserve above the capacity. A stored amount or a carry-over above the capacity fails with `OverCapacity`. `Autonomy.new` fails with an `AutonomyError`, and lean incomes that don't divide a planner's cycle with `CycleMismatch`.
