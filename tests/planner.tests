@@ -4,6 +4,7 @@ import harvest {
   OverCapacity, Plan, Planner, Prediction, Store,
 }
 import random
+import ./runs { clear_day, follow }
 
 const day: List<Amount> = [0, 20, 20, 0]
 
@@ -16,19 +17,6 @@ fn trained(stored: Amount, horizon: Horizon = Horizon {}) -> Planner {
   var forecaster = Forecaster.new(day.size)
   for income in day { forecaster.record(income) }
   Planner.new(sensor(), forecaster, stored, horizon)
-}
-
-// Runs each slot at its planned level, and returns those levels.
-fn follow(edit planner: Planner, incomes: [Amount], days: Int = 1) -> List<Size> {
-  var levels = List<Size>()
-  for _ in 0..days {
-    for income in incomes {
-      levels.push(planner.level())
-      planner.report(income, planner.device.costs[planner.level()])
-    }
-  }
-
-  levels
 }
 
 test "usual days run at one level, day and night" {
@@ -210,10 +198,6 @@ test "lean incomes that don't divide the cycle are refused" {
   expect "{CycleMismatch { lean_slots: 3, slots_per_cycle: 4 }}"
     == "a list of 3 lean incomes doesn't divide a cycle of 4 slots"
 }
-
-const clear_day: List<Amount> = [
-  0, 0, 0, 0, 0, 0, 20, 90, 180, 260, 320, 350, 350, 320, 260, 180, 90, 20, 0, 0, 0, 0, 0, 0,
-]
 
 test "ten days of autonomy keep the demo's sensor working through ten dark days" {
   losses = Losses { charging_ppm: 100_000, leak_ppm: 200 }
