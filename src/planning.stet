@@ -4,7 +4,7 @@
 // and so on. Level 1 goes first to the earliest slots, and the higher levels to the latest. Each
 // round takes one pass back and one forward, whatever the size of the store.
 
-part holding, proofs/holding, proofs/planning, proofs/rules
+part holding, proofs/holding, proofs/planning, proofs/rules, proofs/working
 
 import ./cushions { Cushions }
 import ./devices { Device }
@@ -60,6 +60,7 @@ fn Problem.solve(self) -> List<Slot> {
   claim @adds_up(result) and @is_safe(result)
   claim @has_best_weakest_slot(result)
   claim if @can_work_now() { result[0].level > 0 }
+  claim if @carry_over.spend_up_to_level >= 1 { @works_when_it_can(result) }
 
   idle = @run(List.filled(@incomes.size, Size(0)))
   proof a_steady_run_is_safe(self, idle, 0)
@@ -73,10 +74,16 @@ fn Problem.solve(self) -> List<Slot> {
       if @can_keep_up(lower) { all_reach(slots, lower) }
     }
 
+    invariant if @carry_over.spend_up_to_level >= 1 { @misses_no_work(slots) }
+
     slots = @raise_late(@whole_round(level), slots)
   }
 
   proof a_safe_weakest_slot_can_be_kept_up(self, slots)
+  proof if @carry_over.spend_up_to_level >= 1 {
+    a_safe_plan_has_no_more_work(self, slots, slots.size)
+  }
+
   slots
 }
 
@@ -89,16 +96,21 @@ fn Problem.whole_round(self, level: Size) -> Round {
 fn Problem.work_early(self, round: Round, slots: [Slot]) -> List<Slot> {
   proved require round.level == 1 and @adds_up(slots) and @is_safe(slots) and @suits(round, slots)
 
-  spec works_now = round == @whole_round(1) and none_above(slots, 0) and @can_work_now()
+  spec is_first = round == @whole_round(1) and none_above(slots, 0)
+  spec works_now = is_first and @can_work_now()
+  spec works_freely = is_first and @carry_over.spend_up_to_level >= 1
 
   claim @adds_up(result) and @is_safe(result) and round.only_raises(slots, result)
   claim if works_now { result[0].level == 1 }
+  claim if works_freely { @misses_no_work(result) }
 
   must_leave = @must_leave(slots, round.floor_level)
   proof if works_now {
     eager = Burst { level: 1, slots: 1, rest: 0 }
     an_affordable_burst_leaves_enough(self, eager, slots, must_leave, 0)
   }
+
+  proof if works_freely { leaving_enough_lets_it_rest(self, slots, must_leave, 0) }
 
   store = @device.store
   var raised = List<Slot>(), stored = @stored
@@ -111,6 +123,9 @@ fn Problem.work_early(self, round: Round, slots: [Slot]) -> List<Slot> {
     }
 
     invariant if at > 0 and works_now { raised[0].level == 1 }
+    invariant if works_freely {
+      stored == @working_store(at) and every i in 0..at { raised[i].level > 0 or not @can_work(i) }
+    }
 
     // A carry-over that level 1 mayn't spend isn't borrowed here, since paying it back would be put
     // off in the same way.
@@ -369,6 +384,55 @@ spec fn Problem.can_work_now(self) -> Bool {
     and @incomes.size > 0
     and (@carry_over.spend_up_to_level >= 1 or @burst_balance(eager, 0) >= @carry_over.amount)
     and @can_afford(eager)
+}
+
+// Each slot works exactly if it can afford to, after the work that comes before it.
+spec fn Problem.works_when_it_can(self, slots: [Slot]) -> Bool {
+  slots.size == @incomes.size and every at, slot in slots { (slot.level > 0) == @can_work(at) }
+}
+
+spec fn Problem.misses_no_work(self, slots: [Slot]) -> Bool {
+  slots.size == @incomes.size and every at, slot in slots { slot.level > 0 or not @can_work(at) }
+}
+
+spec fn Problem.can_work(self, at: Int) -> Bool {
+  require 0 <= at < @incomes.size
+
+  @can_work_from(at, @working_store(at))
+}
+
+// What's in the store as a slot starts, if each earlier one that can afford level 1 runs at it.
+spec fn Problem.working_store(self, at: Int) -> Amount {
+  require 0 <= at <= @incomes.size
+
+  claim result <= @device.store.capacity
+
+  if at == 0 { return @stored }
+  store = @device.store
+  before = @working_store(at - 1)
+  cost = @device.costs[if @can_work_from(at - 1, before) { 1 } else { 0 }]
+  store.balance(before, @incomes[at - 1], cost).clamp(0, store.capacity)
+}
+
+// At level 1 the slot would leave its floor, and enough for the later ones to run at level 0.
+spec fn Problem.can_work_from(self, at: Int, stored: Amount) -> Bool {
+  require 0 <= at < @incomes.size
+
+  if @device.costs.size == 1 { return false }
+  balance = @device.store.balance(stored, @incomes[at], @device.costs[1])
+  balance >= @floor(at, 1) and @can_rest_from(at + 1, balance.clamp(0, @device.store.capacity))
+}
+
+// At level 0, each slot from here on would leave level 1's floor, or end no worse than if no slot
+// had worked.
+spec fn Problem.can_rest_from(self, at: Int, stored: Amount) -> Bool {
+  require 0 <= at <= @incomes.size
+  decreases @incomes.size - at
+
+  if at == @incomes.size { return true }
+  balance = @device.store.balance(stored, @incomes[at], @device.costs[0])
+  balance >= min(@floor(at, 1), @steady_balance(0, at))
+    and @can_rest_from(at + 1, balance.clamp(0, @device.store.capacity))
 }
 
 // A schedule that runs its first `slots` at `level`, and the others at `rest`.

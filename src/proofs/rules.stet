@@ -192,6 +192,59 @@ pub proof fn work_that_is_affordable_now_is_not_put_off(
   prove if is_affordable { problem.can_work_now() }
 }
 
+// Whatever two carry-overs save, their plans have the same idle slots if level 1 may spend both.
+pub proof fn a_carry_over_that_level_1_may_spend_idles_no_slot(
+  device: Device,
+  stored: Amount,
+  incomes: [Amount],
+  carry_over: CarryOver,
+  other: CarryOver,
+  cushions: Cushions,
+  start: Size,
+) {
+  require max(stored, max(carry_over.amount, other.amount)) <= device.store.capacity
+  require cushions.fit_in(device.store)
+  require carry_over.spend_up_to_level >= 1, other.spend_up_to_level >= 1
+
+  claim if plan(device, stored, incomes, carry_over, cushions, start) returns planned
+      and plan(device, stored, incomes, other, cushions, start) returns rival {
+    idle_alike(planned.slots, rival.slots)
+  }
+
+  work_ignores_a_spendable_carry_over(
+    Problem { device, stored, incomes, carry_over, cushions, start },
+    Problem { device, stored, incomes, carry_over: other, cushions, start },
+    incomes.size,
+  )
+}
+
+// A caller who only says how much to save has no more idle slots than one who saves nothing.
+pub proof fn an_amount_alone_idles_no_slot(
+  device: Device,
+  stored: Amount,
+  incomes: [Amount],
+  amount: Amount,
+  cushions: Cushions,
+  start: Size,
+) {
+  require max(stored, amount) <= device.store.capacity, cushions.fit_in(device.store)
+
+  claim if plan(device, stored, incomes, CarryOver { amount }, cushions, start) returns saving
+      and plan(device, stored, incomes, CarryOver {}, cushions, start) returns spending {
+    idle_alike(saving.slots, spending.slots)
+  }
+
+  a_carry_over_that_level_1_may_spend_idles_no_slot(
+    device,
+    stored,
+    incomes,
+    CarryOver { amount },
+    CarryOver {},
+    cushions,
+    start,
+  )
+}
+
 // `capped` is the same plan, with each slot held to the levels that may spend the carry-over. If
 // the plan ends short of the carry-over, the higher levels had no part in that, in any slot.
 pub proof fn higher_levels_spare_the_carry_over(
@@ -362,6 +415,10 @@ pub proof fn a_hold_does_no_harm(
   a_fuller_store_never_lowers_the_weakest_slot(
     device, stored, stored, incomes, carry_over, cushions, start, none, hold,
   )
+}
+
+pub spec fn idle_alike(one: [Slot], other: [Slot]) -> Bool {
+  one.size == other.size and every at, slot in one { (slot.level == 0) == (other[at].level == 0) }
 }
 
 // The first `count` slots are at `level` or higher.

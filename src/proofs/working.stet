@@ -1,0 +1,167 @@
+// The lemmas behind the claims about which slots work, and which are idle.
+
+part of planning
+
+// If every slot is idle, `must_leave` asks of each just what lets the later ones stay so.
+proof fn leaving_enough_lets_it_rest(
+  problem: Problem,
+  idle: [Slot],
+  must_leave: [Amount],
+  from: Int,
+) {
+  require problem.adds_up(idle), none_above(idle, 0), 0 <= from <= idle.size
+  require problem.are_least_to_leave(must_leave, idle, 1)
+
+  claim every at in from..idle.size {
+    every left: Amount {
+      if left <= problem.device.store.capacity {
+        problem.can_rest_from(at + 1, left) == (left >= must_leave[at])
+      }
+    }
+  }
+
+  decreases idle.size - from
+
+  if from < idle.size {
+    next = from + 1
+    leaving_enough_lets_it_rest(problem, idle, must_leave, next)
+    lower_levels_leave_more(problem, idle, 0, idle.size)
+    higher_levels_leave_less(problem, idle, 0, idle.size)
+    prove problem.is_least_to_leave(must_leave, idle, 1, from)
+    prove every left: Amount {
+      if left <= problem.device.store.capacity {
+        problem.can_rest_from(next, left) == (left >= must_leave[from])
+      }
+    }
+  }
+}
+
+proof fn a_safe_slot_leaves_enough_to_rest(problem: Problem, slots: [Slot], at: Int) {
+  require problem.adds_up(slots), problem.is_safe(slots), 0 <= at < slots.size
+  require problem.carry_over.spend_up_to_level >= 1
+
+  claim slots[at].flow.net() >= min(problem.floor(at, 1), problem.steady_balance(0, at))
+  claim slots[at].level == 0 or slots[at].flow.net() >= problem.floor(at, 1)
+
+  prove problem.spares_cushion(slots, 0)
+
+  a_plan_capped_at_level_0_is_steady(problem, slots, at)
+}
+
+proof fn a_plan_capped_at_level_0_is_steady(problem: Problem, slots: [Slot], at: Int) {
+  require problem.adds_up(slots), 0 <= at <= slots.size
+
+  claim problem.capped_store(slots, 0, at) == problem.steady_store(0, at)
+
+  if at > 0 { a_plan_capped_at_level_0_is_steady(problem, slots, at - 1) }
+}
+
+proof fn a_safe_plan_could_rest(problem: Problem, slots: [Slot], at: Int, stored: Amount) {
+  spec store = problem.device.store
+
+  require problem.adds_up(slots), problem.is_safe(slots), 0 <= at <= slots.size
+  require problem.carry_over.spend_up_to_level >= 1, stored >= problem.stored_before(slots, at)
+
+  claim problem.can_rest_from(at, stored)
+
+  decreases slots.size - at
+
+  if at < slots.size {
+    income = problem.incomes[at]
+    costs = problem.device.costs
+    a_safe_slot_leaves_enough_to_rest(problem, slots, at)
+    more_stored_and_less_used_leave_more(
+      store,
+      income,
+      slots[at].flow.before,
+      stored,
+      costs[slots[at].level],
+      costs[0],
+    )
+    left = store.balance(stored, income, costs[0]).clamp(0, store.capacity)
+    a_safe_plan_could_rest(problem, slots, at + 1, left)
+  }
+}
+
+// A slot that couldn't afford level 1 can't afford a higher one, so no later round gives it any.
+proof fn a_safe_plan_has_no_more_work(problem: Problem, slots: [Slot], count: Int) {
+  spec store = problem.device.store
+
+  require problem.adds_up(slots), problem.is_safe(slots), 0 <= count <= slots.size
+  require problem.carry_over.spend_up_to_level >= 1, problem.misses_no_work(slots)
+
+  claim problem.stored_before(slots, count) <= problem.working_store(count)
+  claim every at in 0..count { slots[at].level == 0 or problem.can_work(at) }
+
+  if count > 0 {
+    last = count - 1
+    a_safe_plan_has_no_more_work(problem, slots, last)
+    slot = slots[last]
+    income = problem.incomes[last]
+    before = problem.working_store(last)
+    cost = problem.capped_cost(slot, 1)
+    more_stored_and_less_used_leave_more(
+      store,
+      income,
+      slot.flow.before,
+      before,
+      problem.device.costs[slot.level],
+      cost,
+    )
+    a_safe_slot_leaves_enough_to_rest(problem, slots, last)
+    left = store.balance(before, income, cost).clamp(0, store.capacity)
+    a_safe_plan_could_rest(problem, slots, count, left)
+    prove (slot.level > 0) == problem.can_work(last)
+  }
+}
+
+spec fn differ_only_in_spendable_carry_over(one: Problem, other: Problem) -> Bool {
+  one.device == other.device
+    and one.stored == other.stored
+    and one.incomes == other.incomes
+    and one.cushions == other.cushions
+    and one.start == other.start
+    and min(one.carry_over.spend_up_to_level, other.carry_over.spend_up_to_level) >= 1
+}
+
+proof fn rest_ignores_a_spendable_carry_over(
+  one: Problem,
+  other: Problem,
+  at: Int,
+  stored: Amount,
+) {
+  spec store = one.device.store
+
+  require differ_only_in_spendable_carry_over(one, other), 0 <= at <= one.incomes.size
+
+  claim one.can_rest_from(at, stored) == other.can_rest_from(at, stored)
+
+  decreases one.incomes.size - at
+
+  if at < one.incomes.size {
+    fuller_stays_fuller(one, other, 0, at)
+    fuller_stays_fuller(other, one, 0, at)
+    left = store.balance(stored, one.incomes[at], one.device.costs[0]).clamp(0, store.capacity)
+    rest_ignores_a_spendable_carry_over(one, other, at + 1, left)
+  }
+}
+
+proof fn work_ignores_a_spendable_carry_over(one: Problem, other: Problem, count: Int) {
+  spec store = one.device.store
+
+  require differ_only_in_spendable_carry_over(one, other), 0 <= count <= one.incomes.size
+
+  claim one.working_store(count) == other.working_store(count)
+  claim every at in 0..count { one.can_work(at) == other.can_work(at) }
+
+  if count > 0 {
+    last = count - 1
+    work_ignores_a_spendable_carry_over(one, other, last)
+    if one.device.costs.size > 1 {
+      balance = store.balance(one.working_store(last), one.incomes[last], one.device.costs[1])
+      rest_ignores_a_spendable_carry_over(one, other, count, balance.clamp(0, store.capacity))
+    }
+
+    prove one.can_work(last) == other.can_work(last)
+  }
+}
