@@ -20,6 +20,7 @@
 12. A cushion is never larger than it needs to be.
 13. When no hold is running, the plan is the one that a planner with a hold of 1 would give from the same store and forecast.
 14. A running hold changes nothing if that plan already has its remaining slots at the held level or higher.
+15. If level 1 may spend the carry-over, its amount never changes which of a plan's slots are idle.
 
 ## Other rules
 - A slot's income arrives alongside its use, so the capacity, the reserve and the cushions apply at the ends of slots.

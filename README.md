@@ -115,7 +115,8 @@ You choose the unit, the slot and the cycle: joules in each hour of a day, say, 
 | `Store.reserve` | What's kept for level 0 alone, 0 by default. In a lean stretch level 1 spends the rest, so make it enough to run level 0 through the worst stretch that the forecast could miss, or give level 0 a stretch. A larger reserve doesn't keep level 1 running, which takes a stretch for level 1. |
 | `Losses` | `charging_ppm` of the income that a slot doesn't use at once, and in each slot `leak_ppm` of what's stored and a fixed `drain`. Shares are parts per million, and losses are rounded up, so choose a small unit. |
 | `Horizon.cycles_ahead` | A plan covers the rest of this cycle and this many more, 6 by default. Make it about as long as the lean stretches that the store should bridge. |
-| `Horizon.carry_over` | What a plan saves for the time after its end. By default that's halfway from the reserve to the capacity, and level 1 may spend it, so the device doesn't stop work just to save. Higher levels wait until it's in reach, so give a smaller one if the store is too large or too leaky to get halfway full. |
+| `Horizon.carry_over` | What a plan saves for the time after its end. By default that's halfway from the reserve to the capacity. Levels above 1 wait until it's in reach, so give a smaller one if the store is too large or too leaky to get halfway full, as in `Horizon { carry_over: CarryOver { amount: 1000 } }`. |
+| `CarryOver.spend_up_to_level` | The highest level that may spend the carry-over. By default that's 1, in single plans too, so the device doesn't stop work just to save. To put saving before all optional work, write `CarryOver { amount: 1000, spend_up_to_level: 0 }`. That can idle a device for ever if the amount is out of reach. |
 | stretches | How many lean slots each level must be able to outlast, from 0 to 1,000,000. Levels left off the end have 0, and so a cushion of 0. |
 | `hold` | How many slots to aim to stay at a level after rising to it, from 1 to 1,000,000. The default of 1 holds nothing. |
 | `Learning` | How many cycles the pattern remembers (10), how many slots count as recent (a quarter of a cycle), how long conditions last (a cycle), and how far they may lift a forecast (100%). |
@@ -164,6 +165,7 @@ The time that a plan takes grows with its slots times its levels: about 15 µs f
 - A fuller store never lowers the plan's weakest slot.
 - The weakest slot is at the highest level that could run in every slot and still leave the reserve and the lower levels' cushions, and the carry-over if that level mayn't spend it.
 - Work that's affordable now isn't put off. The first slot is above level 0 if, with level 1 there and level 0 afterward, no slot of the plan would run short or end below the reserve or level 0's cushion. If level 1 mayn't spend the carry-over, the first and last slots have to leave that too.
+- If level 1 may spend the carry-over, as it may when only an amount is given, that amount never changes which slots are idle in a plan with no hold.
 - `spills()`, `shortages()` and `warnings` list each one in the plan, with its amount, soonest first, and nothing else.
 - Planning from a forecast never overflows or otherwise panics, given enough memory.
 

@@ -121,8 +121,7 @@ fn Planner.start(
 
   store = autonomy.device.store
   cycles_ahead = horizon.cycles_ahead
-  carry_over = horizon.carry_over
-    else CarryOver { amount: (store.reserve + store.capacity) / 2, spend_up_to_level: 1 }
+  carry_over = horizon.carry_over else CarryOver { amount: (store.reserve + store.capacity) / 2 }
   check_fits(store, stored)
   check_fits(store, carry_over.amount)
 

@@ -16,7 +16,7 @@ import ./storage { Amount, Store }
 pub data CarryOver {
   amount: Amount = 0,
   // Levels up to this one may spend it, so that the device doesn't stop work just to save.
-  spend_up_to_level: Size = 0,
+  spend_up_to_level: Size = 1,
 }
 
 // All that a plan depends on, apart from a hold.

@@ -28,7 +28,8 @@ test "above level 1, what can't be shared evenly is spent last" {
 test "level 1 goes to the earliest slots, but borrows the carry-over only in the latest" {
   device = Device.new(Store { capacity: 100 }, [0, 10])
   expect plan(device, 20, [0, 0, 0, 0, 15]).levels() == [1, 1, 0, 0, 1]
-  expect plan(device, 60, [0, 0, 0, 0, 20], CarryOver { amount: 50 }).levels() == [1, 0, 0, 1, 1]
+  expect plan(device, 60, [0, 0, 0, 0, 20], CarryOver { amount: 50, spend_up_to_level: 0 }).levels()
+    == [1, 0, 0, 1, 1]
 }
 
 test "income that would spill is used" {
@@ -64,9 +65,10 @@ test "a store that's below its reserve is refilled first" {
 
 test "the carry-over can be borrowed from, as long as it's back by the end" {
   device = Device.new(Store { capacity: 100 }, [0, 10, 20])
-  planned = plan(device, 50, [0, 0, 0, 40], CarryOver { amount: 50 })
+  planned = plan(device, 50, [0, 0, 0, 40], CarryOver { amount: 50, spend_up_to_level: 0 })
   expect planned.slots.map(slot => slot.flow.after) == [40, 30, 20, 50]
-  expect plan(device, 50, [0, 0, 0, 40], CarryOver { amount: 100 }).levels() == [0, 0, 0, 0]
+  expect plan(device, 50, [0, 0, 0, 40], CarryOver { amount: 100, spend_up_to_level: 0 }).levels()
+    == [0, 0, 0, 0]
 }
 
 test "the levels that may spend the carry-over still leave the reserve" {
