@@ -2,22 +2,16 @@ import harvest {
   Amount, Autonomy, CarryOver, Device, Forecaster, Hold, Horizon, OverCapacity, Planner,
   RunningHold, Store,
 }
+import ./runs { follow, small_device, taught }
 
 const horizon = Horizon { cycles_ahead: 1, carry_over: CarryOver {} }
 
-// Level 1 costs what a slot brings, and each level above it takes 4 more from the store.
-fn device() -> Device {
-  Device.new(Store { capacity: 100, reserve: 10 }, [1, 5, 9, 13])
-}
-
-fn forecaster() -> Forecaster {
-  var trained = Forecaster.new(4)
-  for _ in 0..4 { trained.record(5) }
-  trained
-}
+// The small device's level 1 costs what a slot brings, and each level above it takes 4 more from
+// the store.
+fn forecaster() -> Forecaster { taught([5, 5, 5, 5]) }
 
 fn started(stored: Amount, hold: Hold = 3) -> Planner {
-  Planner.new(device(), forecaster(), stored, horizon, hold)
+  Planner.new(small_device(), forecaster(), stored, horizon, hold)
 }
 
 fn run_slot(edit planner: Planner, level: Size) {
@@ -44,8 +38,8 @@ test "a rise begins a hold, and counts as its first slot" {
 
 test "a hold is from 1 to 1,000,000 slots, and by default 1" {
   expect Hold.of(0) is none and Hold.of(1_000_001) is none
-  expect Planner.new(device(), forecaster(), 10).hold == 1
-  expect Planner.with_autonomy(Autonomy.new(device(), [0, 4]), forecaster(), 10).hold == 1
+  expect Planner.new(small_device(), forecaster(), 10).hold == 1
+  expect Planner.with_autonomy(Autonomy.new(small_device(), [0, 4]), forecaster(), 10).hold == 1
 }
 
 test "a hold counts down through a drop, and a rise after that begins a new one" {
@@ -57,6 +51,33 @@ test "a hold counts down through a drop, and a rise after that begins a new one"
   planner.set_stored(10)
   run_slot(edit planner, level: 1)
   expect planner.running_hold == held(level: 1, slots_left: 4)
+}
+
+test "a hold outlasts a drop that's only planned, and ends when the drop is reported" {
+  var planner = risen()
+  planner.set_stored(10)
+  expect planner.plan.levels() == [1, 1, 1, 1, 1, 1]
+  expect planner.running_hold == held(level: 2, slots_left: 2)
+
+  run_slot(edit planner, level: 1)
+  expect planner.running_hold is none
+  expect plan_after_reading(planner, 18) == [1, 1, 1, 2, 2]
+}
+
+fn rises(levels: [Size]) -> Int {
+  List.filled_by(levels.size - 1, at => levels[at] < levels[at + 1]).count(has_risen => has_risen)
+}
+
+test "a hold that can't be kept doesn't make the level flicker" {
+  var planner = Planner.new(small_device(), taught([15, 2]), 100, Horizon { cycles_ahead: 1 }, 6)
+  expect rises(follow(edit planner, [15, 2], days: 5000)) == 1250
+}
+
+test "a long hold lets a device settle at the level that it can keep" {
+  day: List<Amount> = [12, 12, 7, 7]
+  var planner = Planner.new(small_device(), taught(day), 100, hold: 24)
+  levels = follow(edit planner, day, days: 2500)
+  expect rises(levels) == 1 and levels.last_items(9000).all(level => level == 2)
 }
 
 test "a reading, a resume that missed nothing and a refused call all leave a hold running" {
@@ -145,7 +166,7 @@ test "a slot's level is the one that was given, whatever was used" {
 }
 
 test "a hold works with stretches, and leaves their cushions" {
-  autonomy = Autonomy.new(device(), stretches: [0, 4])
+  autonomy = Autonomy.new(small_device(), stretches: [0, 4])
   var planner = Planner.with_autonomy(autonomy, forecaster(), 30, horizon, hold: 3)
   run_slot(edit planner, level: 1)
   planner.set_stored(58)
