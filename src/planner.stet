@@ -50,6 +50,10 @@ pub type Planner {
   // So a hold of 1 holds nothing.
   claim (@running_hold?.slots_left else 0) < @hold
   claim holds.fits(@running_hold, @device)
+  // A hold only ever keeps a level. One above the last slot's would itself cause a rise.
+  claim if @running_hold is some(running) {
+    @previous_level is some(previous) and running.level <= previous
+  }
   // The plan is never stale, so the rules that are proved of planning.plan always hold of it.
   claim @plan == planning.plan(
     @device,
