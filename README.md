@@ -101,8 +101,8 @@ fn main() {
 
 A hold begins when you report a slot whose level was higher than that of the slot just before it, and that slot counts as its first. A slot's level is the one that the planner gave, whatever use you report. While the hold lasts, the plan moves supply from later slots to keep its remaining ones at that level. A held slot may go higher, and any further rise begins a new hold. A rise that's only planned isn't lengthened or put off.
 
-- **It's an aim, and not a promise.** A hold never lowers the plan's weakest slot, or spends the reserve, a lower level's cushion or a carry-over that its level mayn't spend. If that leaves too little, it keeps as many slots in a row as it can, so the level may drop while a hold is running.
-- **A gauge's reading doesn't end or restart it, but missed slots end it.** The first slot after those begins none, and nor does a new planner's first. A hold isn't saved with the forecaster.
+- **It's an aim, and not a promise.** A hold never lowers the plan's weakest slot, or spends the reserve, a lower level's cushion or a carry-over that its level mayn't spend. If that leaves too little, it keeps as many slots in a row as it can.
+- **It ends early if you report a slot below its level, or miss slots.** A drop that's only planned doesn't end it, and a gauge's reading doesn't end or restart it. The first slot after missed ones begins none, and nor does a new planner's first. A hold isn't saved with the forecaster.
 - **A long hold spends sooner,** which leaves less for a lean stretch that nobody forecast. Give level 1 a stretch to guard against that.
 
 ## What you give it
@@ -178,6 +178,7 @@ The time that a plan takes grows with its slots times its levels: about 15 µs f
 **Of holds.** Here the *usual plan* is the one that a planner with a hold of 1 would give from the same store and forecaster. It isn't proved that a hold means fewer rises or no more idle slots over time, and it can bring more of both (see REVIEWS.md). These rules are in src/holds.stet, src/planner.stet, src/proofs/rules.stet and src/proofs/planner.stet.
 
 - A hold begins, counts down and ends as described above, and a hold of 1 never runs.
+- No hold is running at a level above that of the slot last reported.
 - A planner gives the usual plan when no hold is running, or when that plan already has the hold's remaining slots at the held level or higher.
 - A plan with a hold has the same weakest level as the usual plan, but may spend more slots at it. So if the usual plan has even one slot at level 0, a hold may idle many more.
 - It never drops below the held level sooner than the usual plan does, or further below it in the coming slot.

@@ -20,6 +20,8 @@ pub fn after_slot(
 ) -> RunningHold? {
   claim if previous_level is some(previous) and level > previous {
     (result?.slots_left else 0) == hold - 1 and (result is none or result?.level == level)
+  } else if level < (running?.level else 0) {
+    result is none
   } else {
     (result?.slots_left else 0) == (running?.slots_left else 1) - 1
       and (result is none or result?.level == running?.level)
@@ -27,6 +29,7 @@ pub fn after_slot(
 
   has_risen = previous_level is some(previous) and level > previous
   held = if has_risen { RunningHold { level, slots_left: hold } } else { try running }
+  if level < held.level { return none }
   RunningHold { ..held, slots_left: try Hold.of(held.slots_left - 1) }
 }
 

@@ -13,7 +13,8 @@ pub fn running_after(levels: [Size], hold: Int) -> RunningHold? {
   for at in reverse 1..levels.size {
     if levels[at] > levels[at - 1] {
       slots_left = hold - (levels.size - at)
-      return if slots_left > 0 { RunningHold { level: levels[at], slots_left } } else { none }
+      has_ended = slots_left <= 0 or levels[at..].any(level => level < levels[at])
+      return if has_ended { none } else { RunningHold { level: levels[at], slots_left } }
     }
   }
 

@@ -42,11 +42,11 @@ test "a hold is from 1 to 1,000,000 slots, and by default 1" {
   expect Planner.with_autonomy(Autonomy.new(small_device(), [0, 4]), forecaster(), 10).hold == 1
 }
 
-test "a hold counts down through a drop, and a rise after that begins a new one" {
+test "a drop ends a hold, and a rise after that begins a new one" {
   var planner = risen(hold: 5)
   planner.set_stored(0)
   run_slot(edit planner, level: 0)
-  expect planner.running_hold == held(level: 2, slots_left: 3)
+  expect planner.running_hold is none
 
   planner.set_stored(10)
   run_slot(edit planner, level: 1)
