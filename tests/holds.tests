@@ -184,6 +184,23 @@ test "a hold never lowers the weakest slot, or takes the reserve" {
   expect plan_after_reading(risen(), 6) == [0, 1, 1, 1, 1, 1]
 }
 
+test "a hold above level 1 takes no work from later slots, even if some are idle anyway" {
+  var planner = Planner.new(small_device(), taught([1, 1, 1, 1]), 30, horizon, hold: 3)
+  expect follow(edit planner, [1]) == [1]
+  planner.set_stored(66)
+  expect follow(edit planner, [1]) == [2]
+  planner.set_stored(26)
+  expect planner.running_hold?.level == 2 and planner.plan.levels() == [1, 1, 1, 1, 0, 0]
+}
+
+test "a small store idles no more with a hold than without" {
+  device = Device.new(Store { capacity: 600, reserve: 300 }, [2, 22, 42, 82])
+  day = List.filled_by(24, hour => Amount(if 8 <= hour < 16 { 90 } else { 0 }))
+  var planner = Planner.new(device, taught(day), 300, hold: each(1, 6))
+  last_day = follow(edit planner, day, days: 100).last_items(24).map(level => "{level}")
+  expect last_day.join("") == "111110002222223311111111"
+}
+
 test "a hold may outlast the plan" {
   expect plan_after_reading(risen(hold: 1_000_000), 22) == [2, 2, 2, 1, 1, 1]
 }
