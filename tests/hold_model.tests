@@ -138,6 +138,22 @@ test "a hold breaks no rule, keeps the weakest slot, and never leaves its level 
   }
 }
 
+test "neither a hold above level 1 nor a carry-over that level 1 may spend idles a slot" {
+  scale = each(12, 60, 1_000_000_000_000)
+  var rng = random.new(12)
+  for _ in 0..5000 {
+    var (world, hold) = random_case(edit rng, scale)
+    idle = real_levels(world, hold).map(level => level == 0)
+    if world.carry_over.spend_up_to_level >= 1 {
+      world.carry_over.amount = 0
+    } else if hold.level == 1 {
+      continue
+    }
+
+    expect idle == world.slow_levels().map(level => level == 0)
+  }
+}
+
 // A leak, a drain or equal costs can happen to hide what a hold took, which a plan doesn't count
 // on.
 test "only the rules limit a hold and what follows it, if a unit spent is a unit less" {

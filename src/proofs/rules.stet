@@ -193,6 +193,7 @@ pub proof fn work_that_is_affordable_now_is_not_put_off(
 }
 
 // Whatever two carry-overs save, their plans have the same idle slots if level 1 may spend both.
+// They may have different holds, since one may have risen where the other didn't.
 pub proof fn a_carry_over_that_level_1_may_spend_idles_no_slot(
   device: Device,
   stored: Amount,
@@ -201,13 +202,15 @@ pub proof fn a_carry_over_that_level_1_may_spend_idles_no_slot(
   other: CarryOver,
   cushions: Cushions,
   start: Size,
+  hold: RunningHold?,
+  other_hold: RunningHold?,
 ) {
   require max(stored, max(carry_over.amount, other.amount)) <= device.store.capacity
-  require cushions.fit_in(device.store)
+  require cushions.fit_in(device.store), holds.fits(hold, device), holds.fits(other_hold, device)
   require carry_over.spend_up_to_level >= 1, other.spend_up_to_level >= 1
 
-  claim if plan(device, stored, incomes, carry_over, cushions, start) returns planned
-      and plan(device, stored, incomes, other, cushions, start) returns rival {
+  claim if plan(device, stored, incomes, carry_over, cushions, start, hold) returns planned
+      and plan(device, stored, incomes, other, cushions, start, other_hold) returns rival {
     idle_alike(planned.slots, rival.slots)
   }
 
@@ -242,6 +245,8 @@ pub proof fn an_amount_alone_idles_no_slot(
     CarryOver {},
     cushions,
     start,
+    none,
+    none,
   )
 }
 
@@ -415,6 +420,31 @@ pub proof fn a_hold_does_no_harm(
   a_fuller_store_never_lowers_the_weakest_slot(
     device, stored, stored, incomes, carry_over, cushions, start, none, hold,
   )
+}
+
+// A hold above level 1 takes only what slots would have spent above both level 1 and the weakest
+// level. So each slot that would be working with no hold still is.
+pub proof fn a_hold_above_level_1_idles_no_slot(
+  device: Device,
+  stored: Amount,
+  incomes: [Amount],
+  carry_over: CarryOver,
+  cushions: Cushions,
+  start: Size,
+  hold: RunningHold,
+) {
+  require stored <= device.store.capacity, carry_over.amount <= device.store.capacity
+  require cushions.fit_in(device.store), holds.fits(hold, device), hold.level > 1
+
+  claim if plan(device, stored, incomes, carry_over, cushions, start) returns usual
+      and plan(device, stored, incomes, carry_over, cushions, start, hold) returns planned
+      and usual.weakest_level() is some(weakest) {
+    every at, slot in usual.slots { planned.slots[at].level >= min(slot.level, max(weakest, 1)) }
+  }
+
+  if incomes.size > 0 {
+    a_hold_does_no_harm(device, stored, incomes, carry_over, cushions, start, hold)
+  }
 }
 
 pub spec fn idle_alike(one: [Slot], other: [Slot]) -> Bool {
