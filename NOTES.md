@@ -1,8 +1,7 @@
 # Notes
 
 ## Open questions
-- **May a hold lower the plan's weakest slot?** It doesn't, since rules 4 and 5 outrank the ticket. After the ticket's case 1, a reading of 14 gives 2, 1, 1, 1, 1, 1, and not 2, 2, 1, 1, 1, 0. So a hold only takes what later slots would have spent above the weakest level.
-- **May a hold take level 1 from later slots, when some slot would be idle anyway?** It does, since no rule forbids it. That can cost more than the held slots use: while the hold leaves the store lower, later slots can't spend level 1's cushion or the carry-over (rules 8 and 10), so they're planned idle until the hold is over. The alternative is to give level 1 to every slot that can afford it before holding anything higher.
+None.
 
 ## Rules that must always hold
 1. No unit appears or vanishes: the planned store equals its previous level plus income, minus use, losses and spill.
@@ -21,6 +20,7 @@
 14. A running hold changes nothing if that plan already has its remaining slots at the held level or higher.
 15. If level 1 may spend the carry-over, its amount never changes which of a plan's slots are idle.
 16. No hold is running at a level above that of the slot last reported.
+17. A hold above level 1 never idles a slot that would be working in the plan with no hold, from the same store and forecast.
 
 ## Other rules
 - A slot's income arrives alongside its use, so the capacity, the reserve and the cushions apply at the ends of slots.
@@ -43,6 +43,7 @@
 - A rise after a drop begins a new hold, even at a lower level than the one that was held.
 - The slots of a hold that can't be kept get no preference, even for a level in between, or for the held level after a gap.
 - A `resume` with no missed slots is a gauge's reading, and doesn't end a hold.
+- A hold of level 1 may move work from later slots to its own, but only where level 1 mayn't spend the carry-over.
 - A hold may outlast the plan, and then applies to all of the plan's slots.
-- A held slot is paid for as if it rose straight from the weakest level. So later slots must still leave what the held level has to, even if a level in between costs the same.
+- A held slot is paid for as if it rose straight from the higher of level 1 and the weakest level. So later slots must still leave what the held level has to, even if a level in between costs the same.
 - A refused call changes nothing.

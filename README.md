@@ -101,7 +101,7 @@ fn main() {
 
 A hold begins when you report a slot whose level was higher than that of the slot just before it, and that slot counts as its first. A slot's level is the one that the planner gave, whatever use you report. While the hold lasts, the plan moves supply from later slots to keep its remaining ones at that level. A held slot may go higher, and any further rise begins a new hold. A rise that's only planned isn't lengthened or put off.
 
-- **It's an aim, and not a promise.** A hold never lowers the plan's weakest slot, or spends the reserve, a lower level's cushion or a carry-over that its level mayn't spend. If that leaves too little, it keeps as many slots in a row as it can.
+- **It's an aim, and not a promise.** A hold never lowers the plan's weakest slot, or spends the reserve, a lower level's cushion or a carry-over that its level mayn't spend. A hold above level 1 takes only what later slots would have spent above both level 1 and the weakest level, so it idles none of them. If that leaves too little, it keeps as many slots in a row as it can.
 - **It ends early if you report a slot below its level, or miss slots.** A drop that's only planned doesn't end it, and a gauge's reading doesn't end or restart it. The first slot after missed ones begins none, and nor does a new planner's first. A hold isn't saved with the forecaster.
 - **A long hold spends sooner,** which leaves less for a lean stretch that nobody forecast. Give level 1 a stretch to guard against that.
 
@@ -149,7 +149,7 @@ A slot that has never been recorded is expected to bring nothing. So unless you 
 
 Every slot that can afford level 1 gets it before any gets level 2, and so on. To be affordable, a level must leave the largest of the reserve, the lower levels' cushions and, at the end of the plan, a carry-over that it mayn't spend. When only some can have level 1, the earliest do, so that the device works now and not in a future that each new plan puts off. It borrows a carry-over that it mayn't spend only in the latest slots. When only some can rise above level 1, the latest do, so that the supply is still there if the forecast was too hopeful.
 
-A running hold changes that order, if its slots would otherwise fall below its level. Every slot gets the weakest level that the plan would have had, then the hold's slots get theirs, and the rest is shared out as above. Until the store has recovered from the hold, as it does when it fills up, later slots at lower levels must also leave what the held level has to.
+A running hold changes that order, if its slots would otherwise fall below its level. Every slot gets the weakest level that the plan would have had. If the hold is above level 1, every slot that would have worked gets level 1 too. Then the hold's slots get theirs, and the rest is shared out as above. Until the store has recovered from the hold, as it does when it fills up, later slots at lower levels must also leave what the held level has to.
 
 The time that a plan takes grows with its slots times its levels: about 15 µs for a week of hours at 6 levels, and 3 ms for a week of minutes at 16. Each level that has a stretch adds a little, however long the stretch is. A plan that a hold reshapes takes about three times as long, however long the hold is. Cushions are worked out once, by `Autonomy.new`, in a time that grows with the stretches times the lean incomes: about 0.2 s for each level that has a month of minutes on 1,440 lean incomes.
 
@@ -165,7 +165,7 @@ The time that a plan takes grows with its slots times its levels: about 15 µs f
 - A fuller store never lowers the plan's weakest slot.
 - The weakest slot is at the highest level that could run in every slot and still leave the reserve and the lower levels' cushions, and the carry-over if that level mayn't spend it.
 - Work that's affordable now isn't put off. The first slot is above level 0 if, with level 1 there and level 0 afterward, no slot of the plan would run short or end below the reserve or level 0's cushion. If level 1 mayn't spend the carry-over, the first and last slots have to leave that too.
-- If level 1 may spend the carry-over, as it may when only an amount is given, that amount never changes which slots are idle in a plan with no hold.
+- If level 1 may spend the carry-over, as it may when only an amount is given, that amount never changes which of the plan's slots are idle.
 - `spills()`, `shortages()` and `warnings` list each one in the plan, with its amount, soonest first, and nothing else.
 - Planning from a forecast never overflows or otherwise panics, given enough memory.
 
@@ -175,14 +175,15 @@ The time that a plan takes grows with its slots times its levels: about 15 µs f
 - After a slot that ran above some level, brought at least its forecast and used no more than its cost, the store can carry that level through its whole stretch. That's true of each of a planner's reports, and of any slot of a single plan if the store held the planned amount as that slot began.
 - Stretches are refused only if there are more than levels, there are no lean incomes, or a full store couldn't outlast one from some place. That error gives the lowest such level, and the longest stretch that a full store could outlast from every place.
 
-**Of holds.** Here the *usual plan* is the one that a planner with a hold of 1 would give from the same store and forecaster. It isn't proved that a hold means fewer rises or no more idle slots over time, and it can bring more of both (see REVIEWS.md). These rules are in src/holds.stet, src/planner.stet, src/proofs/rules.stet and src/proofs/planner.stet.
+**Of holds.** Here the *usual plan* is the one that a planner with a hold of 1 would give from the same store and forecaster. It isn't proved that a hold means fewer rises or no more idle slots over time, since what it spends now is missing from a later plan whose forecast is worse. These rules are in src/holds.stet, src/planner.stet, src/proofs/rules.stet and src/proofs/planner.stet.
 
 - A hold begins, counts down and ends as described above, and a hold of 1 never runs.
 - No hold is running at a level above that of the slot last reported.
 - A planner gives the usual plan when no hold is running, or when that plan already has the hold's remaining slots at the held level or higher.
-- A plan with a hold has the same weakest level as the usual plan, but may spend more slots at it. So if the usual plan has even one slot at level 0, a hold may idle many more.
+- A plan with a hold has the same weakest level as the usual plan, but may spend more slots at it.
+- A hold above level 1 never idles a slot that works in the usual plan. Nor does a hold of level 1, if that level may spend the carry-over.
 - It never drops below the held level sooner than the usual plan does, or further below it in the coming slot.
-- A hold keeps at least as many of its next slots as it can afford. It can afford them if, with those at the held level and the rest at the weakest, no slot of the plan would run short or end below what the held level must leave.
+- A hold keeps at least as many of its next slots as it can afford. It can afford them if, with those at the held level and the rest at the weakest, no slot of the plan would run short or end below what the held level must leave. For a hold above level 1, the rest are at level 1 or higher wherever the usual plan works.
 
 **Of a planner,** after any calls that return. These are in src/planner.stet and src/proofs/planner.stet.
 

@@ -1,6 +1,6 @@
 // Reshapes a plan around a running hold.
 //
-// Every slot starts at the usual plan's weakest level, which a hold never lowers. The hold's slots
+// Every slot keeps its usual level, up to the highest one that the hold spares. The hold's slots
 // rise next, and then the usual rounds share out what's left.
 
 part of planning
@@ -9,16 +9,19 @@ part of planning
 fn Problem.keep_hold(self, hold: RunningHold, take usual: List<Slot>) -> List<Slot> {
   proved require hold.level < @device.costs.size
   proved require @adds_up(usual) and @is_safe(usual) and @has_best_weakest_slot(usual)
+  proved require @carry_over.spend_up_to_level == 0 or @works_when_it_can(usual)
 
   spec before = old usual
   spec held_slots = min(hold.slots_left, before.size)
 
   claim @adds_up(result) and @is_safe(result)
   claim @has_best_weakest_slot(result)
+  claim if @carry_over.spend_up_to_level >= 1 { @works_when_it_can(result) }
+  claim if hold.level > 1 { keeps_levels(before, result, 1) }
   claim if starts_at(before, hold.level, held_slots) { result == before }
   claim if before.size > 0 { result[0].level >= min(before[0].level, hold.level) }
   claim every count in 0..=held_slots {
-    if starts_at(before, hold.level, count) or @can_hold_above_weakest(before, hold.level, count) {
+    if starts_at(before, hold.level, count) or @can_afford_hold(before, hold.level, count) {
       starts_at(result, hold.level, count)
     }
   }
@@ -26,33 +29,39 @@ fn Problem.keep_hold(self, hold: RunningHold, take usual: List<Slot>) -> List<Sl
   weakest = usual.min_by(slot => slot.level)?.level else return usual
   if weakest >= hold.level { return usual }
 
-  steady = @run(List.filled(usual.size, weakest))
-  must_leave = @must_leave(steady, hold.level)
+  spared = spared_level(weakest, hold.level)
+  base = @run_capped(usual, spared)
+  must_leave = @must_leave(base, hold.level)
   kept = @slots_kept(hold, must_leave)
   prove every count in 0..=held_slots {
-    if @can_hold_above_weakest(before, hold.level, count) { count <= kept }
+    if @can_afford_hold(before, hold.level, count) { count <= kept }
   } by {
-    burst = Burst { level: hold.level, slots: count, rest: weakest }
-    if @can_hold_above_weakest(before, hold.level, count) {
-      an_affordable_burst_can_be_held(self, burst, steady, must_leave)
+    burst = Burst { level: hold.level, slots: count, rest: spared, usual }
+    if @can_afford_hold(before, hold.level, count) {
+      an_affordable_burst_can_be_held(self, burst, base, must_leave)
     }
+  }
+
+  proof if hold.level == 1 and @carry_over.spend_up_to_level >= 1 {
+    slots_held_at_level_1_can_work(self, base, must_leave, kept)
   }
 
   if usual[..kept].all(slot => slot.level >= hold.level) { return usual }
 
-  var slots = @run(List.filled_by(usual.size, at => if at < kept { hold.level } else { weakest }))
-  proof a_steady_run_is_safe(self, steady, weakest)
+  var slots =
+    @run(List.filled_by(usual.size, at => if at < kept { hold.level } else { base[at].level }))
+  proof a_capped_plan_is_safe(self, usual, base, spared)
   proof a_kept_hold_is_safe(
     self,
-    Burst { level: hold.level, slots: kept, rest: weakest },
-    steady,
+    Burst { level: hold.level, slots: kept, rest: spared, usual },
+    base,
     must_leave,
     slots,
   )
-  if weakest == 0 { slots = @work_early_after_hold(hold.level, slots) }
-  for level in weakest + 1..@device.costs.size {
+  if spared == 0 { slots = @work_early_after_hold(hold.level, slots) }
+  for level in spared + 1..@device.costs.size {
     invariant @adds_up(slots) and @is_safe(slots) and none_above(slots, max(level, hold.level))
-    invariant all_reach(slots, weakest) and starts_at(slots, hold.level, kept)
+    invariant keeps_levels(usual, slots, spared) and starts_at(slots, hold.level, kept)
 
     slots = if level < hold.level {
       @raise_late_after_hold(level, hold.level, slots)
@@ -62,7 +71,17 @@ fn Problem.keep_hold(self, hold: RunningHold, take usual: List<Slot>) -> List<Sl
   }
 
   proof a_safe_weakest_slot_can_be_kept_up(self, slots)
+  proof if @carry_over.spend_up_to_level >= 1 {
+    a_safe_plan_has_no_more_work(self, slots, slots.size)
+  }
+
   slots
+}
+
+// A hold only takes what slots would have spent above this level. One of level 1 has nothing to
+// take but other slots' work.
+fn spared_level(weakest: Size, held_level: Size) -> Size {
+  if held_level > 1 { max(weakest, 1) } else { weakest }
 }
 
 // How many of the hold's slots can rise to its level, in a row from the first, and leave enough for
@@ -127,7 +146,7 @@ fn Problem.recovery(self, slots: [Slot], level: Size) -> Size {
 
   claim @has_recovered(slots, level, result)
 
-  capped = @run(slots.map(slot => Size(min(slot.level, level))))
+  capped = @run_capped(slots, level)
   proof capped_run_has_capped_accounts(self, slots, capped, level, slots.size)
   for at, slot in reverse slots {
     if slot != capped[at] { return at + 1 }
@@ -136,12 +155,26 @@ fn Problem.recovery(self, slots: [Slot], level: Size) -> Size {
   0
 }
 
+// The same plan, with no slot above the level `cap`.
+fn Problem.run_capped(self, slots: [Slot], cap: Size) -> List<Slot> {
+  proved require @adds_up(slots)
+
+  claim @adds_up(result) and every at, slot in slots { result[at].level == min(slot.level, cap) }
+
+  @run(slots.map(slot => Size(min(slot.level, cap))))
+}
+
 // The claims above are written in these terms.
 
-// The first slots could run at `level`, with all the others at the usual plan's weakest level.
-spec fn Problem.can_hold_above_weakest(self, usual: [Slot], level: Size, count: Size) -> Bool {
+// No slot is lower than it usually is, unless it's still at `level` or above.
+spec fn keeps_levels(usual: [Slot], slots: [Slot], level: Size) -> Bool {
+  slots.size == usual.size and every at, slot in usual { slots[at].level >= min(slot.level, level) }
+}
+
+// The first slots could run at `level`, if the others gave up all that a hold may take.
+spec fn Problem.can_afford_hold(self, usual: [Slot], level: Size, count: Size) -> Bool {
   usual.min_by(slot => slot.level) is some(weakest)
-    and @can_afford(Burst { level, slots: count, rest: weakest.level })
+    and @can_afford(Burst { level, slots: count, rest: spared_level(weakest.level, level), usual })
 }
 
 // The slot would leave enough, if it and all before it ran at `level`.

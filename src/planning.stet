@@ -63,7 +63,7 @@ fn Problem.solve(self) -> List<Slot> {
   claim if @carry_over.spend_up_to_level >= 1 { @works_when_it_can(result) }
 
   idle = @run(List.filled(@incomes.size, Size(0)))
-  proof a_steady_run_is_safe(self, idle, 0)
+  proof an_idle_run_is_safe(self, idle)
   if @device.costs.size == 1 { return idle }
 
   var slots = @work_early(@whole_round(1), idle)
@@ -435,11 +435,16 @@ spec fn Problem.can_rest_from(self, at: Int, stored: Amount) -> Bool {
     and @can_rest_from(at + 1, balance.clamp(0, @device.store.capacity))
 }
 
-// A schedule that runs its first `slots` at `level`, and the others at `rest`.
-spec data Burst { level: Size, slots: Size, rest: Size }
+// A schedule that runs its first `slots` at `level`. The others run at `rest`, or at their level in
+// `usual` if that's lower.
+spec data Burst { level: Size, slots: Size, rest: Size, usual: [Slot] = [] }
 
 spec fn Burst.level_at(self, at: Int) -> Size {
-  if at < @slots { @level } else { @rest }
+  if at < @slots { @level } else { @rest_at(at) }
+}
+
+spec fn Burst.rest_at(self, at: Int) -> Size {
+  if 0 <= at < @usual.size { min(@usual[at].level, @rest) } else { @rest }
 }
 
 // Every slot would leave the floor of the burst's higher level.

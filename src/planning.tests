@@ -89,10 +89,24 @@ fn held_levels(
   plan(device, stored, incomes, carry_over, hold: RunningHold { level, slots_left: 2 }).levels()
 }
 
-test "a hold takes level 1 from later slots, if one of them would be idle anyway" {
+test "a hold leaves level 1 to later slots, even if one of them would be idle anyway" {
   device = Device.new(Store { capacity: 100 }, [0, 10, 20])
-  expect held_levels(device, 50, [0, 0, 0, 0, 0, 0], level: 2) == [2, 2, 1, 0, 0, 0]
+  expect held_levels(device, 50, [0, 0, 0, 0, 0, 0], level: 2) == [1, 1, 1, 1, 1, 0]
   expect held_levels(device, 50, [0, 0, 0, 0, 0], level: 2) == [1, 1, 1, 1, 1]
+}
+
+test "a hold still takes what's spent above level 1, in a plan with an idle slot" {
+  device = Device.new(Store { capacity: 50 }, [0, 10, 20])
+  incomes: List<Amount> = [0, 0, 40, 40, 0, 0, 0, 0, 0, 0]
+  expect plan(device, 40, incomes).levels() == [1, 2, 2, 2, 1, 1, 1, 1, 1, 0]
+  expect held_levels(device, 40, incomes, level: 2) == [2, 2, 1, 2, 1, 1, 1, 1, 1, 0]
+}
+
+test "a hold of level 1 moves work from later slots to its own" {
+  device = Device.new(Store { capacity: 100 }, [0, 10])
+  carry_over = CarryOver { amount: 50, spend_up_to_level: 0 }
+  expect plan(device, 60, [0, 0, 0, 0, 20], carry_over).levels() == [1, 0, 0, 1, 1]
+  expect held_levels(device, 60, [0, 0, 0, 0, 20], level: 1, carry_over) == [1, 1, 0, 0, 1]
 }
 
 test "a hold that can't be kept in the coming slot changes nothing" {
@@ -107,9 +121,16 @@ test "a held slot leaves a carry-over that its level mayn't spend" {
   expect held_levels(device, 90, [0, 0, 0, 0], level: 2, carry_over) == [1, 1, 1, 1]
 }
 
-test "a lower level spends the carry-over only once the store has recovered from the hold" {
+test "a hold is kept only as far as it leaves level 1 the carry-over that it would spend" {
   device = Device.new(Store { capacity: 50 }, [0, 20, 30])
   carry_over = CarryOver { amount: 25, spend_up_to_level: 1 }
-  expect held_levels(device, 25, [30, 30, 40, 0, 0, 0], 2, carry_over) == [2, 2, 1, 1, 0, 0]
+  expect held_levels(device, 25, [30, 30, 40, 0, 0, 0], 2, carry_over) == [2, 1, 1, 1, 1, 0]
   expect held_levels(device, 25, [30, 30, 45, 0, 0, 0], 2, carry_over) == [2, 2, 1, 1, 1, 0]
+}
+
+test "a lower level spends the carry-over only once the store has recovered from the hold" {
+  device = Device.new(Store { capacity: 50 }, [0, 0, 20, 30])
+  carry_over = CarryOver { amount: 25, spend_up_to_level: 2 }
+  expect held_levels(device, 25, [30, 30, 40, 0, 0, 0], 3, carry_over) == [3, 3, 1, 1, 2, 2]
+  expect held_levels(device, 25, [30, 30, 45, 0, 0, 0], 3, carry_over) == [3, 3, 2, 1, 2, 2]
 }

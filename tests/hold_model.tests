@@ -36,11 +36,14 @@ fn levels_around(
   weakest = usual.sorted()[0]
   if weakest >= hold.level { return usual }
 
-  var levels = List.filled(usual.size, weakest), is_better = false
+  // A hold above level 1 takes only what's spent above both level 1 and the weakest level.
+  var levels: List<Size> =
+    usual.map(level => if hold.level > 1 and level > 0 { max(weakest, 1) } else { weakest })
+  var is_better = false
   for at in 0..min(hold.slots_left, usual.size) {
-    levels[at] = hold.level
-    if not allows(levels, at, weakest) {
-      levels[at] = weakest
+    previous = replace(edit levels[at], hold.level)
+    if not allows(levels, at, previous) {
+      levels[at] = previous
       break
     }
 
@@ -111,7 +114,7 @@ fn real_levels(world: World, hold: RunningHold) -> List<Size> {
 test "plans with a hold have the model's levels" {
   scale = each(12, 60, 1_000_000_000_000)
   var rng = random.new(9), changed = 0
-  for _ in 0..10_000 {
+  for _ in 0..12_000 {
     (world, hold) = random_case(edit rng, scale)
     levels = real_levels(world, hold)
     expect levels == held_levels(world, hold)

@@ -17,36 +17,115 @@ proof fn a_burst_starts_steady(problem: Problem, burst: Burst, count: Int) {
 proof fn an_affordable_burst_can_be_held(
   problem: Problem,
   burst: Burst,
-  steady: [Slot],
+  base: [Slot],
   must_leave: [Amount],
 ) {
-  require problem.can_afford(burst), problem.adds_up(steady), burst.slots <= steady.size
-  require every slot in steady { slot.level == burst.rest }
-  require problem.are_least_to_leave(must_leave, steady, burst.level)
+  require problem.can_afford(burst), problem.adds_up(base), burst.slots <= base.size
+  require every at, slot in base { slot.level == burst.rest_at(at) }
+  require problem.are_least_to_leave(must_leave, base, burst.level)
 
   claim every at in 0..burst.slots { problem.can_hold(burst.level, must_leave, at) }
 
   a_burst_starts_steady(problem, burst, burst.slots)
-  an_affordable_burst_leaves_enough(problem, burst, steady, must_leave, 0)
+  an_affordable_burst_leaves_enough(problem, burst, base, must_leave, 0)
 }
 
-// `held` is `steady` with the burst's first slots raised, as `slots_kept` allows.
+// If level 1 may spend the carry-over, the usual plan works in every slot that a hold could keep.
+proof fn slots_held_at_level_1_can_work(
+  problem: Problem,
+  idle: [Slot],
+  must_leave: [Amount],
+  count: Int,
+) {
+  require problem.adds_up(idle), none_above(idle, 0), 0 <= count <= idle.size
+  require problem.device.costs.size > 1, problem.are_least_to_leave(must_leave, idle, 1)
+  require every at in 0..count { problem.can_hold(1, must_leave, at) }
+
+  claim problem.working_store(count) == problem.steady_store(1, count)
+  claim every at in 0..count { problem.can_work(at) }
+
+  if count > 0 {
+    slots_held_at_level_1_can_work(problem, idle, must_leave, count - 1)
+    leaving_enough_lets_it_rest(problem, idle, must_leave, count - 1)
+    prove problem.can_work(count - 1)
+  }
+}
+
+proof fn a_capped_plan_is_safe(problem: Problem, slots: [Slot], capped: [Slot], cap: Size) {
+  require problem.adds_up(slots), problem.is_safe(slots), problem.adds_up(capped)
+  require every at, slot in slots { capped[at].level == min(slot.level, cap) }
+
+  claim problem.is_safe(capped)
+
+  capping_leaves_more(problem, slots, capped, cap, 0, slots.size)
+  prove problem.spares_reserve(capped) and problem.optional_slots_leave_floors(capped)
+  prove problem.spares_carry_over(capped) by {
+    level = problem.carry_over.spend_up_to_level
+    capping_leaves_more(problem, slots, capped, cap, level, slots.size)
+    if level >= cap {
+      capped_run_has_capped_accounts(problem, capped, capped, level, slots.size)
+    }
+  }
+
+  prove every level in 0..problem.device.costs.size { problem.spares_cushion(capped, level) } by {
+    prove problem.spares_cushion(slots, level)
+    capping_leaves_more(problem, slots, capped, cap, level, slots.size)
+    if level >= cap {
+      capped_run_has_capped_accounts(problem, capped, capped, level, slots.size)
+    }
+  }
+}
+
+// It makes no difference to what a lower cap would leave.
+proof fn capping_leaves_more(
+  problem: Problem,
+  slots: [Slot],
+  capped: [Slot],
+  cap: Size,
+  level: Size,
+  count: Int,
+) {
+  require problem.adds_up(slots), problem.adds_up(capped), 0 <= count <= slots.size
+  require every at, slot in slots { capped[at].level == min(slot.level, cap) }
+
+  claim every at in 0..count { capped[at].flow.net() >= slots[at].flow.net() }
+  claim if level <= cap {
+    every at in 0..=count {
+      problem.capped_store(capped, level, at) == problem.capped_store(slots, level, at)
+    }
+  }
+
+  if count > 0 {
+    last = count - 1
+    capping_leaves_more(problem, slots, capped, cap, level, last)
+    more_stored_and_less_used_leave_more(
+      problem.device.store,
+      problem.incomes[last],
+      slots[last].flow.before,
+      capped[last].flow.before,
+      problem.device.costs[slots[last].level],
+      problem.device.costs[capped[last].level],
+    )
+  }
+}
+
+// `held` is `base` with the burst's first slots raised, as `slots_kept` allows.
 proof fn a_kept_hold_is_safe(
   problem: Problem,
   burst: Burst,
-  steady: [Slot],
+  base: [Slot],
   must_leave: [Amount],
   held: [Slot],
 ) {
   spec round = Round { level: burst.level, floor_level: burst.level, from: 0, to: burst.slots }
 
-  require burst.rest <= burst.level < problem.device.costs.size, 0 < burst.slots <= steady.size
-  require problem.adds_up(steady), problem.is_safe(steady), problem.adds_up(held)
-  require every at, slot in steady {
-    slot.level == burst.rest and held[at].level == burst.level_at(at)
+  require burst.rest <= burst.level < problem.device.costs.size, 0 < burst.slots <= base.size
+  require problem.adds_up(base), problem.is_safe(base), problem.adds_up(held)
+  require every at, slot in base {
+    slot.level == burst.rest_at(at) and held[at].level == burst.level_at(at)
   }
 
-  require problem.are_least_to_leave(must_leave, steady, burst.level)
+  require problem.are_least_to_leave(must_leave, base, burst.level)
   require every at in 0..burst.slots { problem.can_hold(burst.level, must_leave, at) }
 
   claim problem.is_safe(held)
@@ -55,9 +134,9 @@ proof fn a_kept_hold_is_safe(
   burst_run_has_burst_accounts(problem, burst, held, held.size)
 
   leaving_enough_spares_later_slots(
-    problem, steady, must_leave, held, burst.level, burst.slots, held.size,
+    problem, base, must_leave, held, burst.level, burst.slots, held.size,
   )
-  a_safe_raise_leaves_a_safe_plan(problem, steady, held, round)
+  a_safe_raise_leaves_a_safe_plan(problem, base, held, round)
 }
 
 proof fn leaving_enough_spares_later_slots(

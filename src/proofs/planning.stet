@@ -148,21 +148,21 @@ proof fn burst_run_has_burst_accounts(problem: Problem, burst: Burst, slots: [Sl
 proof fn an_affordable_burst_leaves_enough(
   problem: Problem,
   burst: Burst,
-  steady: [Slot],
+  base: [Slot],
   must_leave: [Amount],
   from: Int,
 ) {
-  require problem.can_afford(burst), problem.adds_up(steady), 0 <= from <= steady.size
-  require every slot in steady { slot.level == burst.rest }
-  require problem.are_least_to_leave(must_leave, steady, burst.level)
+  require problem.can_afford(burst), problem.adds_up(base), 0 <= from <= base.size
+  require every at, slot in base { slot.level == burst.rest_at(at) }
+  require problem.are_least_to_leave(must_leave, base, burst.level)
 
-  claim every at in from..steady.size { must_leave[at] <= problem.burst_store(burst, at + 1) }
+  claim every at in from..base.size { must_leave[at] <= problem.burst_store(burst, at + 1) }
 
-  decreases steady.size - from
+  decreases base.size - from
 
-  if from + 1 < steady.size {
+  if from + 1 < base.size {
     next = from + 1
-    an_affordable_burst_leaves_enough(problem, burst, steady, must_leave, next)
+    an_affordable_burst_leaves_enough(problem, burst, base, must_leave, next)
     before = problem.burst_store(burst, next)
     costs = problem.device.costs
     more_stored_and_less_used_leave_more(
@@ -171,9 +171,9 @@ proof fn an_affordable_burst_leaves_enough(
       before,
       before,
       costs[burst.level_at(next)],
-      costs[burst.rest],
+      costs[burst.rest_at(next)],
     )
-    prove problem.is_least_to_leave(must_leave, steady, burst.level, from)
+    prove problem.is_least_to_leave(must_leave, base, burst.level, from)
   }
 }
 
@@ -192,25 +192,20 @@ proof fn fuller_stays_fuller(emptier: Problem, fuller: Problem, level: Int, coun
   if count > 0 { fuller_stays_fuller(emptier, fuller, level, count - 1) }
 }
 
-proof fn a_steady_run_is_safe(problem: Problem, steady: [Slot], level: Size) {
-  require problem.adds_up(steady), level < problem.device.costs.size
-  require every slot in steady { slot.level == level }
-  require level == 0 or problem.can_keep_up(level)
+proof fn an_idle_run_is_safe(problem: Problem, idle: [Slot]) {
+  require problem.adds_up(idle), none_above(idle, 0)
 
-  claim problem.is_safe(steady)
+  claim problem.is_safe(idle)
 
-  lower_levels_leave_more(problem, steady, level, steady.size)
-  prove problem.spares_carry_over(steady) by {
-    cap = problem.carry_over.spend_up_to_level
-    if level <= cap {
-      capped_run_has_capped_accounts(problem, steady, steady, cap, steady.size)
-    }
+  lower_levels_leave_more(problem, idle, 0, idle.size)
+  prove problem.spares_carry_over(idle) by {
+    capped_run_has_capped_accounts(
+      problem, idle, idle, problem.carry_over.spend_up_to_level, idle.size,
+    )
   }
 
-  prove every cap in 0..problem.device.costs.size { problem.spares_cushion(steady, cap) } by {
-    if level <= cap {
-      capped_run_has_capped_accounts(problem, steady, steady, cap, steady.size)
-    }
+  prove every cap in 0..problem.device.costs.size { problem.spares_cushion(idle, cap) } by {
+    capped_run_has_capped_accounts(problem, idle, idle, cap, idle.size)
   }
 }
 

@@ -341,7 +341,8 @@ pub proof fn higher_levels_spare_a_cushion(
 }
 
 // `held` runs the first `count` of the hold's slots at its level, and all the others at the weakest
-// level of the plan with no hold. If the held level could afford that, the plan keeps those slots.
+// level of the plan with no hold. If the hold is above level 1, those that work in that plan still
+// do. If the held level could afford that, the plan keeps those slots.
 pub proof fn a_hold_is_kept_as_far_as_it_can_be_afforded(
   device: Device,
   stored: Amount,
@@ -369,7 +370,13 @@ pub proof fn a_hold_is_kept_as_far_as_it_can_be_afforded(
       and plan(device, stored, incomes, carry_over, cushions, start, hold) returns planned
       and usual.weakest_level() is some(weakest)
       and every at, slot in held {
-        slot.level == if at < count { hold.level } else { weakest }
+        spared = if hold.level > 1 and usual.slots[at].level > 0 {
+          max(weakest, 1)
+        } else {
+          weakest
+        }
+
+        slot.level == if at < count { hold.level } else { spared }
       } {
     every at in 0..count { planned.slots[at].level >= hold.level }
   }
@@ -380,9 +387,16 @@ pub proof fn a_hold_is_kept_as_far_as_it_can_be_afforded(
       and usual.weakest_level() is some(weakest)
       and weakest < hold.level
       and every at, slot in held {
-        slot.level == if at < count { hold.level } else { weakest }
+        spared = if hold.level > 1 and usual.slots[at].level > 0 {
+          max(weakest, 1)
+        } else {
+          weakest
+        }
+
+        slot.level == if at < count { hold.level } else { spared }
       } {
-    burst = Burst { level: hold.level, slots: count, rest: weakest }
+    rest = spared_level(weakest, hold.level)
+    burst = Burst { level: hold.level, slots: count, rest, usual: usual.slots }
     burst_run_has_burst_accounts(problem, burst, held, incomes.size)
     prove problem.can_afford(burst)
   }
