@@ -106,6 +106,12 @@ internal fn Store.least_before(self, income: Amount, demand: Amount, goal: Goal)
   if least <= @capacity { least } else { none }
 }
 
+// Whether the leak alone would take at least a quarter of what's stored, over this many slots. The
+// drain doesn't count, since it takes as much from a low store as from a full one.
+internal fn Losses.leak_fast(self, slots: Size) -> Bool {
+  (F64(million - @leak_ppm) / F64(million)).pow(F64(slots)) <= 0.75
+}
+
 // What remains of a stored amount after one slot's leak and drain.
 fn Losses.left_of(self, stored: Amount) -> Amount {
   claim result <= stored

@@ -1,4 +1,5 @@
 import harvest { Amount, CarryOver, Device, Horizon, Losses, Planner, Store }
+import random
 import ./runs { day_with_sun, follow, leaky_sensor, taught }
 
 const saving_nothing = Horizon { carry_over: CarryOver {} }
@@ -16,4 +17,21 @@ test "a large leaky store does as much work as a small one" {
   day = List.filled(24, Amount(41))
   var planner = Planner.new(Device.new(store, [2, 22, 42]), taught(day), 0, saving_nothing)
   expect follow(edit planner, day, days: 365).count(level => level == 2) >= 6000
+}
+
+// Whatever piles up is there for the leak to take.
+test "a store that leaks fast never piles up supply that a higher level could use" (seed: u64) {
+  var rng = random.new(seed)
+  costs = List.filled_by(3 + rng.below(4), _ => Amount(1 + rng.below(10_000))).sorted()
+  top_cost = costs[costs.size - 1]
+  losses = Losses { charging_ppm: rng.below(300_000), leak_ppm: 12_000 + rng.below(100_000) }
+  device = Device.new(Store { capacity: 1_000_000, losses }, costs)
+
+  income: Amount = rng.below(top_cost + 1)
+  forecaster = taught(List.filled(4, income))
+  var planner = Planner.new(device, forecaster, 0, saving_nothing, hold: 1 + rng.below(4))
+  for _ in 0..60 {
+    _ = follow(edit planner, [income])
+    expect planner.stored <= top_cost
+  }
 }

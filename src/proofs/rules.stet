@@ -192,6 +192,44 @@ pub proof fn work_that_is_affordable_now_is_not_put_off(
   prove if is_affordable { problem.can_work_now() }
 }
 
+// On a store that leaks fast, the same goes for the higher levels. `eager` runs the first slot one
+// level above the plan's weakest, and the others at the weakest. If that's affordable, and doesn't
+// borrow a carry-over that its level mayn't spend, the plan's first slot is at least as high.
+pub proof fn work_is_not_put_off_while_its_supply_leaks_away(
+  device: Device,
+  stored: Amount,
+  incomes: [Amount],
+  carry_over: CarryOver,
+  cushions: Cushions,
+  start: Size,
+  hold: RunningHold?,
+  weakest: Size,
+  eager: [Slot],
+) {
+  spec level = weakest + 1
+
+  require stored <= device.store.capacity, carry_over.amount <= device.store.capacity
+  require cushions.fit_in(device.store), holds.fits(hold, device)
+  require incomes.size > 0, is_a_run(device, stored, incomes, eager)
+  require every at, slot in eager {
+    slot.level == if at == 0 { level } else { weakest }
+  }
+
+  spec is_affordable = (every slot in eager {
+    slot.flow.shortage == 0 and slot.flow.after >= device.store.reserve
+  })
+    and leaves_lower_cushions(eager, level, cushions, start)
+    and (level <= carry_over.spend_up_to_level
+      or min(eager[0].flow.after, eager[incomes.size - 1].flow.after) >= carry_over.amount)
+
+  claim if is_affordable
+      and device.store.losses.leak_fast(incomes.size)
+      and plan(device, stored, incomes, carry_over, cushions, start, hold) returns planned
+      and planned.weakest_level() == weakest {
+    planned.slots[0].level >= level
+  }
+}
+
 // Whatever two carry-overs save, their plans have the same idle slots if level 1 may spend both.
 // They may have different holds, since one may have risen where the other didn't.
 pub proof fn a_carry_over_that_level_1_may_spend_idles_no_slot(
