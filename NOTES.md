@@ -21,6 +21,7 @@ None.
 15. If level 1 may spend the carry-over, its amount never changes which of a plan's slots are idle.
 16. No hold is running at a level above that of the slot last reported.
 17. A hold above level 1 never idles a slot that would be working in the plan with no hold, from the same store and forecast.
+18. On a store that leaks fast, rule 9 also holds for the level above the plan's weakest.
 
 ## Other rules
 - A slot's income arrives alongside its use, so the capacity, the reserve and the cushions apply at the ends of slots.
@@ -30,6 +31,7 @@ None.
 - Two levels may cost the same. The higher is still optional, so it isn't planned below the reserve.
 - "Steadiest" means that the weakest slot is as high as it can be. The number of changes of level isn't minimized, even with a hold.
 - In a stretch too lean for level 1 in every slot, a device works and doesn't save, down to the reserve or level 0's cushion.
+- A drain, a charging loss and the rounding up of a leak don't count toward leaking fast, since spending sooner saves little or none of them.
 - A forecast may be above any income that has been seen, since a lasting change is counted twice for a while. After a cycle of 100 a slot and one of 200, the next slot is forecast at 300.
 - A carry-over that can't be reached isn't an error. Levels that mayn't spend it then run only where they make no difference to it.
 - The reserve, the cushions and the carry-over aren't added together. Activity leaves the largest of those that it may not spend.

@@ -149,9 +149,14 @@ A slot that has never been recorded is expected to bring nothing. So unless you 
 
 Every slot that can afford level 1 gets it before any gets level 2, and so on. To be affordable, a level must leave the largest of the reserve, the lower levels' cushions and, at the end of the plan, a carry-over that it mayn't spend. When only some can have level 1, the earliest do, so that the device works now and not in a future that each new plan puts off. It borrows a carry-over that it mayn't spend only in the latest slots. When only some can rise above level 1, the latest do, so that the supply is still there if the forecast was too hopeful.
 
+**On a store that leaks fast, the higher levels go to the earliest slots too,** since the supply wouldn't be there later. A store *leaks fast* if `leak_ppm` alone would take at least a quarter of what's stored over the plan's length. At 1% a slot, that's any plan of 29 slots or more. The rule has limits:
+
+- It doesn't find the most work possible. It still keeps what the plan's lower levels need, however much of that leaks, and below a quarter nothing changes. A planner's plan shortens through each cycle, so one that's near the line may switch back and forth.
+- It leaves less in the store for a lean stretch that the plan doesn't see, so a device may idle sooner in one. To guard against that, give level 1 a stretch, or keep a carry-over. As with level 1, a carry-over that a level mayn't spend is borrowed only in the latest slots.
+
 A running hold changes that order, if its slots would otherwise fall below its level. Every slot gets the weakest level that the plan would have had. If the hold is above level 1, every slot that would have worked gets level 1 too. Then the hold's slots get theirs, and the rest is shared out as above. Until the store has recovered from the hold, as it does when it fills up, later slots at lower levels must also leave what the held level has to.
 
-The time that a plan takes grows with its slots times its levels: about 15 µs for a week of hours at 6 levels, and 3 ms for a week of minutes at 16. Each level that has a stretch adds a little, however long the stretch is. A plan that a hold reshapes takes about three times as long, however long the hold is. Cushions are worked out once, by `Autonomy.new`, in a time that grows with the stretches times the lean incomes: about 0.2 s for each level that has a month of minutes on 1,440 lean incomes.
+The time that a plan takes grows with its slots times its levels: about 15 µs for a week of hours at 6 levels, and 3 ms for a week of minutes at 16. Each level that has a stretch adds a little, however long the stretch is. A store that leaks fast makes it take up to twice as long. A plan that a hold reshapes takes about three times as long, however long the hold is. Cushions are worked out once, by `Autonomy.new`, in a time that grows with the stretches times the lean incomes: about 0.2 s for each level that has a month of minutes on 1,440 lean incomes.
 
 ## What's proved
 
@@ -165,6 +170,7 @@ The time that a plan takes grows with its slots times its levels: about 15 µs f
 - A fuller store never lowers the plan's weakest slot.
 - The weakest slot is at the highest level that could run in every slot and still leave the reserve and the lower levels' cushions, and the carry-over if that level mayn't spend it.
 - Work that's affordable now isn't put off. The first slot is above level 0 if, with level 1 there and level 0 afterward, no slot of the plan would run short or end below the reserve or level 0's cushion. If level 1 mayn't spend the carry-over, the first and last slots have to leave that too.
+- On a store that leaks fast, the same goes for the level above the plan's weakest. The first slot reaches it if that's affordable in the same way, with the weakest level afterward.
 - If level 1 may spend the carry-over, as it may when only an amount is given, that amount never changes which of the plan's slots are idle.
 - `spills()`, `shortages()` and `warnings` list each one in the plan, with its amount, soonest first, and nothing else.
 - Planning from a forecast never overflows or otherwise panics, given enough memory.
@@ -175,7 +181,7 @@ The time that a plan takes grows with its slots times its levels: about 15 µs f
 - After a slot that ran above some level, brought at least its forecast and used no more than its cost, the store can carry that level through its whole stretch. That's true of each of a planner's reports, and of any slot of a single plan if the store held the planned amount as that slot began.
 - Stretches are refused only if there are more than levels, there are no lean incomes, or a full store couldn't outlast one from some place. That error gives the lowest such level, and the longest stretch that a full store could outlast from every place.
 
-**Of holds.** Here the *usual plan* is the one that a planner with a hold of 1 would give from the same store and forecaster. It isn't proved that a hold means fewer rises or no more idle slots over time, since what it spends now is missing from a later plan whose forecast is worse. These rules are in src/holds.stet, src/planner.stet, src/proofs/rules.stet and src/proofs/planner.stet.
+**Of holds.** Here the *usual plan* is the one that a planner with a hold of 1 would give from the same store and forecaster. It isn't proved that a hold means fewer rises or no more idle slots over time, since what it spends now may be missed in a later plan. These rules are in src/holds.stet, src/planner.stet, src/proofs/rules.stet and src/proofs/planner.stet.
 
 - A hold begins, counts down and ends as described above, and a hold of 1 never runs.
 - No hold is running at a level above that of the slot last reported.
@@ -203,6 +209,7 @@ The time that a plan takes grows with its slots times its levels: about 15 µs f
 - The defaults of `cycles_ahead`, `hold` and `Learning`.
 - How long cushions take to work out, that a longer stretch doesn't slow a report, and what a hold adds to a plan's time.
 - Saving a forecaster and carrying on from it.
+- Which stores count as leaking fast, which is worked out in floats, and how much work such a device gets done over time.
 - Which slots rise above the weakest level, apart from the rules above on putting off work and on holds. That includes working now, or keeping a hold, in a plan where some slot will end too low anyway. The levels are compared with a slow model, in single plans and in a planner's runs. Plans with no hold are also compared with every schedule of small cases, to show that no slot could be raised without lowering another to its level or below.
 
 **Checked at run time:** the ranges of amounts, stretches, holds and settings, and of the forecaster's averages. A horizon has no limit of its own, so an enormous one panics or runs out of memory. `Device.new` fails with a `DeviceError` for missing or falling costs, or a reserve above the capacity. A stored amount or a carry-over above the capacity fails with `OverCapacity`. `Autonomy.new` fails with an `AutonomyError`, and lean incomes that don't divide a planner's cycle with `CycleMismatch`.

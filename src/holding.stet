@@ -58,15 +58,16 @@ fn Problem.keep_hold(self, hold: RunningHold, take usual: List<Slot>) -> List<Sl
     must_leave,
     slots,
   )
-  if spared == 0 { slots = @work_early_after_hold(hold.level, slots) }
   for level in spared + 1..@device.costs.size {
     invariant @adds_up(slots) and @is_safe(slots) and none_above(slots, max(level, hold.level))
     invariant keeps_levels(usual, slots, spared) and starts_at(slots, hold.level, kept)
 
-    slots = if level < hold.level {
-      @raise_late_after_hold(level, hold.level, slots)
+    if level < hold.level {
+      if @goes_early(level) { slots = @work_early_after_hold(level, hold.level, slots) }
+      slots = @raise_late_after_hold(level, hold.level, slots)
     } else {
-      @raise_late(@whole_round(level), slots)
+      if @goes_early(level) { slots = @work_early(@whole_round(level), slots) }
+      slots = @raise_late(@whole_round(level), slots)
     }
   }
 
@@ -113,19 +114,19 @@ fn Problem.slots_kept(self, hold: RunningHold, must_leave: [Amount]) -> Size {
 // until the store has recovered from the hold, the hold would have a part in that. So such a level
 // gets two rounds: with the held level's floors up to the recovery, and with its own from there on.
 
-fn Problem.work_early_after_hold(self, held_level: Size, slots: [Slot]) -> List<Slot> {
-  proved require 1 <= held_level < @device.costs.size and none_above(slots, held_level)
+fn Problem.work_early_after_hold(self, level: Size, held_level: Size, slots: [Slot]) -> List<Slot> {
+  proved require level < held_level < @device.costs.size and none_above(slots, held_level)
   proved require @adds_up(slots) and @is_safe(slots)
 
-  claim @adds_up(result) and @is_safe(result) and @whole_round(1).only_raises(slots, result)
+  claim @adds_up(result) and @is_safe(result) and @whole_round(level).only_raises(slots, result)
 
-  round = @whole_round(1)
+  round = @whole_round(level)
   careful = Round { ..round, floor_level: held_level }
 
   // Work puts off the recovery, so it takes a trial to find where that will be.
-  to = @recovery(@work_early(careful, slots), 1)
+  to = @recovery(@work_early(careful, slots), level)
   raised = @work_early(Round { ..careful, to }, slots)
-  @work_early(Round { ..round, from: @recovery(raised, 1) }, raised)
+  @work_early(Round { ..round, from: @recovery(raised, level) }, raised)
 }
 
 fn Problem.raise_late_after_hold(self, level: Size, held_level: Size, slots: [Slot]) -> List<Slot> {

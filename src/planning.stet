@@ -1,8 +1,9 @@
 // Chooses a level for each slot of a forecast.
 //
 // Levels rise as water does: every slot that can afford level 1 gets it before any gets level 2,
-// and so on. Level 1 goes first to the earliest slots, and the higher levels to the latest. Each
-// round takes one pass back and one forward, whatever the size of the store.
+// and so on. Level 1 goes first to the earliest slots. The higher levels go to the latest, unless
+// the store leaks fast. Each round takes one pass back and one forward, whatever the size of the
+// store.
 
 part holding, proofs/holding, proofs/planning, proofs/rules, proofs/working
 
@@ -59,23 +60,28 @@ pub fn plan(
 fn Problem.solve(self) -> List<Slot> {
   claim @adds_up(result) and @is_safe(result)
   claim @has_best_weakest_slot(result)
-  claim if @can_work_now() { result[0].level > 0 }
+  claim every level in 1..@device.costs.size {
+    if @goes_early(level) and @can_rise_now(level) { result[0].level >= level }
+  }
+
   claim if @carry_over.spend_up_to_level >= 1 { @works_when_it_can(result) }
 
-  idle = @run(List.filled(@incomes.size, Size(0)))
-  proof an_idle_run_is_safe(self, idle)
-  if @device.costs.size == 1 { return idle }
-
-  var slots = @work_early(@whole_round(1), idle)
+  var slots = @run(List.filled(@incomes.size, Size(0)))
+  proof an_idle_run_is_safe(self, slots)
   for level in 1..@device.costs.size {
     // Each round leaves a plan that's safe to run.
-    invariant @adds_up(slots) and @is_safe(slots)
+    invariant @adds_up(slots) and @is_safe(slots) and none_above(slots, level - 1)
     invariant every lower in 1..level {
       if @can_keep_up(lower) { all_reach(slots, lower) }
     }
 
-    invariant if @carry_over.spend_up_to_level >= 1 { @misses_no_work(slots) }
+    invariant every lower in 1..level {
+      if @goes_early(lower) and @can_rise_now(lower) { slots[0].level >= lower }
+    }
 
+    invariant if level > 1 and @carry_over.spend_up_to_level >= 1 { @misses_no_work(slots) }
+
+    if @goes_early(level) { slots = @work_early(@whole_round(level), slots) }
     slots = @raise_late(@whole_round(level), slots)
   }
 
@@ -87,32 +93,38 @@ fn Problem.solve(self) -> List<Slot> {
   slots
 }
 
+// Work that's left to the last slots is put off again by each new plan, until the store has piled
+// up enough for all of them. Level 1 mustn't wait for that, and with a fast leak it may never come.
+fn Problem.goes_early(self, level: Size) -> Bool {
+  level == 1 or @device.store.losses.leak_fast(@incomes.size)
+}
+
 fn Problem.whole_round(self, level: Size) -> Round {
   Round { level, floor_level: level, from: 0, to: @incomes.size }
 }
 
-// Runs a round of level 1, from the first slot on. Work that was left to the last slots would be
-// put off again by each new plan, and so might never be done.
+// Runs a round from the first slot on.
 fn Problem.work_early(self, round: Round, slots: [Slot]) -> List<Slot> {
-  proved require round.level == 1 and @adds_up(slots) and @is_safe(slots) and @suits(round, slots)
+  proved require @adds_up(slots) and @is_safe(slots) and @suits(round, slots)
 
-  spec is_first = round == @whole_round(1) and none_above(slots, 0)
-  spec works_now = is_first and @can_work_now()
-  spec works_freely = is_first and @carry_over.spend_up_to_level >= 1
+  spec is_first = round == @whole_round(round.level) and all_at(slots, round.level - 1)
+  spec rises_now = is_first and @can_rise_now(round.level)
+  spec works_freely = is_first and round.level == 1 and @carry_over.spend_up_to_level >= 1
 
   claim @adds_up(result) and @is_safe(result) and round.only_raises(slots, result)
-  claim if works_now { result[0].level == 1 }
+  claim if rises_now { result[0].level == round.level }
   claim if works_freely { @misses_no_work(result) }
 
   must_leave = @must_leave(slots, round.floor_level)
-  proof if works_now {
-    eager = Burst { level: 1, slots: 1, rest: 0 }
+  proof if rises_now {
+    eager = Burst { level: round.level, slots: 1, rest: round.level - 1 }
     an_affordable_burst_leaves_enough(self, eager, slots, must_leave, 0)
   }
 
   proof if works_freely { leaving_enough_lets_it_rest(self, slots, must_leave, 0) }
 
   store = @device.store
+  cost = @device.costs[round.level]
   var raised = List<Slot>(), stored = @stored
   raised.reserve(slots.size)
   for at, income in @incomes {
@@ -122,16 +134,16 @@ fn Problem.work_early(self, round: Round, slots: [Slot]) -> List<Slot> {
       @slot_adds_up(raised, i) and @is_safe_raise_at(slots[i], raised[i], i, round)
     }
 
-    invariant if at > 0 and works_now { raised[0].level == 1 }
+    invariant if at > 0 and rises_now { raised[0].level == round.level }
     invariant if works_freely {
       stored == @working_store(at) and every i in 0..at { raised[i].level > 0 or not @can_work(i) }
     }
 
-    // A carry-over that level 1 mayn't spend isn't borrowed here, since paying it back would be put
-    // off in the same way.
-    floor = max(@find_floor(at, round.floor_level), @must_carry_over(1))
-    can_work = store.balance(stored, income, @device.costs[1]) >= max(floor, must_leave[at])
-    level: Size = if can_work and round.covers(at, slots[at]) { 1 } else { slots[at].level }
+    // A carry-over that the level mayn't spend isn't borrowed here, since each new plan would put
+    // off paying it back.
+    floor = max(@find_floor(at, round.floor_level), @must_carry_over(round.level))
+    can_rise = store.balance(stored, income, cost) >= max(floor, must_leave[at])
+    level = if can_rise and round.covers(at, slots[at]) { round.level } else { slots[at].level }
     flow = store.flow(stored, income, @device.costs[level])
     raised.push(Slot { level, flow })
     stored = flow.after
@@ -376,13 +388,13 @@ spec fn Round.only_raises(self, slots: [Slot], raised: [Slot]) -> Bool {
     and every at, slot in slots { slot.level <= raised[at].level <= max(slot.level, @level) }
 }
 
-// Working in the first slot and in no other would leave each slot's floor in the store, and
-// wouldn't borrow a carry-over that level 1 mayn't spend.
-spec fn Problem.can_work_now(self) -> Bool {
-  eager = Burst { level: 1, slots: 1, rest: 0 }
-  @device.costs.size > 1
-    and @incomes.size > 0
-    and (@carry_over.spend_up_to_level >= 1 or @burst_balance(eager, 0) >= @carry_over.amount)
+// The level below could be kept up throughout. Raising just the first slot from there would leave
+// each slot's floor in the store, and wouldn't borrow a carry-over that `level` mayn't spend.
+spec fn Problem.can_rise_now(self, level: Size) -> Bool {
+  if not (1 <= level < @device.costs.size) or @incomes.is_empty() { return false }
+  eager = Burst { level, slots: 1, rest: level - 1 }
+  (level == 1 or @can_keep_up(level - 1))
+    and (@carry_over.spend_up_to_level >= level or @burst_balance(eager, 0) >= @carry_over.amount)
     and @can_afford(eager)
 }
 
@@ -473,6 +485,10 @@ spec fn Problem.burst_balance(self, burst: Burst, at: Int) -> Int {
 
 spec fn all_reach(slots: [Slot], level: Int) -> Bool {
   every slot in slots { slot.level >= level }
+}
+
+spec fn all_at(slots: [Slot], level: Int) -> Bool {
+  every slot in slots { slot.level == level }
 }
 
 spec fn none_above(slots: [Slot], level: Int) -> Bool {

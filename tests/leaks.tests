@@ -35,3 +35,28 @@ test "a store that leaks fast never piles up supply that a higher level could us
     expect planner.stored <= top_cost
   }
 }
+
+// Level 1 is free, and there's enough for one slot at level 2.
+fn rising_slots(losses: Losses, slots: Size) -> List<Size> {
+  device = Device.new(Store { capacity: 1_000_000, losses }, [0, 0, 600_000])
+  levels = harvest.plan(device, 1_000_000, List.filled(slots, Amount(0))).levels()
+  List.filled_by(slots, at => Size(at)).filter(at => levels[at] == 2)
+}
+
+test "the higher levels go early only once a quarter would leak away over the plan" {
+  expect rising_slots(Losses { leak_ppm: 10_000 }, slots: 28) == [27]
+  expect rising_slots(Losses { leak_ppm: 10_000 }, slots: 29) == [0]
+  expect rising_slots(Losses { leak_ppm: 133_974 }, slots: 2) == [1]
+  expect rising_slots(Losses { leak_ppm: 133_975 }, slots: 2) == [0]
+  expect rising_slots(Losses { charging_ppm: 900_000, drain: 10_000 }, slots: 29) == [28]
+}
+
+test "a leaky store still keeps a carry-over that the higher levels mayn't spend" {
+  store = Store { capacity: 1000, losses: Losses { leak_ppm: 20_000 } }
+  day = List.filled(24, Amount(41))
+  var planner = Planner.new(Device.new(store, [2, 22, 42]), taught(day), 500)
+  for _ in 0..30 {
+    expect follow(edit planner, day).count(level => level == 2) >= 9
+    expect 500 <= planner.stored < 520
+  }
+}

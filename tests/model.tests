@@ -142,15 +142,17 @@ pub fn World.share_out(
   take levels: List<Size>,
   allows: fn([Size], Size, Size) -> Bool,
 ) -> List<Size> {
-  if @costs.size == 1 { return levels }
-
-  for at in 0..levels.size {
-    if levels[at] > 0 { continue }
-    levels[at] = 1
-    if not allows(levels, at, 0) or @borrows_carry_over(levels, at) { levels[at] = 0 }
-  }
-
   for level in 1..@costs.size {
+    if level == 1 or @leaks_a_quarter() {
+      for at in 0..levels.size {
+        if levels[at] >= level { continue }
+        previous = replace(edit levels[at], level)
+        if not allows(levels, at, previous) or @borrows_carry_over(levels, at) {
+          levels[at] = previous
+        }
+      }
+    }
+
     for at in reverse 0..levels.size {
       if levels[at] >= level { continue }
       previous = replace(edit levels[at], level)
@@ -159,6 +161,13 @@ pub fn World.share_out(
   }
 
   levels
+}
+
+// Whether the leak would take at least a quarter of what's stored, over the plan's length.
+fn World.leaks_a_quarter(self) -> Bool {
+  var leaked = 0.0
+  for _ in @incomes { leaked += (1.0 - leaked) * F64(@store.losses.leak_ppm) / 1e6 }
+  leaked >= 0.25
 }
 
 fn World.every_schedule(self) -> List<List<Size>> {

@@ -189,7 +189,7 @@ pub proof fn work_that_is_affordable_now_is_not_put_off(
 
   problem = Problem { device, stored, incomes, carry_over, cushions, start }
   burst_run_has_burst_accounts(problem, Burst { level: 1, slots: 1, rest: 0 }, eager, incomes.size)
-  prove if is_affordable { problem.can_work_now() }
+  prove if is_affordable { problem.can_rise_now(1) }
 }
 
 // On a store that leaks fast, the same goes for the higher levels. `eager` runs the first slot one
@@ -227,6 +227,24 @@ pub proof fn work_is_not_put_off_while_its_supply_leaks_away(
       and plan(device, stored, incomes, carry_over, cushions, start, hold) returns planned
       and planned.weakest_level() == weakest {
     planned.slots[0].level >= level
+  }
+
+  problem = Problem { device, stored, incomes, carry_over, cushions, start }
+  burst_run_has_burst_accounts(
+    problem,
+    Burst { level, slots: 1, rest: weakest },
+    eager,
+    incomes.size,
+  )
+  if hold is some(running) {
+    a_hold_does_no_harm(device, stored, incomes, carry_over, cushions, start, running)
+  }
+
+  if is_affordable
+      and plan(device, stored, incomes, carry_over, cushions, start) returns usual
+      and usual.weakest_level() == weakest {
+    prove problem.has_best_weakest_slot(usual.slots) and all_reach(usual.slots, weakest)
+    prove problem.can_rise_now(level)
   }
 }
 
