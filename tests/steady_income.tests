@@ -1,4 +1,6 @@
 import harvest { Amount, Device, Losses, Planner, Store }
+import random
+import ./history { random_amount, random_forecaster }
 import ./runs { follow, taught }
 
 test "a device whose work costs just its income carries on, once one odd slot has faded" {
@@ -15,5 +17,25 @@ test "a device whose work costs just its income carries on, once one odd slot ha
     expect planner.plan.slots.all(slot => slot.flow.income == 100)
     expect planner.level() == level and planner.plan.shortages() == []
     _ = follow(edit planner, [100])
+  }
+}
+
+test "a cycle that repeats is forecast exactly, once whatever came before it has faded" (
+  seed: u64,
+) {
+  var rng = random.new(seed)
+  scale = Int(10).pow(rng.below(13))
+  var (forecaster, _) = random_forecaster(edit rng, max_cycle: 8)
+  for _ in 0..1 + rng.below(20) { forecaster.record(random_amount(edit rng, scale)) }
+
+  cycle = List.filled_by(forecaster.slots_per_cycle(), _ => random_amount(edit rng, scale))
+  for _ in 0..400 {
+    for income in cycle { forecaster.record(income) }
+  }
+
+  for at, income in cycle {
+    expect forecaster.forecast(100)
+      == List.filled_by(100, ahead => cycle[(at + ahead) % cycle.size])
+    forecaster.record(income)
   }
 }
