@@ -22,6 +22,7 @@ None.
 16. No hold is running at a level above that of the slot last reported.
 17. A hold above level 1 never idles a slot that would be working in the plan with no hold, from the same store and forecast.
 18. On a store that leaks fast, rule 9 also holds for the level above the plan's weakest.
+19. An income that repeats is forecast exactly, once any odd slots have faded from what's learned.
 
 ## Other rules
 - A slot's income arrives alongside its use, so the capacity, the reserve and the cushions apply at the ends of slots.
@@ -33,6 +34,7 @@ None.
 - In a stretch too lean for level 1 in every slot, a device works and doesn't save, down to the reserve or level 0's cushion.
 - A drain, a charging loss and the rounding up of a leak don't count toward leaking fast, since spending sooner saves little or none of them.
 - A forecast may be above any income that has been seen, since a lasting change is counted twice for a while. After a cycle of 100 a slot and one of 200, the next slot is forecast at 300.
+- A slot's expected income counts as a whole number above 0 if it's within a millionth of a unit of it, or within a float's error for a large amount. Otherwise no unit is forecast before its parts have added up.
 - A carry-over that can't be reached isn't an error. Levels that mayn't spend it then run only where they make no difference to it.
 - The reserve, the cushions and the carry-over aren't added together. Activity leaves the largest of those that it may not spend.
 - A level may spend its own cushion, and a store may start short of any cushion.

@@ -145,6 +145,8 @@ You choose the unit, the slot and the cycle: joules in each hour of a day, say, 
 
 A slot that has never been recorded is expected to bring nothing. So unless you record some past or typical income first, the first cycle is cautious, and may predict shortages that don't come.
 
+Forecasts are in whole units, and parts of a unit add up from slot to slot. An income that repeats is forecast exactly once any odd slot has faded to a millionth of a unit, which by default takes about 120 cycles for one that was a unit off. Until then the forecast may be a unit low.
+
 ## How levels are chosen
 
 Every slot that can afford level 1 gets it before any gets level 2, and so on. To be affordable, a level must leave the largest of the reserve, the lower levels' cushions and, at the end of the plan, a carry-over that it mayn't spend. When only some can have level 1, the earliest do, so that the device works now and not in a future that each new plan puts off. It borrows a carry-over that it mayn't spend only in the latest slots. When only some can rise above level 1, the latest do, so that the supply is still there if the forecast was too hopeful.
@@ -205,7 +207,7 @@ The time that a plan takes grows with its slots times its levels: about 15 µs f
 
 **Only tested:**
 
-- Learning and forecasting. They're compared with a slow model, to within a float's rounding, after each step of drawn runs: of a forecaster's records and skips, and of a planner's reports, readings and resumes.
+- Learning and forecasting. They're compared with a slow model, to within a float's rounding, after each step of drawn runs: of a forecaster's records and skips, and of a planner's reports, readings and resumes. Drawn cycles that repeat are forecast exactly, once what came before has faded.
 - The defaults of `cycles_ahead`, `hold` and `Learning`.
 - How long cushions take to work out, that a longer stretch doesn't slow a report, and what a hold adds to a plan's time.
 - Saving a forecaster and carrying on from it.

@@ -83,12 +83,13 @@ pub fn Forecaster.skip(edit self, slots: Size) {
   claim @slot == (old @slot + slots) % @pattern.size
   claim identical(@pattern, old @pattern)
 
-  recent_slots = @learning.recent_slots else @pattern.size.ceil_div(4)
-  weight = kept_each_slot(recent_slots).pow(F64(slots))
+  weight = kept_each_slot(@recent_slots()).pow(F64(slots))
   @recent_income *= weight
   @recent_usual *= weight
   @slot = (@slot + slots) % @pattern.size
 }
+
+fn Forecaster.recent_slots(self) -> Count { @learning.recent_slots else @pattern.size.ceil_div(4) }
 
 // Recent income as a multiple of the usual, so 0.5 means half as much.
 pub fn Forecaster.conditions(self) -> F64 {
@@ -107,9 +108,11 @@ pub fn Forecaster.forecast(self, slots: Size) -> List<Amount> {
   claim result.size == slots
 
   fade = kept_each_slot(@learning.lasting_slots else @pattern.size)
+  error_share = @error_share()
   var incomes = List<Amount>(), departure = @conditions() - 1.0, fraction = 0.0
   for ahead in 0..slots {
-    expected = @pattern[(@slot + ahead) % @pattern.size].income * (1.0 + departure) + fraction
+    usual = @pattern[(@slot + ahead) % @pattern.size].income
+    expected = settled(usual * (1.0 + departure), error_share) + fraction
     whole = expected.floor()
     incomes.push(whole.to_int_clamped(0, max_amount))  // No slot can be reported as bringing more.
     fraction = expected - whole
@@ -117,6 +120,21 @@ pub fn Forecaster.forecast(self, slots: Size) -> List<Amount> {
   }
 
   incomes
+}
+
+// An average only approaches a steady income. So one that's all but whole counts as whole, or
+// rounding down would lose a unit for ever. One that's all but nothing may be a trickle.
+fn settled(income: F64, error_share: F64) -> F64 {
+  nearest = income.round()
+  is_all_but_whole = (income - nearest).abs() <= max(1e-6, error_share * income)
+  if is_all_but_whole and nearest > 0.0 { nearest } else { income }
+}
+
+// A float average stops moving once its step is too small to count, which is further from the truth
+// the more it remembers. The upper limit keeps a setting that means "for ever" from blurring it.
+fn Forecaster.error_share(self) -> F64 {
+  remembered = F64(@learning.memory_cycles + @recent_slots())
+  (2.0 * F64.epsilon() * remembered).clamp(1e-12, 1e-9)
 }
 
 // The share that's left after one slot, of something that lasts about `slots`.

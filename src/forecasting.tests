@@ -73,6 +73,13 @@ test "a trickle of less than a unit a slot still adds up" {
   expect forecaster.forecast(8) == [0, 0, 0, 1, 0, 0, 0, 1]
 }
 
+test "so does a trickle that's all but nothing, or a small part on top of whole units" {
+  (income, slots) = each((F64(2).powi(-21), 1 << 21), (100.0 + F64(2).powi(-16), 1 << 16))
+  forecaster = Forecaster { learning: Learning {}, pattern: [Usual { income, cycles: 1 }] }
+  forecast = forecaster.forecast(slots)
+  expect forecast.find_where(amount => F64(amount) > income) == slots - 1
+}
+
 test "skipped slots keep the pattern and the place in the cycle, and conditions lapse" {
   var forecaster = Forecaster.new(4, Learning { recent_slots: 3 })
   forecaster.record_all([80, 20, 30, 40, 0])

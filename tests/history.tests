@@ -76,13 +76,18 @@ pub fn History.expect_same_learning(self, forecaster: Forecaster) {
 }
 
 // Expects each unit to be forecast in the slot in which the expected income so far adds up to it.
+// An income that's within a millionth of some whole units is expected to be just those.
 pub fn History.expect_forecast(self, forecast: [Amount]) {
   usual_incomes = @usual_incomes()
   conditions = @conditions()
   var owed = 0.0, size = 0.0
   for ahead, promised in forecast {
     usual = usual_incomes[(@now + ahead) % @cycle]
-    expected = usual * (1.0 + (conditions - 1.0) * faded(@lasting_slots, ahead))
+    var expected = usual * (1.0 + (conditions - 1.0) * faded(@lasting_slots, ahead))
+    if expected > 0.5 and (expected - expected.round()).abs() <= 1e-6 {
+      expected = expected.round()
+    }
+
     owed += expected - F64(promised)
     size += usual + expected
 

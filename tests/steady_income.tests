@@ -1,4 +1,4 @@
-import harvest { Amount, Device, Losses, Planner, Store }
+import harvest { Amount, Device, Forecaster, Learning, Losses, Planner, Store }
 import random
 import ./history { random_amount, random_forecaster }
 import ./runs { follow, taught }
@@ -38,4 +38,14 @@ test "a cycle that repeats is forecast exactly, once whatever came before it has
       == List.filled_by(100, ahead => cycle[(at + ahead) % cycle.size])
     forecaster.record(income)
   }
+}
+
+// The longer an average is, the further short of the truth a float leaves it.
+test "so is a steady income under settings that remember a long time" {
+  learning = each(Learning { recent_slots: 21_600 }, Learning { memory_cycles: 20_000 })
+  (odd, income) = each<(Amount, Amount)>((123_456_790, 123_456_789), (0, 1_100_000_000))
+  var forecaster = Forecaster.new(1, learning)
+  forecaster.record(odd)
+  for _ in 0..900_000 { forecaster.record(income) }
+  expect forecaster.forecast(100) == List.filled(100, income)
 }
