@@ -47,7 +47,6 @@ proof fn slots_held_at_level_1_can_work(
   if count > 0 {
     slots_held_at_level_1_can_work(problem, idle, must_leave, count - 1)
     leaving_enough_lets_it_rest(problem, idle, must_leave, count - 1)
-    prove problem.can_work(count - 1)
   }
 }
 
@@ -57,8 +56,6 @@ proof fn a_capped_plan_is_safe(problem: Problem, slots: [Slot], capped: [Slot], 
 
   claim problem.is_safe(capped)
 
-  capping_leaves_more(problem, slots, capped, cap, 0, slots.size)
-  prove problem.spares_reserve(capped) and problem.optional_slots_leave_floors(capped)
   prove problem.spares_carry_over(capped) by {
     level = problem.carry_over.spend_up_to_level
     capping_leaves_more(problem, slots, capped, cap, level, slots.size)
@@ -98,14 +95,6 @@ proof fn capping_leaves_more(
   if count > 0 {
     last = count - 1
     capping_leaves_more(problem, slots, capped, cap, level, last)
-    more_stored_and_less_used_leave_more(
-      problem.device.store,
-      problem.incomes[last],
-      slots[last].flow.before,
-      capped[last].flow.before,
-      problem.device.costs[slots[last].level],
-      problem.device.costs[capped[last].level],
-    )
   }
 }
 

@@ -27,12 +27,6 @@ proof fn leaving_enough_lets_it_rest(
     leaving_enough_lets_it_rest(problem, idle, must_leave, next)
     lower_levels_leave_more(problem, idle, 0, idle.size)
     higher_levels_leave_less(problem, idle, 0, idle.size)
-    prove problem.is_least_to_leave(must_leave, idle, 1, from)
-    prove every left: Amount {
-      if left <= problem.device.store.capacity {
-        problem.can_rest_from(next, left) == (left >= must_leave[from])
-      }
-    }
   }
 }
 
@@ -108,10 +102,8 @@ proof fn a_safe_plan_has_no_more_work(problem: Problem, slots: [Slot], count: In
       problem.device.costs[slot.level],
       cost,
     )
-    a_safe_slot_leaves_enough_to_rest(problem, slots, last)
     left = store.balance(before, income, cost).clamp(0, store.capacity)
     a_safe_plan_could_rest(problem, slots, count, left)
-    prove (slot.level > 0) == problem.can_work(last)
   }
 }
 
@@ -139,8 +131,6 @@ proof fn rest_ignores_a_spendable_carry_over(
   decreases one.incomes.size - at
 
   if at < one.incomes.size {
-    fuller_stays_fuller(one, other, 0, at)
-    fuller_stays_fuller(other, one, 0, at)
     left = store.balance(stored, one.incomes[at], one.device.costs[0]).clamp(0, store.capacity)
     rest_ignores_a_spendable_carry_over(one, other, at + 1, left)
   }
@@ -161,7 +151,5 @@ proof fn work_ignores_a_spendable_carry_over(one: Problem, other: Problem, count
       balance = store.balance(one.working_store(last), one.incomes[last], one.device.costs[1])
       rest_ignores_a_spendable_carry_over(one, other, count, balance.clamp(0, store.capacity))
     }
-
-    prove one.can_work(last) == other.can_work(last)
   }
 }
