@@ -1,7 +1,7 @@
-// Runs the longest hold on a week of minutes, and checks what a plan then costs. The limit is
-// several times what's usual, so that a busy machine passes.
+// Runs the longest hold on a week of minutes, with a slow leak and a fast one, and checks what a
+// plan then costs. The limit is several times what's usual, so that a busy machine passes.
 
-import harvest { Amount, CarryOver, Device, Forecaster, Hold, Horizon, Losses, Planner, Store }
+import harvest { Amount, CarryOver, Device, Forecaster, Hold, Horizon, Losses, Planner, Ppm, Store }
 
 const day = 1440
 const levels = 16
@@ -11,17 +11,22 @@ const capacity = 1_000_000_000_000
 const reading = 30_000_000
 
 fn main() {
-  var plain = risen(hold: 1), held = risen(hold: 1_000_000)
+  check_time(leak_ppm: 1)
+  check_time(leak_ppm: 100)
+}
+
+fn check_time(leak_ppm: Ppm) {
+  var plain = risen(hold: 1, leak_ppm), held = risen(hold: 1_000_000, leak_ppm)
   usual = quickest_plan(edit plain)
   holding = quickest_plan(edit held)
-  Console.print("a plan: {usual} with no hold, and {holding} with the longest")
+  Console.print("leaking {leak_ppm} ppm: {usual} with no hold, and {holding} with the longest")
   if held.level() != levels - 1 or plain.level() == levels - 1 { panic("the hold didn't matter") }
   if holding > usual * 20 { panic("a hold made a plan too slow") }
 }
 
 // It has just risen from level 0 to the top.
-fn risen(hold: Hold) -> Planner {
-  store = Store { capacity, reserve: 300, losses: Losses { charging_ppm: 100_000, leak_ppm: 1 } }
+fn risen(hold: Hold, leak_ppm: Ppm) -> Planner {
+  store = Store { capacity, reserve: 300, losses: Losses { charging_ppm: 100_000, leak_ppm } }
   device = Device.new(store, List.filled_by(levels, level => Amount(500 + level * 1000)))
   var planner =
     Planner.new(device, Forecaster.new(day), 0, Horizon { carry_over: CarryOver {} }, hold)

@@ -124,6 +124,26 @@ test "plans with a hold have the model's levels" {
   expect changed > 300
 }
 
+// Those cases seldom leave anything for a level between the weakest and the held one.
+test "so do plans with a hold of the top level, on a store that leaks fast" {
+  scale = each(60, 1_000_000_000)
+  var rng = random.new(13), changed = 0
+  for _ in 0..2000 {
+    var world = random_world(edit rng, scale, 1)
+    world.store.losses = Losses { leak_ppm: 40_000 + rng.below(40_000) }
+    world.costs = [0, 1, 2 + rng.below(4), 6 + rng.below(10)].map(n => Amount(n * scale / 60))
+    world.incomes = List.filled_by(8, _ => often_zero(edit rng, scale / 4))
+    _ = add_random_lean(edit rng, edit world, scale / 8, places: 1 + rng.below(3))
+
+    hold = RunningHold { level: 3, slots_left: 1 + rng.below(2) }
+    levels = real_levels(world, hold)
+    expect levels == held_levels(world, hold)
+    if levels != world.slow_levels() and levels.has(2) { changed += 1 }
+  }
+
+  expect changed > 100
+}
+
 test "a hold breaks no rule, keeps the weakest slot, and never leaves its level sooner" {
   scale = each(12, 60, 1_000_000_000_000)
   var rng = random.new(10)
