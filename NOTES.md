@@ -21,7 +21,7 @@ None.
 15. If level 1 may spend the carry-over, its amount never changes which of a plan's slots are idle.
 16. No hold is running at a level above that of the slot last reported.
 17. A hold above level 1 never idles a slot that would be working in the plan with no hold, from the same store and forecast.
-18. On a store that leaks fast, rule 9 also holds for the level above the plan's weakest.
+18. On a store that leaks fast, a rise above the plan's weakest level that can be afforded in the coming slot is never put off, unless it would borrow a carry-over that its level mayn't spend.
 19. An income that repeats is forecast exactly, once any odd slots have faded from what's learned.
 
 ## Other rules
@@ -49,5 +49,5 @@ None.
 - A `resume` with no missed slots is a gauge's reading, and doesn't end a hold.
 - A hold of level 1 may move work from later slots to its own, but only where level 1 mayn't spend the carry-over.
 - A hold may outlast the plan, and then applies to all of the plan's slots.
-- A held slot is paid for as if it rose straight from the higher of level 1 and the weakest level. So later slots must still leave what the held level has to, even if a level in between costs the same.
+- A held slot above level 1 is paid for as if it rose straight from the higher of level 1 and the weakest level. So later slots must still leave what the held level has to, even if a level in between costs the same.
 - A refused call changes nothing.

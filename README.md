@@ -145,7 +145,7 @@ You choose the unit, the slot and the cycle: joules in each hour of a day, say, 
 
 A slot that has never been recorded is expected to bring nothing. So unless you record some past or typical income first, the first cycle is cautious, and may predict shortages that don't come.
 
-Forecasts are in whole units, and parts of a unit add up from slot to slot. An income that repeats is forecast exactly once any odd slot has faded to a millionth of a unit, which by default takes about 120 cycles for one that was a unit off. Until then the forecast may be a unit low.
+Forecasts are in whole units, and parts of a unit add up from slot to slot. An income that repeats is forecast exactly once any odd slot has faded to a millionth of a unit, which by default takes about 120 cycles for one that was a unit off. Until then, that slot can leave the forecast a unit low.
 
 ## How levels are chosen
 
@@ -158,7 +158,7 @@ Every slot that can afford level 1 gets it before any gets level 2, and so on. T
 
 A running hold changes that order, if its slots would otherwise fall below its level. Every slot gets the weakest level that the plan would have had. If the hold is above level 1, every slot that would have worked gets level 1 too. Then the hold's slots get theirs, and the rest is shared out as above. Until the store has recovered from the hold, as it does when it fills up, later slots at lower levels must also leave what the held level has to.
 
-The time that a plan takes grows with its slots times its levels: about 15 µs for a week of hours at 6 levels, and 3 ms for a week of minutes at 16. Each level that has a stretch adds a little, however long the stretch is. A store that leaks fast makes it take up to twice as long. A plan that a hold reshapes takes about three times as long, however long the hold is. Cushions are worked out once, by `Autonomy.new`, in a time that grows with the stretches times the lean incomes: about 0.2 s for each level that has a month of minutes on 1,440 lean incomes.
+The time that a plan takes grows with its slots times its levels: about 15 µs for a week of hours at 6 levels, and 3 ms for a week of minutes at 16. Each level that has a stretch adds a little, however long the stretch is. A store that leaks fast makes it take about twice as long. A plan that a hold reshapes takes three or four times as long, however long the hold is. Cushions are worked out once, by `Autonomy.new`, in a time that grows with the stretches times the lean incomes: about 0.2 s for each level that has a month of minutes on 1,440 lean incomes.
 
 ## What's proved
 
@@ -172,7 +172,7 @@ The time that a plan takes grows with its slots times its levels: about 15 µs f
 - A fuller store never lowers the plan's weakest slot.
 - The weakest slot is at the highest level that could run in every slot and still leave the reserve and the lower levels' cushions, and the carry-over if that level mayn't spend it.
 - Work that's affordable now isn't put off. The first slot is above level 0 if, with level 1 there and level 0 afterward, no slot of the plan would run short or end below the reserve or level 0's cushion. If level 1 mayn't spend the carry-over, the first and last slots have to leave that too.
-- On a store that leaks fast, the same goes for the level above the plan's weakest. The first slot reaches it if that's affordable in the same way, with the weakest level afterward.
+- On a store that leaks fast, the same goes for the level just above the plan's weakest. The first slot reaches it if, with that level there and the weakest afterward, no slot would run short or end below the reserve or a lower level's cushion. If that level mayn't spend the carry-over, the first and last slots have to leave that too.
 - If level 1 may spend the carry-over, as it may when only an amount is given, that amount never changes which of the plan's slots are idle.
 - `spills()`, `shortages()` and `warnings` list each one in the plan, with its amount, soonest first, and nothing else.
 - Planning from a forecast never overflows or otherwise panics, given enough memory.

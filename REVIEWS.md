@@ -1,5 +1,7 @@
 # Reviews
 
+The four bugs below have since been fixed, and so has the first review's first item for the owner. The other items are open.
+
 ## 2027-01-09: after holds (edada7c)
 
 **Tried,** from a separate project that adds the package:
