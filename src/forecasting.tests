@@ -61,6 +61,14 @@ test "a cloudburst lifts the forecast only as far as it's allowed to" {
   expect forecaster.forecast(1)[0] == expected
 }
 
+test "a lasting rise is counted twice for a while, and more so in a longer cycle" {
+  (cycle, expected) = each((Count(24), 300), (Count(4), 250))
+  var forecaster = Forecaster.new(cycle)
+  forecaster.record_all([100], times: cycle)
+  forecaster.record_all([200], times: cycle)
+  expect forecaster.forecast(1)[0] == expected
+}
+
 test "a glimmer at dawn says little about noon" {
   var forecaster = Forecaster.new(4)
   forecaster.record_all([0, 1, 1000, 0, 0, 3])

@@ -63,6 +63,11 @@ test "a store that's below its reserve is refilled first" {
   expect plan(device, 0, [5, 5, 5, 5]).levels() == [0, 0, 1, 1]
 }
 
+test "a slot that ends below the reserve is idle, even if level 1 costs no more" {
+  device = Device.new(Store { capacity: 100, reserve: 10 }, [5, 5])
+  expect plan(device, 22, [0, 0, 0, 20]).levels() == [1, 1, 0, 1]
+}
+
 test "the carry-over can be borrowed from, as long as it's back by the end" {
   device = Device.new(Store { capacity: 100 }, [0, 10, 20])
   planned = plan(device, 50, [0, 0, 0, 40], CarryOver { amount: 50, spend_up_to_level: 0 })

@@ -51,6 +51,16 @@ test "the higher levels go early only once a quarter would leak away over the pl
   expect rising_slots(Losses { charging_ppm: 900_000, drain: 10_000 }, slots: 29) == [28]
 }
 
+test "a planner's higher levels go late again once its plan is too short to leak a quarter" {
+  device = Device.new(Store { capacity: 1000, losses: Losses { leak_ppm: 40_000 } }, [0, 0, 600])
+  horizon = Horizon { cycles_ahead: 1, carry_over: CarryOver {} }
+  var planner = Planner.new(device, taught([0, 0, 0, 0]), 1000, horizon)
+  expect planner.plan.levels() == [2, 1, 1, 1, 1, 1, 1, 1]
+
+  planner.resume(missed_slots: 1, stored: 1000)
+  expect planner.plan.levels() == [1, 1, 1, 1, 1, 1, 2]
+}
+
 test "a leaky store still keeps a carry-over that the higher levels mayn't spend" {
   store = Store { capacity: 1000, losses: Losses { leak_ppm: 20_000 } }
   day = List.filled(24, Amount(41))

@@ -4,7 +4,7 @@ import harvest {
   OverCapacity, Plan, Planner, Prediction, Store,
 }
 import random
-import ./runs { clear_day, follow }
+import ./runs { clear_day, follow, small_device, taught }
 
 const day: List<Amount> = [0, 20, 20, 0]
 
@@ -30,6 +30,15 @@ test "a device that starts empty and knows nothing works up to the level that it
   expect planner.level() == 0
   _ = follow(edit planner, day, days: 20)
   expect follow(edit planner, day) == [2, 2, 2, 2]
+}
+
+test "a long first cycle begins idle beside a full store, unless typical income was recorded" {
+  device = Device.new(Store { capacity: 5000, reserve: 200 }, [20, 100, 200, 400])
+  year = List.filled(365, Amount(300))
+  (forecaster, idle_slots) = each((Forecaster.new(365), 129), (taught(year), 0))
+  var planner = Planner.new(device, forecaster, 5000)
+  levels = follow(edit planner, year)
+  expect levels.map(level => level == 0) == List.filled_by(365, at => at < idle_slots)
 }
 
 test "the level is the coming slot's, even if the slot after it can afford more" {
@@ -134,6 +143,14 @@ test "a gauge's reading replaces the store's level, and may bring a warning" {
   expect planner.plan.shortages() == [Prediction { slots_ahead: 0, amount: 1 }]
 }
 
+test "a gauge's reading that's given just before a report counts that slot twice" {
+  (is_read_first, stored) = each((false, 25), (true, 40))
+  var planner = Planner.new(small_device(), taught([20, 0, 0, 0]), 10)
+  if is_read_first { planner.set_stored(25) }
+  planner.report(income: 20, used: 5)
+  expect planner.stored == stored
+}
+
 test "a device that was off resumes at the right slot" {
   var planner = trained(110)
   planner.resume(missed_slots: 6, stored: 30)
@@ -197,6 +214,22 @@ test "lean incomes that don't divide the cycle are refused" {
   expect cushioned([0, 8], 101) fails OverCapacity { amount: 101, capacity: 100 }
   expect "{CycleMismatch { lean_slots: 3, slots_per_cycle: 4 }}"
     == "a list of 3 lean incomes doesn't divide a cycle of 4 slots"
+}
+
+test "lean incomes must divide the cycle even if there are no stretches" {
+  autonomy = Autonomy.new(small_device(), [], lean_incomes: [0, 0, 8])
+  expect Planner.with_autonomy(autonomy, Forecaster.new(4), 30) fails CycleMismatch(refusal)
+    and "{refusal}" == "a list of 3 lean incomes doesn't divide a cycle of 4 slots"
+}
+
+test "one slot whose forecast income fails can take its whole cost out of a cushion" {
+  device = Device.new(Store { capacity: 5000, reserve: 200 }, [10, 100, 200, 400, 800])
+  var planner = Planner.with_autonomy(Autonomy.new(device, [0, 8]), taught([6000, 0, 0, 0]), 1000)
+  expect planner.autonomy.cushion(1, place: 0) == 1000
+  expect planner.level() == 4 and planner.warnings(level: 1) == []
+
+  planner.report(income: 0, used: 800)
+  expect planner.stored == 200
 }
 
 test "ten days of autonomy keep the demo's sensor working through ten dark days" {
