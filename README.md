@@ -168,7 +168,7 @@ The time that a plan takes grows with its slots times its levels: about 15 µs f
 - The losses are the ones that you gave. The store stays between empty and full, spills only when full, and runs short only when empty.
 - A slot that ends short or below the reserve has no optional activity, and would have ended no better with none before it.
 - A plan that ends short of its carry-over would have ended no better if every slot had kept to the levels that may spend it.
-- A slot that ends short of a level's cushion is at that level or lower, and would have ended no better if every earlier slot had been held to that level.
+- A slot that ends short of a level's cushion is at that level or lower, and would have ended no better if every earlier slot had been capped at that level.
 - A fuller store never lowers the plan's weakest slot.
 - The weakest slot is at the highest level that could run in every slot and still leave the reserve and the lower levels' cushions, and the carry-over if that level mayn't spend it.
 - Work that's affordable now isn't put off. The first slot is above level 0 if, with level 1 there and level 0 afterward, no slot of the plan would run short or end below the reserve or level 0's cushion. If level 1 mayn't spend the carry-over, the first and last slots have to leave that too.

@@ -6,67 +6,67 @@
 part of planning
 
 // `usual` is the plan that there would be with no hold.
-fn Problem.keep_hold(self, hold: RunningHold, take usual: List<Slot>) -> List<Slot> {
-  proved require hold.level < @device.costs.size
+fn Problem.keep_hold(self, running: RunningHold, take usual: List<Slot>) -> List<Slot> {
+  proved require running.level < @device.costs.size
   proved require @adds_up(usual) and @is_safe(usual) and @has_best_weakest_slot(usual)
   proved require @carry_over.spend_up_to_level == 0 or @works_when_it_can(usual)
 
-  spec before = old usual
-  spec held_slots = min(hold.slots_left, before.size)
+  spec held_slots = min(running.slots_left, @incomes.size)
 
   claim @adds_up(result) and @is_safe(result)
   claim @has_best_weakest_slot(result)
   claim if @carry_over.spend_up_to_level >= 1 { @works_when_it_can(result) }
-  claim if hold.level > 1 { keeps_levels(before, result, 1) }
-  claim if starts_at(before, hold.level, held_slots) { result == before }
-  claim if before.size > 0 { result[0].level >= min(before[0].level, hold.level) }
+  claim if running.level > 1 { keeps_levels(old usual, result, 1) }
+  claim if starts_at(old usual, running.level, held_slots) { result == old usual }
+  claim if result.size > 0 { result[0].level >= min((old usual)[0].level, running.level) }
   claim every count in 0..=held_slots {
-    if starts_at(before, hold.level, count) or @can_afford_hold(before, hold.level, count) {
-      starts_at(result, hold.level, count)
+    if starts_at(old usual, running.level, count)
+        or @can_afford_hold(old usual, running.level, count) {
+      starts_at(result, running.level, count)
     }
   }
 
   weakest = usual.min_by(slot => slot.level)?.level else return usual
-  if weakest >= hold.level { return usual }
+  if weakest >= running.level { return usual }
 
-  spared = spared_level(weakest, hold.level)
+  spared = spared_level(weakest, running.level)
   base = @run_capped(usual, spared)
-  must_leave = @must_leave(base, hold.level)
-  kept = @slots_kept(hold, must_leave)
+  must_leave = @must_leave(base, running.level)
+  kept = @slots_kept(running, must_leave)
   prove every count in 0..=held_slots {
-    if @can_afford_hold(before, hold.level, count) { count <= kept }
+    if @can_afford_hold(usual, running.level, count) { count <= kept }
   } by {
-    burst = Burst { level: hold.level, slots: count, rest: spared, usual }
-    if @can_afford_hold(before, hold.level, count) {
+    burst = Burst { level: running.level, slots: count, rest: spared, usual }
+    if @can_afford_hold(usual, running.level, count) {
       an_affordable_burst_can_be_held(self, burst, base, must_leave)
     }
   }
 
-  proof if hold.level == 1 and @carry_over.spend_up_to_level >= 1 {
+  proof if running.level == 1 and @carry_over.spend_up_to_level >= 1 {
     slots_held_at_level_1_can_work(self, base, must_leave, kept)
   }
 
-  if usual[..kept].all(slot => slot.level >= hold.level) { return usual }
+  if usual[..kept].all(slot => slot.level >= running.level) { return usual }
 
   var slots =
-    @run(List.filled_by(usual.size, at => if at < kept { hold.level } else { base[at].level }))
+    @run(List.filled_by(usual.size, at => if at < kept { running.level } else { base[at].level }))
   proof a_capped_plan_is_safe(self, usual, base, spared)
   proof a_kept_hold_is_safe(
     self,
-    Burst { level: hold.level, slots: kept, rest: spared, usual },
+    Burst { level: running.level, slots: kept, rest: spared, usual },
     base,
     must_leave,
     slots,
   )
   for level in spared + 1..@device.costs.size {
-    invariant @adds_up(slots) and @is_safe(slots) and none_above(slots, max(level, hold.level))
-    invariant keeps_levels(usual, slots, spared) and starts_at(slots, hold.level, kept)
+    invariant @adds_up(slots) and @is_safe(slots) and none_above(slots, max(level, running.level))
+    invariant keeps_levels(usual, slots, spared) and starts_at(slots, running.level, kept)
 
-    if level < hold.level {
-      if @goes_early(level) { slots = @work_early_after_hold(level, hold.level, slots) }
-      slots = @raise_late_after_hold(level, hold.level, slots)
+    if level < running.level {
+      if @goes_early(level) { slots = @raise_early_after_hold(level, running.level, slots) }
+      slots = @raise_late_after_hold(level, running.level, slots)
     } else {
-      if @goes_early(level) { slots = @work_early(@whole_round(level), slots) }
+      if @goes_early(level) { slots = @raise_early(@whole_round(level), slots) }
       slots = @raise_late(@whole_round(level), slots)
     }
   }
@@ -87,22 +87,22 @@ fn spared_level(weakest: Size, held_level: Size) -> Size {
 
 // How many of the hold's slots can rise to its level, in a row from the first, and leave enough for
 // the rest. One after a gap would be a new rise, paid for by an earlier slot.
-fn Problem.slots_kept(self, hold: RunningHold, must_leave: [Amount]) -> Size {
-  proved require hold.level < @device.costs.size and must_leave.size == @incomes.size
+fn Problem.slots_kept(self, running: RunningHold, must_leave: [Amount]) -> Size {
+  proved require running.level < @device.costs.size and must_leave.size == @incomes.size
 
-  spec held_slots = min(hold.slots_left, @incomes.size)
+  spec held_slots = min(running.slots_left, @incomes.size)
 
-  claim result <= held_slots and every at in 0..result { @can_hold(hold.level, must_leave, at) }
-  claim result == held_slots or not @can_hold(hold.level, must_leave, result)
+  claim result <= held_slots and every at in 0..result { @can_hold(running.level, must_leave, at) }
+  claim result == held_slots or not @can_hold(running.level, must_leave, result)
 
   store = @device.store
-  cost = @device.costs[hold.level]
-  incomes = @incomes.first_items(hold.slots_left)
+  cost = @device.costs[running.level]
+  incomes = @incomes.first_items(running.slots_left)
   var stored = @stored
   for at, income in incomes {
-    invariant stored == @steady_store(hold.level, at)
+    invariant stored == @steady_store(running.level, at)
 
-    floor = @find_floor(at, hold.level)
+    floor = @find_floor(at, running.level)
     if store.balance(stored, income, cost) < max(floor, must_leave[at]) { return at }
     stored = store.flow(stored, income, cost).after
   }
@@ -114,7 +114,12 @@ fn Problem.slots_kept(self, hold: RunningHold, must_leave: [Amount]) -> Size {
 // until the store has recovered from the hold, the hold would have a part in that. So such a level
 // gets two rounds: with the held level's floors up to the recovery, and with its own from there on.
 
-fn Problem.work_early_after_hold(self, level: Size, held_level: Size, slots: [Slot]) -> List<Slot> {
+fn Problem.raise_early_after_hold(
+  self,
+  level: Size,
+  held_level: Size,
+  slots: [Slot],
+) -> List<Slot> {
   proved require level < held_level < @device.costs.size and none_above(slots, held_level)
   proved require @adds_up(slots) and @is_safe(slots)
 
@@ -123,10 +128,10 @@ fn Problem.work_early_after_hold(self, level: Size, held_level: Size, slots: [Sl
   round = @whole_round(level)
   careful = Round { ..round, floor_level: held_level }
 
-  // Work puts off the recovery, so it takes a trial to find where that will be.
-  to = @recovery(@work_early(careful, slots), level)
-  raised = @work_early(Round { ..careful, to }, slots)
-  @work_early(Round { ..round, from: @recovery(raised, level) }, raised)
+  // Each rise puts off the recovery, so it takes a trial to find where that will be.
+  to = @recovery(@raise_early(careful, slots), level)
+  raised = @raise_early(Round { ..careful, to }, slots)
+  @raise_early(Round { ..round, from: @recovery(raised, level) }, raised)
 }
 
 fn Problem.raise_late_after_hold(self, level: Size, held_level: Size, slots: [Slot]) -> List<Slot> {

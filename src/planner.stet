@@ -129,7 +129,7 @@ fn Planner.start(
   check_fits(store, stored)
   check_fits(store, carry_over.amount)
 
-  plan = plan_ahead(autonomy, forecaster, cycles_ahead, stored, carry_over, hold: none)
+  plan = plan_ahead(autonomy, forecaster, cycles_ahead, stored, carry_over, running_hold: none)
   device = autonomy.device
   Planner { device, autonomy, forecaster, cycles_ahead, carry_over, hold, stored, plan }
 }
@@ -254,14 +254,14 @@ fn plan_ahead(
   cycles_ahead: Count,
   stored: Amount,
   carry_over: CarryOver,
-  hold: RunningHold?,
+  running_hold: RunningHold?,
 ) -> Plan {
   require max(stored, carry_over.amount) <= autonomy.device.store.capacity
-  proved require holds.fits(hold, autonomy.device)
+  proved require holds.fits(running_hold, autonomy.device)
 
   incomes = outlook(forecaster, cycles_ahead)
-  start = forecaster.slot
-  planning.plan(autonomy.device, stored, incomes, carry_over, autonomy.cushions, start, hold)
+  Autonomy { device, cushions, .. } = autonomy
+  planning.plan(device, stored, incomes, carry_over, cushions, forecaster.slot, running_hold)
 }
 
 // The incomes to plan for. They always stop at the end of a cycle, since a carry-over that was due

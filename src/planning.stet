@@ -44,17 +44,18 @@ pub fn plan(
   carry_over: CarryOver = CarryOver {},
   cushions: Cushions = Cushions.new(),
   start: Size = 0,
-  hold: RunningHold? = none,
+  running_hold: RunningHold? = none,
 ) -> Plan {
   require stored <= device.store.capacity, carry_over.amount <= device.store.capacity
-  proved require cushions.fit_in(device.store) and holds.fits(hold, device)
+  proved require cushions.fit_in(device.store) and holds.fits(running_hold, device)
 
   claim result.slots.size == incomes.size
   claim never panics
 
   problem = Problem { device, stored, incomes, carry_over, cushions, start }
   usual = problem.solve()
-  Plan { slots: if hold is some(running) { problem.keep_hold(running, usual) } else { usual } }
+  running = running_hold else return Plan { slots: usual }
+  Plan { slots: problem.keep_hold(running, usual) }
 }
 
 fn Problem.solve(self) -> List<Slot> {
@@ -81,7 +82,7 @@ fn Problem.solve(self) -> List<Slot> {
 
     invariant if level > 1 and @carry_over.spend_up_to_level >= 1 { @misses_no_work(slots) }
 
-    if @goes_early(level) { slots = @work_early(@whole_round(level), slots) }
+    if @goes_early(level) { slots = @raise_early(@whole_round(level), slots) }
     slots = @raise_late(@whole_round(level), slots)
   }
 
@@ -104,7 +105,7 @@ fn Problem.whole_round(self, level: Size) -> Round {
 }
 
 // Runs a round from the first slot on.
-fn Problem.work_early(self, round: Round, slots: [Slot]) -> List<Slot> {
+fn Problem.raise_early(self, round: Round, slots: [Slot]) -> List<Slot> {
   proved require @adds_up(slots) and @is_safe(slots) and @suits(round, slots)
 
   spec is_first = round == @whole_round(round.level) and all_at(slots, round.level - 1)
@@ -121,7 +122,7 @@ fn Problem.work_early(self, round: Round, slots: [Slot]) -> List<Slot> {
     an_affordable_burst_leaves_enough(self, eager, slots, must_leave, 0)
   }
 
-  proof if works_freely { leaving_enough_lets_it_rest(self, slots, must_leave, 0) }
+  proof if works_freely { leaving_enough_lets_it_idle(self, slots, must_leave, 0) }
 
   store = @device.store
   cost = @device.costs[round.level]
@@ -432,19 +433,19 @@ spec fn Problem.can_work_from(self, at: Int, stored: Amount) -> Bool {
 
   if @device.costs.size == 1 { return false }
   balance = @device.store.balance(stored, @incomes[at], @device.costs[1])
-  balance >= @floor(at, 1) and @can_rest_from(at + 1, balance.clamp(0, @device.store.capacity))
+  balance >= @floor(at, 1) and @can_idle_from(at + 1, balance.clamp(0, @device.store.capacity))
 }
 
 // At level 0, each slot from here on would leave level 1's floor, or end no worse than if no slot
 // had worked.
-spec fn Problem.can_rest_from(self, at: Int, stored: Amount) -> Bool {
+spec fn Problem.can_idle_from(self, at: Int, stored: Amount) -> Bool {
   require 0 <= at <= @incomes.size
   decreases @incomes.size - at
 
   if at == @incomes.size { return true }
   balance = @device.store.balance(stored, @incomes[at], @device.costs[0])
   balance >= min(@floor(at, 1), @steady_balance(0, at))
-    and @can_rest_from(at + 1, balance.clamp(0, @device.store.capacity))
+    and @can_idle_from(at + 1, balance.clamp(0, @device.store.capacity))
 }
 
 // A schedule that runs its first `slots` at `level`. The others run at `rest`, or at their level in

@@ -91,7 +91,8 @@ fn held_levels(
   level: Size,
   carry_over: CarryOver = CarryOver {},
 ) -> List<Size> {
-  plan(device, stored, incomes, carry_over, hold: RunningHold { level, slots_left: 2 }).levels()
+  running_hold = RunningHold { level, slots_left: 2 }
+  plan(device, stored, incomes, carry_over, running_hold: running_hold).levels()
 }
 
 test "a hold leaves level 1 to later slots, even if one of them would be idle anyway" {

@@ -65,9 +65,9 @@ proof fn adding_a_level_keeps_cushions_least(
   prove every level, row in cushions.rows {
     LeanSpell { device, lean_incomes, cushions, level }.are_needs(row, stretches[level])
   } by {
-    before = LeanSpell { device, lean_incomes, cushions: lower, level }
-    after = LeanSpell { device, lean_incomes, cushions, level }
-    same_floors_outlast_alike(before, after, stretches[level])
+    without_top = LeanSpell { device, lean_incomes, cushions: lower, level }
+    with_top = LeanSpell { device, lean_incomes, cushions, level }
+    same_floors_outlast_alike(without_top, with_top, stretches[level])
   }
 }
 

@@ -46,7 +46,7 @@ proof fn slots_held_at_level_1_can_work(
 
   if count > 0 {
     slots_held_at_level_1_can_work(problem, idle, must_leave, count - 1)
-    leaving_enough_lets_it_rest(problem, idle, must_leave, count - 1)
+    leaving_enough_lets_it_idle(problem, idle, must_leave, count - 1)
   }
 }
 

@@ -306,7 +306,7 @@ pub proof fn an_amount_alone_idles_no_slot(
   )
 }
 
-// `capped` is the same plan, with each slot held to the levels that may spend the carry-over. If
+// `capped` is the same plan, with each slot capped at the levels that may spend the carry-over. If
 // the plan ends short of the carry-over, the higher levels had no part in that, in any slot.
 pub proof fn higher_levels_spare_the_carry_over(
   device: Device,
@@ -360,7 +360,7 @@ pub proof fn a_slot_leaves_the_cushions_below_its_level(
   }
 }
 
-// `capped` is the same plan, with each slot held to `level`. Where the plan ends a slot short of
+// `capped` is the same plan, with each slot capped at `level`. Where the plan ends a slot short of
 // that level's cushion, the higher levels had no part in that, in any slot.
 pub proof fn higher_levels_spare_a_cushion(
   device: Device,

@@ -3,7 +3,7 @@
 part of planning
 
 // If every slot is idle, `must_leave` asks of each just what lets the later ones stay so.
-proof fn leaving_enough_lets_it_rest(
+proof fn leaving_enough_lets_it_idle(
   problem: Problem,
   idle: [Slot],
   must_leave: [Amount],
@@ -15,7 +15,7 @@ proof fn leaving_enough_lets_it_rest(
   claim every at in from..idle.size {
     every left: Amount {
       if left <= problem.device.store.capacity {
-        problem.can_rest_from(at + 1, left) == (left >= must_leave[at])
+        problem.can_idle_from(at + 1, left) == (left >= must_leave[at])
       }
     }
   }
@@ -24,13 +24,13 @@ proof fn leaving_enough_lets_it_rest(
 
   if from < idle.size {
     next = from + 1
-    leaving_enough_lets_it_rest(problem, idle, must_leave, next)
+    leaving_enough_lets_it_idle(problem, idle, must_leave, next)
     lower_levels_leave_more(problem, idle, 0, idle.size)
     higher_levels_leave_less(problem, idle, 0, idle.size)
   }
 }
 
-proof fn a_safe_slot_leaves_enough_to_rest(problem: Problem, slots: [Slot], at: Int) {
+proof fn a_safe_slot_leaves_enough_to_idle(problem: Problem, slots: [Slot], at: Int) {
   require problem.adds_up(slots), problem.is_safe(slots), 0 <= at < slots.size
   require problem.carry_over.spend_up_to_level >= 1
 
@@ -50,20 +50,20 @@ proof fn a_plan_capped_at_level_0_is_steady(problem: Problem, slots: [Slot], at:
   if at > 0 { a_plan_capped_at_level_0_is_steady(problem, slots, at - 1) }
 }
 
-proof fn a_safe_plan_could_rest(problem: Problem, slots: [Slot], at: Int, stored: Amount) {
+proof fn a_safe_plan_could_idle(problem: Problem, slots: [Slot], at: Int, stored: Amount) {
   spec store = problem.device.store
 
   require problem.adds_up(slots), problem.is_safe(slots), 0 <= at <= slots.size
   require problem.carry_over.spend_up_to_level >= 1, stored >= problem.stored_before(slots, at)
 
-  claim problem.can_rest_from(at, stored)
+  claim problem.can_idle_from(at, stored)
 
   decreases slots.size - at
 
   if at < slots.size {
     income = problem.incomes[at]
     costs = problem.device.costs
-    a_safe_slot_leaves_enough_to_rest(problem, slots, at)
+    a_safe_slot_leaves_enough_to_idle(problem, slots, at)
     more_stored_and_less_used_leave_more(
       store,
       income,
@@ -73,7 +73,7 @@ proof fn a_safe_plan_could_rest(problem: Problem, slots: [Slot], at: Int, stored
       costs[0],
     )
     left = store.balance(stored, income, costs[0]).clamp(0, store.capacity)
-    a_safe_plan_could_rest(problem, slots, at + 1, left)
+    a_safe_plan_could_idle(problem, slots, at + 1, left)
   }
 }
 
@@ -103,7 +103,7 @@ proof fn a_safe_plan_has_no_more_work(problem: Problem, slots: [Slot], count: In
       cost,
     )
     left = store.balance(before, income, cost).clamp(0, store.capacity)
-    a_safe_plan_could_rest(problem, slots, count, left)
+    a_safe_plan_could_idle(problem, slots, count, left)
   }
 }
 
@@ -116,7 +116,7 @@ spec fn differ_only_in_spendable_carry_over(one: Problem, other: Problem) -> Boo
     and min(one.carry_over.spend_up_to_level, other.carry_over.spend_up_to_level) >= 1
 }
 
-proof fn rest_ignores_a_spendable_carry_over(
+proof fn idling_ignores_a_spendable_carry_over(
   one: Problem,
   other: Problem,
   at: Int,
@@ -126,13 +126,13 @@ proof fn rest_ignores_a_spendable_carry_over(
 
   require differ_only_in_spendable_carry_over(one, other), 0 <= at <= one.incomes.size
 
-  claim one.can_rest_from(at, stored) == other.can_rest_from(at, stored)
+  claim one.can_idle_from(at, stored) == other.can_idle_from(at, stored)
 
   decreases one.incomes.size - at
 
   if at < one.incomes.size {
     left = store.balance(stored, one.incomes[at], one.device.costs[0]).clamp(0, store.capacity)
-    rest_ignores_a_spendable_carry_over(one, other, at + 1, left)
+    idling_ignores_a_spendable_carry_over(one, other, at + 1, left)
   }
 }
 
@@ -149,7 +149,7 @@ proof fn work_ignores_a_spendable_carry_over(one: Problem, other: Problem, count
     work_ignores_a_spendable_carry_over(one, other, last)
     if one.device.costs.size > 1 {
       balance = store.balance(one.working_store(last), one.incomes[last], one.device.costs[1])
-      rest_ignores_a_spendable_carry_over(one, other, count, balance.clamp(0, store.capacity))
+      idling_ignores_a_spendable_carry_over(one, other, count, balance.clamp(0, store.capacity))
     }
   }
 }
