@@ -8,6 +8,20 @@ import ./storage { Amount, max_amount }
 
 pub type Count = Int where 1 <= it <= 1 << 56
 
+// An income that's this close to whole counts as whole. No device would miss so small a part.
+const negligible_units = 1e-6
+
+// An average stops moving once its step is too small to count. That leaves it short of the truth by
+// at most about this share of itself, for each value that it remembers.
+const error_share_per_value = 2.0 * F64.epsilon()
+
+// That estimate leaves out the rounding in a forecast's own arithmetic. This is a margin for it,
+// and is still only one unit of the largest amount.
+const least_error_share = 1e-12
+
+// This keeps a setting that means "remember for ever" from blurring the forecast.
+const greatest_error_share = 1e-9
+
 pub data Learning {
   // A slot's usual income is its plain average until it has been seen this many times. From then
   // on, each cycle has a weight of one in this many, so the pattern follows the seasons.
@@ -102,8 +116,8 @@ pub fn Forecaster.conditions(self) -> F64 {
   1.0 + min((@recent_income - @recent_usual) / evidence, F64(@learning.max_boost_percent) / 100.0)
 }
 
-// The expected income of each of the coming slots. Parts of a unit are carried forward, so that a
-// trickle adds up, and no unit is promised early.
+// The expected income of each of the coming slots. One that's all but whole counts as whole. Other
+// parts of a unit are carried forward, so that a trickle adds up.
 pub fn Forecaster.forecast(self, slots: Size) -> List<Amount> {
   claim result.size == slots
 
@@ -126,15 +140,14 @@ pub fn Forecaster.forecast(self, slots: Size) -> List<Amount> {
 // rounding down would lose a unit for ever. One that's all but nothing may be a trickle.
 fn settled(income: F64, error_share: F64) -> F64 {
   nearest = income.round()
-  is_all_but_whole = (income - nearest).abs() <= max(1e-6, error_share * income)
+  is_all_but_whole = (income - nearest).abs() <= max(negligible_units, error_share * income)
   if is_all_but_whole and nearest > 0.0 { nearest } else { income }
 }
 
-// A float average stops moving once its step is too small to count, which is further from the truth
-// the more it remembers. The upper limit keeps a setting that means "for ever" from blurring it.
+// How far an expected income may be from the truth, as a share of it, just from being a float.
 fn Forecaster.error_share(self) -> F64 {
   remembered = F64(@learning.memory_cycles + @recent_slots())
-  (2.0 * F64.epsilon() * remembered).clamp(1e-12, 1e-9)
+  (error_share_per_value * remembered).clamp(least_error_share, greatest_error_share)
 }
 
 // The share that's left after one slot, of something that lasts about `slots`.
