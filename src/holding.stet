@@ -169,23 +169,3 @@ fn Problem.run_capped(self, slots: [Slot], cap: Size) -> List<Slot> {
 
   @run(slots.map(slot => Size(min(slot.level, cap))))
 }
-
-// The claims above are written in these terms.
-
-// No slot is lower than it usually is, unless it's still at `level` or above.
-spec fn keeps_levels(usual: [Slot], slots: [Slot], level: Size) -> Bool {
-  slots.size == usual.size and every at, slot in usual { slots[at].level >= min(slot.level, level) }
-}
-
-// The first slots could run at `level`, if the others gave up all that a hold may take.
-spec fn Problem.can_afford_hold(self, usual: [Slot], level: Size, count: Size) -> Bool {
-  usual.min_by(slot => slot.level) is some(weakest)
-    and @can_afford(Burst { level, slots: count, rest: spared_level(weakest.level, level), usual })
-}
-
-// The slot would leave enough, if it and all before it ran at `level`.
-spec fn Problem.can_hold(self, level: Size, must_leave: [Amount], at: Int) -> Bool {
-  require level < @device.costs.size, 0 <= at < must_leave.size == @incomes.size
-
-  @steady_balance(level, at) >= max(@floor(at, level), must_leave[at])
-}

@@ -4,8 +4,12 @@
 // and so on. Level 1 goes first to the earliest slots. The higher levels go to the latest, unless
 // the store leaks fast. Each round takes one pass back and one forward, whatever the size of the
 // store.
+//
+// The words that the claims use are defined in terms/, and their lemmas are in proofs/.
 
-part holding, proofs/holding, proofs/planning, proofs/rules, proofs/working
+part holding
+part terms/plans, terms/rounds, terms/schedules, terms/work
+part proofs/holding, proofs/planning, proofs/rules, proofs/working
 
 import ./cushions { Cushions }
 import ./devices { Device }
@@ -274,276 +278,4 @@ fn Problem.run(self, levels: [Size]) -> List<Slot> {
   }
 
   slots
-}
-
-// The claims above are written in these terms.
-
-// The largest of the reserve, the lower levels' cushions and, at the end of the plan, a carry-over
-// that the level mayn't spend. A floor that was too high would excuse an idle plan.
-spec fn Problem.floor(self, at: Int, level: Int) -> Amount {
-  always = max(@device.store.reserve, @cushions.largest_below(level, @start + at + 1))
-  is_saving = at == @incomes.size - 1 and level > @carry_over.spend_up_to_level
-  if is_saving { max(always, @carry_over.amount) } else { always }
-}
-
-// There's a slot for each income, which starts where the last one ended and has sound accounts.
-spec fn Problem.adds_up(self, slots: [Slot]) -> Bool {
-  slots.size == @incomes.size and every at in 0..slots.size { @slot_adds_up(slots, at) }
-}
-
-spec fn Problem.slot_adds_up(self, slots: [Slot], at: Int) -> Bool {
-  require 0 <= at < slots.size <= @incomes.size
-
-  slot = slots[at]
-  slot.level < @device.costs.size
-    and slot.flow.before == @stored_before(slots, at)
-    and slot.flow.income == @incomes[at]
-    and @device.store.is_sound(slot.flow, @device.costs[slot.level])
-}
-
-spec fn Problem.stored_before(self, slots: [Slot], at: Int) -> Amount {
-  require 0 <= at <= slots.size
-
-  if at == 0 { @stored } else { slots[at - 1].flow.after }
-}
-
-// No level spends what it mayn't, in its own slot or a later one.
-spec fn Problem.is_safe(self, slots: [Slot]) -> Bool {
-  opaque
-
-  require @adds_up(slots)
-
-  @spares_reserve(slots)
-    and @optional_slots_leave_floors(slots)
-    and @spares_carry_over(slots)
-    and @spares_cushions(slots)
-}
-
-// The weakest slot is at the highest level that could be kept up throughout.
-spec fn Problem.has_best_weakest_slot(self, slots: [Slot]) -> Bool {
-  every level in 1..@device.costs.size { all_reach(slots, level) == @can_keep_up(level) }
-}
-
-// A slot ends short or below the reserve only if it does nothing optional, and would have ended no
-// better with nothing optional before it.
-spec fn Problem.spares_reserve(self, slots: [Slot]) -> Bool {
-  slots.size == @incomes.size and every at, slot in slots {
-    slot.flow.net() >= @device.store.reserve
-      or (slot.level == 0 and slot.flow.net() >= @steady_balance(0, at))
-  }
-}
-
-spec fn Problem.optional_slots_leave_floors(self, slots: [Slot]) -> Bool {
-  slots.size == @incomes.size
-    and every at, slot in slots { slot.level == 0 or slot.flow.net() >= @floor(at, slot.level) }
-}
-
-// The plan leaves the carry-over, or else would have ended no better with each slot capped at the
-// highest level that may spend it.
-spec fn Problem.spares_carry_over(self, slots: [Slot]) -> Bool {
-  require @adds_up(slots)
-
-  last = slots.size - 1
-  slots.is_empty()
-    or slots[last].flow.net()
-      >= min(@carry_over.amount, @capped_balance(slots, @carry_over.spend_up_to_level, last))
-}
-
-spec fn Problem.spares_cushions(self, slots: [Slot]) -> Bool {
-  opaque
-
-  require @adds_up(slots)
-
-  every level in 0..@device.costs.size { @spares_cushion(slots, level) }
-}
-
-// Each slot leaves the level's cushion, or else would have ended no better with every slot capped
-// at that level.
-spec fn Problem.spares_cushion(self, slots: [Slot], level: Int) -> Bool {
-  require @adds_up(slots), level >= 0
-
-  every at, slot in slots {
-    slot.flow.net()
-      >= min(@cushions.amount(level, @start + at + 1), @capped_balance(slots, level, at))
-  }
-}
-
-// From the round's first slot on, the plan owes nothing to levels above its `floor_level`.
-spec fn Problem.suits(self, round: Round, slots: [Slot]) -> Bool {
-  require @adds_up(slots)
-
-  round.level <= round.floor_level < @device.costs.size
-    and @has_recovered(slots, round.floor_level, round.from)
-}
-
-spec fn Problem.has_recovered(self, slots: [Slot], level: Size, from: Size) -> Bool {
-  require @adds_up(slots)
-
-  from <= slots.size
-    and (from == slots.size or @stored_before(slots, from) == @capped_store(slots, level, from))
-    and every at in from..slots.size { slots[at].level <= level }
-}
-
-spec fn Round.only_raises(self, slots: [Slot], raised: [Slot]) -> Bool {
-  raised.size == slots.size
-    and every at, slot in slots { slot.level <= raised[at].level <= max(slot.level, @level) }
-}
-
-// The level below could be kept up throughout. Raising just the first slot from there would leave
-// each slot's floor in the store, and wouldn't borrow a carry-over that `level` mayn't spend.
-spec fn Problem.can_rise_now(self, level: Size) -> Bool {
-  if not (1 <= level < @device.costs.size) or @incomes.is_empty() { return false }
-  eager = Burst { level, slots: 1, rest: level - 1 }
-  (level == 1 or @can_keep_up(level - 1))
-    and (@carry_over.spend_up_to_level >= level or @burst_balance(eager, 0) >= @carry_over.amount)
-    and @can_afford(eager)
-}
-
-// Each slot works exactly if it can afford to, after the work that comes before it.
-spec fn Problem.works_when_it_can(self, slots: [Slot]) -> Bool {
-  slots.size == @incomes.size and every at, slot in slots { (slot.level > 0) == @can_work(at) }
-}
-
-spec fn Problem.misses_no_work(self, slots: [Slot]) -> Bool {
-  slots.size == @incomes.size and every at, slot in slots { slot.level > 0 or not @can_work(at) }
-}
-
-spec fn Problem.can_work(self, at: Int) -> Bool {
-  require 0 <= at < @incomes.size
-
-  @can_work_from(at, @working_store(at))
-}
-
-// What's in the store as a slot starts, if each earlier one that can afford level 1 runs at it.
-spec fn Problem.working_store(self, at: Int) -> Amount {
-  require 0 <= at <= @incomes.size
-
-  claim result <= @device.store.capacity
-
-  if at == 0 { return @stored }
-  store = @device.store
-  before = @working_store(at - 1)
-  cost = @device.costs[if @can_work_from(at - 1, before) { 1 } else { 0 }]
-  store.balance(before, @incomes[at - 1], cost).clamp(0, store.capacity)
-}
-
-// At level 1 the slot would leave its floor, and enough for the later ones to run at level 0.
-spec fn Problem.can_work_from(self, at: Int, stored: Amount) -> Bool {
-  require 0 <= at < @incomes.size
-
-  if @device.costs.size == 1 { return false }
-  balance = @device.store.balance(stored, @incomes[at], @device.costs[1])
-  balance >= @floor(at, 1) and @can_idle_from(at + 1, balance.clamp(0, @device.store.capacity))
-}
-
-// At level 0, each slot from here on would leave level 1's floor, or end no worse than if no slot
-// had worked.
-spec fn Problem.can_idle_from(self, at: Int, stored: Amount) -> Bool {
-  require 0 <= at <= @incomes.size
-  decreases @incomes.size - at
-
-  if at == @incomes.size { return true }
-  balance = @device.store.balance(stored, @incomes[at], @device.costs[0])
-  balance >= min(@floor(at, 1), @steady_balance(0, at))
-    and @can_idle_from(at + 1, balance.clamp(0, @device.store.capacity))
-}
-
-// A schedule that runs its first `slots` at `level`. The others run at `rest`, or at their level in
-// `usual` if that's lower.
-spec data Burst { level: Size, slots: Size, rest: Size, usual: [Slot] = [] }
-
-spec fn Burst.level_at(self, at: Int) -> Size {
-  if at < @slots { @level } else { @rest_at(at) }
-}
-
-spec fn Burst.rest_at(self, at: Int) -> Size {
-  if 0 <= at < @usual.size { min(@usual[at].level, @rest) } else { @rest }
-}
-
-// Every slot would leave the floor of the burst's higher level.
-spec fn Problem.can_afford(self, burst: Burst) -> Bool {
-  burst.rest <= burst.level < @device.costs.size
-    and every at in 0..@incomes.size { @burst_balance(burst, at) >= @floor(at, burst.level) }
-}
-
-// What's in the store as a slot of the burst starts.
-spec fn Problem.burst_store(self, burst: Burst, at: Int) -> Amount {
-  require burst.rest <= burst.level < @device.costs.size, 0 <= at <= @incomes.size
-
-  claim result <= @device.store.capacity
-
-  if at == 0 { return @stored }
-  store = @device.store
-  cost = @device.costs[burst.level_at(at - 1)]
-  store.balance(@burst_store(burst, at - 1), @incomes[at - 1], cost).clamp(0, store.capacity)
-}
-
-spec fn Problem.burst_balance(self, burst: Burst, at: Int) -> Int {
-  require burst.rest <= burst.level < @device.costs.size, 0 <= at < @incomes.size
-
-  @device.store.balance(@burst_store(burst, at), @incomes[at], @device.costs[burst.level_at(at)])
-}
-
-spec fn all_reach(slots: [Slot], level: Int) -> Bool {
-  every slot in slots { slot.level >= level }
-}
-
-spec fn all_at(slots: [Slot], level: Int) -> Bool {
-  every slot in slots { slot.level == level }
-}
-
-spec fn none_above(slots: [Slot], level: Int) -> Bool {
-  every slot in slots { slot.level <= level }
-}
-
-// Running at `level` in every slot would leave each slot's floor in the store.
-spec fn Problem.can_keep_up(self, level: Int) -> Bool {
-  require 0 <= level < @device.costs.size
-
-  every at in 0..@incomes.size { @steady_balance(level, at) >= @floor(at, level) }
-}
-
-// What's in the store as a slot starts, if every slot runs at `level`.
-spec fn Problem.steady_store(self, level: Int, at: Int) -> Amount {
-  require 0 <= level < @device.costs.size, 0 <= at <= @incomes.size
-
-  claim result <= @device.store.capacity
-
-  if at == 0 { return @stored }
-  store = @device.store
-  store.balance(@steady_store(level, at - 1), @incomes[at - 1], @device.costs[level])
-    .clamp(0, store.capacity)
-}
-
-spec fn Problem.steady_balance(self, level: Int, at: Int) -> Int {
-  require 0 <= level < @device.costs.size, 0 <= at < @incomes.size
-
-  @device.store.balance(@steady_store(level, at), @incomes[at], @device.costs[level])
-}
-
-// What's in the store as a slot starts, if no slot goes above the level `cap`.
-spec fn Problem.capped_store(self, slots: [Slot], cap: Int, at: Int) -> Amount {
-  require @adds_up(slots), cap >= 0, 0 <= at <= slots.size
-
-  claim result <= @device.store.capacity
-
-  if at == 0 { return @stored }
-  store = @device.store
-  store.balance(
-    @capped_store(slots, cap, at - 1),
-    @incomes[at - 1],
-    @capped_cost(slots[at - 1], cap),
-  ).clamp(0, store.capacity)
-}
-
-spec fn Problem.capped_balance(self, slots: [Slot], cap: Int, at: Int) -> Int {
-  require @adds_up(slots), cap >= 0, 0 <= at < slots.size
-
-  @device.store.balance(@capped_store(slots, cap, at), @incomes[at], @capped_cost(slots[at], cap))
-}
-
-spec fn Problem.capped_cost(self, slot: Slot, cap: Int) -> Amount {
-  require slot.level < @device.costs.size, cap >= 0
-
-  @device.costs[min(slot.level, cap)]
 }

@@ -521,11 +521,6 @@ pub spec fn idle_alike(one: [Slot], other: [Slot]) -> Bool {
   one.size == other.size and every at, slot in one { (slot.level == 0) == (other[at].level == 0) }
 }
 
-// The first `count` slots are at `level` or higher.
-pub spec fn starts_at(slots: [Slot], level: Size, count: Int) -> Bool {
-  count <= slots.size and every at in 0..count { slots[at].level >= level }
-}
-
 // The end of a slot is measured against the next place's cushions.
 pub spec fn leaves_lower_cushions(
   slots: [Slot],

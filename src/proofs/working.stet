@@ -107,15 +107,6 @@ proof fn a_safe_plan_has_no_more_work(problem: Problem, slots: [Slot], count: In
   }
 }
 
-spec fn differ_only_in_spendable_carry_over(one: Problem, other: Problem) -> Bool {
-  one.device == other.device
-    and one.stored == other.stored
-    and one.incomes == other.incomes
-    and one.cushions == other.cushions
-    and one.start == other.start
-    and min(one.carry_over.spend_up_to_level, other.carry_over.spend_up_to_level) >= 1
-}
-
 proof fn idling_ignores_a_spendable_carry_over(
   one: Problem,
   other: Problem,
