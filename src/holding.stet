@@ -36,9 +36,10 @@ fn Problem.keep_hold(self, running: RunningHold, take usual: List<Slot>) -> List
   prove every count in 0..=held_slots {
     if @can_afford_hold(usual, running.level, count) { count <= kept }
   } by {
-    burst = Burst { level: running.level, slots: count, rest: spared, usual }
     if @can_afford_hold(usual, running.level, count) {
-      an_affordable_burst_can_be_held(self, burst, base, must_leave)
+      held = burst(capped(usual, spared), running.level, count)
+      an_affordable_schedule_leaves_enough(self, held, running.level, base, must_leave, 0)
+      lower_levels_leave_more(self, @steady(running.level), held, count)
     }
   }
 
@@ -51,13 +52,7 @@ fn Problem.keep_hold(self, running: RunningHold, take usual: List<Slot>) -> List
   var slots =
     @run(List.filled_by(usual.size, at => if at < kept { running.level } else { base[at].level }))
   proof a_capped_plan_is_safe(self, usual, base, spared)
-  proof a_kept_hold_is_safe(
-    self,
-    Burst { level: running.level, slots: kept, rest: spared, usual },
-    base,
-    must_leave,
-    slots,
-  )
+  proof a_kept_hold_is_safe(self, base, running.level, kept, must_leave, slots)
   for level in spared + 1..@device.costs.size {
     invariant @adds_up(slots) and @is_safe(slots) and none_above(slots, max(level, running.level))
     invariant keeps_levels(usual, slots, spared) and starts_at(slots, running.level, kept)
@@ -100,7 +95,7 @@ fn Problem.slots_kept(self, running: RunningHold, must_leave: [Amount]) -> Size 
   incomes = @incomes.first_items(running.slots_left)
   var stored = @stored
   for at, income in incomes {
-    invariant stored == @steady_store(running.level, at)
+    invariant stored == @store_under(@steady(running.level), at)
 
     floor = @find_floor(at, running.level)
     if store.balance(stored, income, cost) < max(floor, must_leave[at]) { return at }
@@ -152,10 +147,10 @@ fn Problem.recovery(self, slots: [Slot], level: Size) -> Size {
 
   claim @has_recovered(slots, level, result)
 
-  capped = @run_capped(slots, level)
-  proof capped_run_has_capped_accounts(self, slots, capped, level, slots.size)
+  lowered = @run_capped(slots, level)
+  proof a_run_has_its_schedules_accounts(self, lowered, capped(slots, level), slots.size)
   for at, slot in reverse slots {
-    if slot != capped[at] { return at + 1 }
+    if slot != lowered[at] { return at + 1 }
   }
 
   0

@@ -9,7 +9,7 @@
 
 part holding
 part terms/plans, terms/rounds, terms/schedules, terms/work
-part proofs/holding, proofs/planning, proofs/rules, proofs/working
+part proofs/holding, proofs/planning, proofs/rules, proofs/schedules, proofs/working
 
 import ./cushions { Cushions }
 import ./devices { Device }
@@ -122,8 +122,8 @@ fn Problem.raise_early(self, round: Round, slots: [Slot]) -> List<Slot> {
 
   must_leave = @must_leave(slots, round.floor_level)
   proof if rises_now {
-    eager = Burst { level: round.level, slots: 1, rest: round.level - 1 }
-    an_affordable_burst_leaves_enough(self, eager, slots, must_leave, 0)
+    eager = burst(@steady(round.level - 1), round.level, 1)
+    an_affordable_schedule_leaves_enough(self, eager, round.level, slots, must_leave, 0)
   }
 
   proof if works_freely { leaving_enough_lets_it_idle(self, slots, must_leave, 0) }
@@ -170,7 +170,8 @@ fn Problem.raise_late(self, round: Round, slots: [Slot]) -> List<Slot> {
   claim if is_whole and @can_keep_up(round.level) { all_reach(result, round.level) }
 
   proof if is_whole {
-    lower_levels_leave_more(self, slots, round.level, slots.size)
+    a_run_has_its_schedules_accounts(self, slots, levels_of(slots), slots.size)
+    lower_levels_leave_more(self, levels_of(slots), @steady(round.level), slots.size)
   }
 
   store = @device.store
@@ -186,7 +187,7 @@ fn Problem.raise_late(self, round: Round, slots: [Slot]) -> List<Slot> {
     }
 
     invariant if is_whole and @can_keep_up(round.level) {
-      needed_later <= @steady_store(round.level, at)
+      needed_later <= @store_under(@steady(round.level), at)
         and every i in at..slots.size { levels[i] == round.level }
     }
 

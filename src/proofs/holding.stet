@@ -2,34 +2,6 @@
 
 part of planning
 
-// A burst's first slots are a steady run at its level.
-proof fn a_burst_starts_steady(problem: Problem, burst: Burst, count: Int) {
-  require burst.rest <= burst.level < problem.device.costs.size
-  require 0 <= count <= min(burst.slots, problem.incomes.size)
-
-  claim every at in 0..=count {
-    problem.burst_store(burst, at) == problem.steady_store(burst.level, at)
-  }
-
-  if count > 0 { a_burst_starts_steady(problem, burst, count - 1) }
-}
-
-proof fn an_affordable_burst_can_be_held(
-  problem: Problem,
-  burst: Burst,
-  base: [Slot],
-  must_leave: [Amount],
-) {
-  require problem.can_afford(burst), problem.adds_up(base), burst.slots <= base.size
-  require every at, slot in base { slot.level == burst.rest_at(at) }
-  require problem.are_least_to_leave(must_leave, base, burst.level)
-
-  claim every at in 0..burst.slots { problem.can_hold(burst.level, must_leave, at) }
-
-  a_burst_starts_steady(problem, burst, burst.slots)
-  an_affordable_burst_leaves_enough(problem, burst, base, must_leave, 0)
-}
-
 // If level 1 may spend the carry-over, the usual plan works in every slot that a hold could keep.
 proof fn slots_held_at_level_1_can_work(
   problem: Problem,
@@ -41,7 +13,7 @@ proof fn slots_held_at_level_1_can_work(
   require problem.device.costs.size > 1, problem.are_least_to_leave(must_leave, idle, 1)
   require every at in 0..count { problem.can_hold(1, must_leave, at) }
 
-  claim problem.working_store(count) == problem.steady_store(1, count)
+  claim problem.working_store(count) == problem.store_under(problem.steady(1), count)
   claim every at in 0..count { problem.can_work(at) }
 
   if count > 0 {
@@ -50,81 +22,81 @@ proof fn slots_held_at_level_1_can_work(
   }
 }
 
-proof fn a_capped_plan_is_safe(problem: Problem, slots: [Slot], capped: [Slot], cap: Size) {
-  require problem.adds_up(slots), problem.is_safe(slots), problem.adds_up(capped)
-  require every at, slot in slots { capped[at].level == min(slot.level, cap) }
+proof fn a_capped_plan_is_safe(problem: Problem, slots: [Slot], lowered: [Slot], cap: Size) {
+  require problem.adds_up(slots), problem.is_safe(slots), problem.adds_up(lowered)
+  require every at, slot in slots { lowered[at].level == min(slot.level, cap) }
 
-  claim problem.is_safe(capped)
+  claim problem.is_safe(lowered)
 
-  prove problem.spares_carry_over(capped) by {
-    level = problem.carry_over.spend_up_to_level
-    capping_leaves_more(problem, slots, capped, cap, level, slots.size)
-    if level >= cap {
-      capped_run_has_capped_accounts(problem, capped, capped, level, slots.size)
-    }
+  prove problem.spares_carry_over(lowered) by {
+    capping_spares_a_cap(problem, slots, lowered, cap, problem.carry_over.spend_up_to_level)
   }
 
-  prove every level in 0..problem.device.costs.size { problem.spares_cushion(capped, level) } by {
+  prove every level in 0..problem.device.costs.size { problem.spares_cushion(lowered, level) } by {
     prove problem.spares_cushion(slots, level)
-    capping_leaves_more(problem, slots, capped, cap, level, slots.size)
-    if level >= cap {
-      capped_run_has_capped_accounts(problem, capped, capped, level, slots.size)
-    }
+    capping_spares_a_cap(problem, slots, lowered, cap, level)
   }
+
+  capping_spares_a_cap(problem, slots, lowered, cap, cap)
 }
 
-// It makes no difference to what a lower cap would leave.
-proof fn capping_leaves_more(
+// No slot ends worse for a cap. It makes no difference to what a lower cap would leave, and a
+// higher cap makes no difference to it.
+proof fn capping_spares_a_cap(
   problem: Problem,
   slots: [Slot],
-  capped: [Slot],
+  lowered: [Slot],
   cap: Size,
-  level: Size,
-  count: Int,
+  other_cap: Size,
 ) {
-  require problem.adds_up(slots), problem.adds_up(capped), 0 <= count <= slots.size
-  require every at, slot in slots { capped[at].level == min(slot.level, cap) }
+  require problem.adds_up(slots), problem.adds_up(lowered)
+  require every at, slot in slots { lowered[at].level == min(slot.level, cap) }
 
-  claim every at in 0..count { capped[at].flow.net() >= slots[at].flow.net() }
-  claim if level <= cap {
-    every at in 0..=count {
-      problem.capped_store(capped, level, at) == problem.capped_store(slots, level, at)
+  claim every at in 0..slots.size { lowered[at].flow.net() >= slots[at].flow.net() }
+  claim every at in 0..slots.size {
+    balance = problem.balance_under(capped(lowered, other_cap), at)
+    if other_cap <= cap {
+      balance <= problem.balance_under(capped(slots, other_cap), at)
+    } else {
+      lowered[at].flow.net() == min(balance, problem.device.store.capacity)
     }
   }
 
-  if count > 0 {
-    last = count - 1
-    capping_leaves_more(problem, slots, capped, cap, level, last)
+  a_run_has_its_schedules_accounts(problem, slots, levels_of(slots), slots.size)
+  a_run_has_its_schedules_accounts(problem, lowered, levels_of(lowered), slots.size)
+  lower_levels_leave_more(problem, levels_of(lowered), levels_of(slots), slots.size)
+  twice_capped = capped(lowered, other_cap)
+  if other_cap <= cap {
+    lower_levels_leave_more(problem, capped(slots, other_cap), twice_capped, slots.size)
+  } else {
+    a_run_has_its_schedules_accounts(problem, lowered, twice_capped, slots.size)
   }
 }
 
-// `held` is `base` with the burst's first slots raised, as `slots_kept` allows.
+// `held` is `base` with its first `count` slots raised to `level`, as `slots_kept` allows.
 proof fn a_kept_hold_is_safe(
   problem: Problem,
-  burst: Burst,
   base: [Slot],
+  level: Size,
+  count: Size,
   must_leave: [Amount],
   held: [Slot],
 ) {
-  spec round = Round { level: burst.level, floor_level: burst.level, from: 0, to: burst.slots }
+  spec round = Round { level, floor_level: level, from: 0, to: count }
 
-  require burst.rest <= burst.level < problem.device.costs.size, 0 < burst.slots <= base.size
+  require level < problem.device.costs.size, 0 < count <= base.size, none_above(base, level)
   require problem.adds_up(base), problem.is_safe(base), problem.adds_up(held)
   require every at, slot in base {
-    slot.level == burst.rest_at(at) and held[at].level == burst.level_at(at)
+    held[at].level == if at < count { level } else { slot.level }
   }
 
-  require problem.are_least_to_leave(must_leave, base, burst.level)
-  require every at in 0..burst.slots { problem.can_hold(burst.level, must_leave, at) }
+  require problem.are_least_to_leave(must_leave, base, level)
+  require every at in 0..count { problem.can_hold(level, must_leave, at) }
 
   claim problem.is_safe(held)
 
-  a_burst_starts_steady(problem, burst, burst.slots)
-  burst_run_has_burst_accounts(problem, burst, held, held.size)
-
-  leaving_enough_spares_later_slots(
-    problem, base, must_leave, held, burst.level, burst.slots, held.size,
-  )
+  a_run_has_its_schedules_accounts(problem, held, problem.steady(level), count)
+  leaving_enough_spares_later_slots(problem, base, must_leave, held, level, count, held.size)
   a_safe_raise_leaves_a_safe_plan(problem, base, held, round)
 }
 

@@ -79,7 +79,12 @@ pub proof fn optional_activity_spares_the_reserve(
     incomes.size,
   )
   if plan(frugal, stored, incomes, carry_over, cushions, start) returns essential {
-    higher_levels_leave_less(frugal_problem, essential.slots, 0, incomes.size)
+    a_run_has_its_schedules_accounts(
+      frugal_problem,
+      essential.slots,
+      frugal_problem.steady(0),
+      incomes.size,
+    )
   }
 }
 
@@ -151,8 +156,7 @@ pub proof fn the_weakest_slot_is_the_best_that_could_be_kept_up(
   }
 
   problem = Problem { device, stored, incomes, carry_over, cushions, start }
-  lower_levels_leave_more(problem, steady, level, incomes.size)
-  higher_levels_leave_less(problem, steady, level, incomes.size)
+  a_run_has_its_schedules_accounts(problem, steady, problem.steady(level), incomes.size)
   prove problem.can_keep_up(level) == is_affordable
 }
 
@@ -188,7 +192,7 @@ pub proof fn work_that_is_affordable_now_is_not_put_off(
   }
 
   problem = Problem { device, stored, incomes, carry_over, cushions, start }
-  burst_run_has_burst_accounts(problem, Burst { level: 1, slots: 1, rest: 0 }, eager, incomes.size)
+  a_run_has_its_schedules_accounts(problem, eager, burst(problem.steady(0), 1, 1), incomes.size)
   prove if is_affordable { problem.can_rise_now(1) }
 }
 
@@ -230,10 +234,10 @@ pub proof fn work_is_not_put_off_while_its_supply_leaks_away(
   }
 
   problem = Problem { device, stored, incomes, carry_over, cushions, start }
-  burst_run_has_burst_accounts(
+  a_run_has_its_schedules_accounts(
     problem,
-    Burst { level, slots: 1, rest: weakest },
     eager,
+    burst(problem.steady(weakest), level, 1),
     incomes.size,
   )
   if hold is some(running) {
@@ -306,7 +310,7 @@ pub proof fn an_amount_alone_idles_no_slot(
   )
 }
 
-// `capped` is the same plan, with each slot capped at the levels that may spend the carry-over. If
+// `lowered` is the same plan, with each slot capped at the levels that may spend the carry-over. If
 // the plan ends short of the carry-over, the higher levels had no part in that, in any slot.
 pub proof fn higher_levels_spare_the_carry_over(
   device: Device,
@@ -316,27 +320,27 @@ pub proof fn higher_levels_spare_the_carry_over(
   cushions: Cushions,
   start: Size,
   hold: RunningHold?,
-  capped: [Slot],
+  lowered: [Slot],
 ) {
   spec cap = carry_over.spend_up_to_level
   spec last = incomes.size - 1
 
   require stored <= device.store.capacity, carry_over.amount <= device.store.capacity
   require cushions.fit_in(device.store), holds.fits(hold, device)
-  require incomes.size > 0, is_a_run(device, stored, incomes, capped)
+  require incomes.size > 0, is_a_run(device, stored, incomes, lowered)
 
   claim if plan(device, stored, incomes, carry_over, cushions, start, hold) returns planned
-      and (every at, slot in planned.slots { capped[at].level == min(slot.level, cap) })
+      and (every at, slot in planned.slots { lowered[at].level == min(slot.level, cap) })
       and planned.slots[last].flow.after < carry_over.amount {
     planned.slots[last].level <= cap
-      and planned.slots[last].flow.after >= capped[last].flow.after
-      and planned.slots[last].flow.shortage <= capped[last].flow.shortage
+      and planned.slots[last].flow.after >= lowered[last].flow.after
+      and planned.slots[last].flow.shortage <= lowered[last].flow.shortage
   }
 
   problem = Problem { device, stored, incomes, carry_over, cushions, start }
   if plan(device, stored, incomes, carry_over, cushions, start, hold) returns planned
-      and (every at, slot in planned.slots { capped[at].level == min(slot.level, cap) }) {
-    capped_run_has_capped_accounts(problem, planned.slots, capped, cap, incomes.size)
+      and (every at, slot in planned.slots { lowered[at].level == min(slot.level, cap) }) {
+    a_run_has_its_schedules_accounts(problem, lowered, capped(planned.slots, cap), incomes.size)
   }
 }
 
@@ -360,7 +364,7 @@ pub proof fn a_slot_leaves_the_cushions_below_its_level(
   }
 }
 
-// `capped` is the same plan, with each slot capped at `level`. Where the plan ends a slot short of
+// `lowered` is the same plan, with each slot capped at `level`. Where the plan ends a slot short of
 // that level's cushion, the higher levels had no part in that, in any slot.
 pub proof fn higher_levels_spare_a_cushion(
   device: Device,
@@ -371,28 +375,28 @@ pub proof fn higher_levels_spare_a_cushion(
   start: Size,
   hold: RunningHold?,
   level: Size,
-  capped: [Slot],
+  lowered: [Slot],
 ) {
   require stored <= device.store.capacity, carry_over.amount <= device.store.capacity
   require cushions.fit_in(device.store), holds.fits(hold, device)
-  require level < device.costs.size, is_a_run(device, stored, incomes, capped)
+  require level < device.costs.size, is_a_run(device, stored, incomes, lowered)
 
   claim if plan(device, stored, incomes, carry_over, cushions, start, hold) returns planned
-      and (every at, slot in planned.slots { capped[at].level == min(slot.level, level) }) {
+      and (every at, slot in planned.slots { lowered[at].level == min(slot.level, level) }) {
     every at, slot in planned.slots {
       if slot.flow.after < cushions.amount(level, start + at + 1) {
         slot.level <= level
-          and slot.flow.after >= capped[at].flow.after
-          and slot.flow.shortage <= capped[at].flow.shortage
+          and slot.flow.after >= lowered[at].flow.after
+          and slot.flow.shortage <= lowered[at].flow.shortage
       }
     }
   }
 
   problem = Problem { device, stored, incomes, carry_over, cushions, start }
   if plan(device, stored, incomes, carry_over, cushions, start, hold) returns planned
-      and (every at, slot in planned.slots { capped[at].level == min(slot.level, level) }) {
+      and (every at, slot in planned.slots { lowered[at].level == min(slot.level, level) }) {
     prove problem.spares_cushion(planned.slots, level)
-    capped_run_has_capped_accounts(problem, planned.slots, capped, level, incomes.size)
+    a_run_has_its_schedules_accounts(problem, lowered, capped(planned.slots, level), incomes.size)
   }
 }
 
@@ -451,10 +455,9 @@ pub proof fn a_hold_is_kept_as_far_as_it_can_be_afforded(
 
         slot.level == if at < count { hold.level } else { spared }
       } {
-    rest = spared_level(weakest, hold.level)
-    burst = Burst { level: hold.level, slots: count, rest, usual: usual.slots }
-    burst_run_has_burst_accounts(problem, burst, held, incomes.size)
-    prove problem.can_afford(burst)
+    levels = burst(capped(usual.slots, spared_level(weakest, hold.level)), hold.level, count)
+    a_run_has_its_schedules_accounts(problem, held, levels, incomes.size)
+    prove problem.can_afford(levels, hold.level)
   }
 }
 

@@ -25,8 +25,7 @@ proof fn leaving_enough_lets_it_idle(
   if from < idle.size {
     next = from + 1
     leaving_enough_lets_it_idle(problem, idle, must_leave, next)
-    lower_levels_leave_more(problem, idle, 0, idle.size)
-    higher_levels_leave_less(problem, idle, 0, idle.size)
+    a_run_has_its_schedules_accounts(problem, idle, problem.steady(0), idle.size)
   }
 }
 
@@ -34,20 +33,13 @@ proof fn a_safe_slot_leaves_enough_to_idle(problem: Problem, slots: [Slot], at: 
   require problem.adds_up(slots), problem.is_safe(slots), 0 <= at < slots.size
   require problem.carry_over.spend_up_to_level >= 1
 
-  claim slots[at].flow.net() >= min(problem.floor(at, 1), problem.steady_balance(0, at))
+  claim slots[at].flow.net()
+    >= min(problem.floor(at, 1), problem.balance_under(problem.steady(0), at))
   claim slots[at].level == 0 or slots[at].flow.net() >= problem.floor(at, 1)
 
   prove problem.spares_cushion(slots, 0)
 
-  a_plan_capped_at_level_0_is_steady(problem, slots, at)
-}
-
-proof fn a_plan_capped_at_level_0_is_steady(problem: Problem, slots: [Slot], at: Int) {
-  require problem.adds_up(slots), 0 <= at <= slots.size
-
-  claim problem.capped_store(slots, 0, at) == problem.steady_store(0, at)
-
-  if at > 0 { a_plan_capped_at_level_0_is_steady(problem, slots, at - 1) }
+  lower_levels_leave_more(problem, capped(slots, 0), problem.steady(0), slots.size)
 }
 
 proof fn a_safe_plan_could_idle(problem: Problem, slots: [Slot], at: Int, stored: Amount) {
@@ -93,7 +85,7 @@ proof fn a_safe_plan_has_no_more_work(problem: Problem, slots: [Slot], count: In
     slot = slots[last]
     income = problem.incomes[last]
     before = problem.working_store(last)
-    cost = problem.capped_cost(slot, 1)
+    cost = problem.device.costs[min(slot.level, 1)]
     more_stored_and_less_used_leave_more(
       store,
       income,
@@ -122,6 +114,8 @@ proof fn idling_ignores_a_spendable_carry_over(
   decreases one.incomes.size - at
 
   if at < one.incomes.size {
+    fuller_stays_fuller(one, other, 0, one.incomes.size)
+    fuller_stays_fuller(other, one, 0, one.incomes.size)
     left = store.balance(stored, one.incomes[at], one.device.costs[0]).clamp(0, store.capacity)
     idling_ignores_a_spendable_carry_over(one, other, at + 1, left)
   }

@@ -48,7 +48,7 @@ spec fn Problem.is_safe(self, slots: [Slot]) -> Bool {
 spec fn Problem.spares_reserve(self, slots: [Slot]) -> Bool {
   slots.size == @incomes.size and every at, slot in slots {
     slot.flow.net() >= @device.store.reserve
-      or (slot.level == 0 and slot.flow.net() >= @steady_balance(0, at))
+      or (slot.level == 0 and slot.flow.net() >= @balance_under(@steady(0), at))
   }
 }
 
@@ -65,7 +65,7 @@ spec fn Problem.spares_carry_over(self, slots: [Slot]) -> Bool {
   last = slots.size - 1
   slots.is_empty()
     or slots[last].flow.net()
-      >= min(@carry_over.amount, @capped_balance(slots, @carry_over.spend_up_to_level, last))
+      >= min(@carry_over.amount, @balance_under(capped(slots, @carry_over.spend_up_to_level), last))
 }
 
 spec fn Problem.spares_cushions(self, slots: [Slot]) -> Bool {
@@ -78,12 +78,12 @@ spec fn Problem.spares_cushions(self, slots: [Slot]) -> Bool {
 
 // Each slot leaves the level's cushion, or else would have ended no better with every slot capped
 // at that level.
-spec fn Problem.spares_cushion(self, slots: [Slot], level: Int) -> Bool {
-  require @adds_up(slots), level >= 0
+spec fn Problem.spares_cushion(self, slots: [Slot], level: Size) -> Bool {
+  require @adds_up(slots)
 
   every at, slot in slots {
     slot.flow.net()
-      >= min(@cushions.amount(level, @start + at + 1), @capped_balance(slots, level, at))
+      >= min(@cushions.amount(level, @start + at + 1), @balance_under(capped(slots, level), at))
   }
 }
 

@@ -14,7 +14,8 @@ spec fn Problem.has_recovered(self, slots: [Slot], level: Size, from: Size) -> B
   require @adds_up(slots)
 
   from <= slots.size
-    and (from == slots.size or @stored_before(slots, from) == @capped_store(slots, level, from))
+    and (from == slots.size
+      or @stored_before(slots, from) == @store_under(capped(slots, level), from))
     and every at in from..slots.size { slots[at].level <= level }
 }
 

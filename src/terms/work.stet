@@ -47,7 +47,7 @@ spec fn Problem.can_idle_from(self, at: Int, stored: Amount) -> Bool {
 
   if at == @incomes.size { return true }
   balance = @device.store.balance(stored, @incomes[at], @device.costs[0])
-  balance >= min(@floor(at, 1), @steady_balance(0, at))
+  balance >= min(@floor(at, 1), @balance_under(@steady(0), at))
     and @can_idle_from(at + 1, balance.clamp(0, @device.store.capacity))
 }
 
