@@ -43,16 +43,16 @@ fn Problem.keep_hold(self, running: RunningHold, take usual: List<Slot>) -> List
     }
   }
 
-  proof if running.level == 1 and @carry_over.spend_up_to_level >= 1 {
-    slots_held_at_level_1_can_work(self, base, must_leave, kept)
-  }
-
   if usual[..kept].all(slot => slot.level >= running.level) { return usual }
 
   var slots =
     @run(List.filled_by(usual.size, at => if at < kept { running.level } else { base[at].level }))
   proof a_capped_plan_is_safe(self, usual, base, spared)
   proof a_kept_hold_is_safe(self, base, running.level, kept, must_leave, slots)
+  proof if @carry_over.spend_up_to_level >= 1 {
+    no_safe_plan_works_sooner(self, usual, slots, kept)
+  }
+
   for level in spared + 1..@device.costs.size {
     invariant @adds_up(slots) and @is_safe(slots) and none_above(slots, max(level, running.level))
     invariant keeps_levels(usual, slots, spared) and starts_at(slots, running.level, kept)
@@ -67,9 +67,7 @@ fn Problem.keep_hold(self, running: RunningHold, take usual: List<Slot>) -> List
   }
 
   proof a_safe_weakest_slot_can_be_kept_up(self, slots)
-  proof if @carry_over.spend_up_to_level >= 1 {
-    a_safe_plan_has_no_more_work(self, slots, slots.size)
-  }
+  proof keeping_the_work_adds_none(self, usual, slots)
 
   slots
 }

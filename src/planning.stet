@@ -84,16 +84,17 @@ fn Problem.solve(self) -> List<Slot> {
       if @goes_early(lower) and @can_rise_now(lower) { slots[0].level >= lower }
     }
 
-    invariant if level > 1 and @carry_over.spend_up_to_level >= 1 { @misses_no_work(slots) }
+    invariant if level > 1 and @carry_over.spend_up_to_level >= 1 { @works_when_it_can(slots) }
 
+    spec lower = slots
     if @goes_early(level) { slots = @raise_early(@whole_round(level), slots) }
+    proof keeping_the_work_adds_none(self, lower, slots)
+    spec earlier = slots
     slots = @raise_late(@whole_round(level), slots)
+    proof keeping_the_work_adds_none(self, earlier, slots)
   }
 
   proof a_safe_weakest_slot_can_be_kept_up(self, slots)
-  proof if @carry_over.spend_up_to_level >= 1 {
-    a_safe_plan_has_no_more_work(self, slots, slots.size)
-  }
 
   slots
 }
@@ -118,7 +119,7 @@ fn Problem.raise_early(self, round: Round, slots: [Slot]) -> List<Slot> {
 
   claim @adds_up(result) and @is_safe(result) and round.only_raises(slots, result)
   claim if rises_now { result[0].level == round.level }
-  claim if works_freely { @misses_no_work(result) }
+  claim if works_freely { @works_when_it_can(result) }
 
   must_leave = @must_leave(slots, round.floor_level)
   proof if rises_now {
@@ -141,7 +142,9 @@ fn Problem.raise_early(self, round: Round, slots: [Slot]) -> List<Slot> {
 
     invariant if at > 0 and rises_now { raised[0].level == round.level }
     invariant if works_freely {
-      stored == @working_store(at) and every i in 0..at { raised[i].level > 0 or not @can_work(i) }
+      every i in 0..at {
+        (raised[i].level > 0) == @can_work_from(i, raised[i].flow.before)
+      }
     }
 
     // A carry-over that the level mayn't spend isn't borrowed here, since each new plan would put
@@ -155,6 +158,10 @@ fn Problem.raise_early(self, round: Round, slots: [Slot]) -> List<Slot> {
   }
 
   proof a_safe_raise_leaves_a_safe_plan(self, slots, raised, round)
+  proof if works_freely {
+    a_run_has_its_schedules_accounts(self, raised, capped(raised, 1), raised.size)
+  }
+
   raised
 }
 

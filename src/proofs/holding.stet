@@ -2,26 +2,6 @@
 
 part of planning
 
-// If level 1 may spend the carry-over, the usual plan works in every slot that a hold could keep.
-proof fn slots_held_at_level_1_can_work(
-  problem: Problem,
-  idle: [Slot],
-  must_leave: [Amount],
-  count: Int,
-) {
-  require problem.adds_up(idle), none_above(idle, 0), 0 <= count <= idle.size
-  require problem.device.costs.size > 1, problem.are_least_to_leave(must_leave, idle, 1)
-  require every at in 0..count { problem.can_hold(1, must_leave, at) }
-
-  claim problem.working_store(count) == problem.store_under(problem.steady(1), count)
-  claim every at in 0..count { problem.can_work(at) }
-
-  if count > 0 {
-    slots_held_at_level_1_can_work(problem, idle, must_leave, count - 1)
-    leaving_enough_lets_it_idle(problem, idle, must_leave, count - 1)
-  }
-}
-
 proof fn a_capped_plan_is_safe(problem: Problem, slots: [Slot], lowered: [Slot], cap: Size) {
   require problem.adds_up(slots), problem.is_safe(slots), problem.adds_up(lowered)
   require every at, slot in slots { lowered[at].level == min(slot.level, cap) }

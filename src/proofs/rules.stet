@@ -277,6 +277,8 @@ pub proof fn a_carry_over_that_level_1_may_spend_idles_no_slot(
   work_ignores_a_spendable_carry_over(
     Problem { device, stored, incomes, carry_over, cushions, start },
     Problem { device, stored, incomes, carry_over: other, cushions, start },
+    plan(device, stored, incomes, carry_over, cushions, start, hold).slots,
+    plan(device, stored, incomes, other, cushions, start, other_hold).slots,
     incomes.size,
   )
 }
@@ -518,10 +520,6 @@ pub proof fn a_hold_above_level_1_idles_no_slot(
   if incomes.size > 0 {
     a_hold_does_no_harm(device, stored, incomes, carry_over, cushions, start, hold)
   }
-}
-
-pub spec fn idle_alike(one: [Slot], other: [Slot]) -> Bool {
-  one.size == other.size and every at, slot in one { (slot.level == 0) == (other[at].level == 0) }
 }
 
 // The end of a slot is measured against the next place's cushions.

@@ -69,34 +69,51 @@ proof fn a_safe_plan_could_idle(problem: Problem, slots: [Slot], at: Int, stored
   }
 }
 
-// A slot that couldn't afford level 1 can't afford a higher one, so no later round gives it any.
-proof fn a_safe_plan_has_no_more_work(problem: Problem, slots: [Slot], count: Int) {
+// A slot that can afford any optional level can afford level 1.
+proof fn a_safe_slot_that_works_can_work(problem: Problem, slots: [Slot], at: Int) {
   spec store = problem.device.store
 
-  require problem.adds_up(slots), problem.is_safe(slots), 0 <= count <= slots.size
-  require problem.carry_over.spend_up_to_level >= 1, problem.misses_no_work(slots)
+  require problem.adds_up(slots), problem.is_safe(slots), 0 <= at < slots.size
+  require problem.carry_over.spend_up_to_level >= 1, slots[at].level > 0
 
-  claim problem.stored_before(slots, count) <= problem.working_store(count)
-  claim every at in 0..count { slots[at].level == 0 or problem.can_work(at) }
+  claim problem.can_work_from(at, problem.store_under(capped(slots, 1), at))
+
+  a_run_has_its_schedules_accounts(problem, slots, levels_of(slots), slots.size)
+  lower_levels_leave_more(problem, capped(slots, 1), levels_of(slots), slots.size)
+  a_safe_slot_leaves_enough_to_idle(problem, slots, at)
+  left = problem.balance_under(capped(slots, 1), at).clamp(0, store.capacity)
+  a_safe_plan_could_idle(problem, slots, at + 1, left)
+}
+
+// While a safe plan has all the work of one that works when it can, it has no more than that.
+proof fn no_safe_plan_works_sooner(problem: Problem, usual: [Slot], slots: [Slot], count: Int) {
+  require problem.adds_up(usual), problem.works_when_it_can(usual)
+  require problem.adds_up(slots), problem.is_safe(slots), 0 <= count <= slots.size
+  require problem.carry_over.spend_up_to_level >= 1
+  require every at in 0..count { usual[at].level == 0 or slots[at].level > 0 }
+
+  claim idle_alike(usual[..count], slots[..count])
+  claim every at in 0..=count {
+    problem.store_under(capped(usual, 1), at) == problem.store_under(capped(slots, 1), at)
+  }
 
   if count > 0 {
     last = count - 1
-    a_safe_plan_has_no_more_work(problem, slots, last)
-    slot = slots[last]
-    income = problem.incomes[last]
-    before = problem.working_store(last)
-    cost = problem.device.costs[min(slot.level, 1)]
-    more_stored_and_less_used_leave_more(
-      store,
-      income,
-      slot.flow.before,
-      before,
-      problem.device.costs[slot.level],
-      cost,
-    )
-    left = store.balance(before, income, cost).clamp(0, store.capacity)
-    a_safe_plan_could_idle(problem, slots, count, left)
+    no_safe_plan_works_sooner(problem, usual, slots, last)
+    if slots[last].level > 0 { a_safe_slot_that_works_can_work(problem, slots, last) }
   }
+}
+
+proof fn keeping_the_work_adds_none(problem: Problem, usual: [Slot], slots: [Slot]) {
+  spec applies = problem.carry_over.spend_up_to_level >= 1
+    and problem.works_when_it_can(usual)
+    and keeps_levels(usual, slots, 1)
+
+  require problem.adds_up(usual), problem.adds_up(slots), problem.is_safe(slots)
+
+  claim if applies { problem.works_when_it_can(slots) }
+
+  if applies { no_safe_plan_works_sooner(problem, usual, slots, slots.size) }
 }
 
 proof fn idling_ignores_a_spendable_carry_over(
@@ -121,19 +138,28 @@ proof fn idling_ignores_a_spendable_carry_over(
   }
 }
 
-proof fn work_ignores_a_spendable_carry_over(one: Problem, other: Problem, count: Int) {
+proof fn work_ignores_a_spendable_carry_over(
+  one: Problem,
+  other: Problem,
+  slots: [Slot],
+  other_slots: [Slot],
+  count: Int,
+) {
   spec store = one.device.store
 
   require differ_only_in_spendable_carry_over(one, other), 0 <= count <= one.incomes.size
+  require one.adds_up(slots), one.works_when_it_can(slots)
+  require other.adds_up(other_slots), other.works_when_it_can(other_slots)
 
-  claim one.working_store(count) == other.working_store(count)
-  claim every at in 0..count { one.can_work(at) == other.can_work(at) }
+  claim idle_alike(slots[..count], other_slots[..count])
+  claim one.store_under(capped(slots, 1), count) == other.store_under(capped(other_slots, 1), count)
 
   if count > 0 {
     last = count - 1
-    work_ignores_a_spendable_carry_over(one, other, last)
+    work_ignores_a_spendable_carry_over(one, other, slots, other_slots, last)
     if one.device.costs.size > 1 {
-      balance = store.balance(one.working_store(last), one.incomes[last], one.device.costs[1])
+      stored = one.store_under(capped(slots, 1), last)
+      balance = store.balance(stored, one.incomes[last], one.device.costs[1])
       idling_ignores_a_spendable_carry_over(one, other, count, balance.clamp(0, store.capacity))
     }
   }

@@ -2,32 +2,13 @@
 
 part of planning
 
-// Each slot works exactly if it can afford to, after the work that comes before it.
+// Each slot works exactly if it could afford to, were the earlier ones that work all at level 1.
 spec fn Problem.works_when_it_can(self, slots: [Slot]) -> Bool {
-  slots.size == @incomes.size and every at, slot in slots { (slot.level > 0) == @can_work(at) }
-}
+  require @adds_up(slots)
 
-spec fn Problem.misses_no_work(self, slots: [Slot]) -> Bool {
-  slots.size == @incomes.size and every at, slot in slots { slot.level > 0 or not @can_work(at) }
-}
-
-spec fn Problem.can_work(self, at: Int) -> Bool {
-  require 0 <= at < @incomes.size
-
-  @can_work_from(at, @working_store(at))
-}
-
-// What's in the store as a slot starts, if each earlier one that can afford level 1 runs at it.
-spec fn Problem.working_store(self, at: Int) -> Amount {
-  require 0 <= at <= @incomes.size
-
-  claim result <= @device.store.capacity
-
-  if at == 0 { return @stored }
-  store = @device.store
-  before = @working_store(at - 1)
-  cost = @device.costs[if @can_work_from(at - 1, before) { 1 } else { 0 }]
-  store.balance(before, @incomes[at - 1], cost).clamp(0, store.capacity)
+  every at, slot in slots {
+    (slot.level > 0) == @can_work_from(at, @store_under(capped(slots, 1), at))
+  }
 }
 
 // At level 1 the slot would leave its floor, and enough for the later ones to run at level 0.
@@ -58,4 +39,8 @@ spec fn differ_only_in_spendable_carry_over(one: Problem, other: Problem) -> Boo
     and one.cushions == other.cushions
     and one.start == other.start
     and min(one.carry_over.spend_up_to_level, other.carry_over.spend_up_to_level) >= 1
+}
+
+pub spec fn idle_alike(one: [Slot], other: [Slot]) -> Bool {
+  one.size == other.size and every at, slot in one { (slot.level == 0) == (other[at].level == 0) }
 }
