@@ -57,13 +57,7 @@ fn Problem.keep_hold(self, running: RunningHold, take usual: List<Slot>) -> List
     invariant @adds_up(slots) and @is_safe(slots) and none_above(slots, max(level, running.level))
     invariant keeps_levels(usual, slots, spared) and starts_at(slots, running.level, kept)
 
-    if level < running.level {
-      if @goes_early(level) { slots = @raise_early_after_hold(level, running.level, slots) }
-      slots = @raise_late_after_hold(level, running.level, slots)
-    } else {
-      if @goes_early(level) { slots = @raise_early(@whole_round(level), slots) }
-      slots = @raise_late(@whole_round(level), slots)
-    }
+    @share_out(edit slots, level, held_level: running.level)
   }
 
   proof a_safe_weakest_slot_can_be_kept_up(self, slots)
@@ -106,8 +100,11 @@ fn Problem.slots_kept(self, running: RunningHold, must_leave: [Amount]) -> Size 
 // A level below the held one may spend a cushion or a carry-over that the held one mayn't. But
 // until the store has recovered from the hold, the hold would have a part in that. So such a level
 // gets two rounds: with the held level's floors up to the recovery, and with its own from there on.
+// The two come in the order in which the slots are raised, since whichever is first has first call
+// on the supply.
 
-fn Problem.raise_early_after_hold(
+// The earliest slots are before the recovery, so that round is first.
+fn Problem.raise_early_below_hold(
   self,
   level: Size,
   held_level: Size,
@@ -127,7 +124,9 @@ fn Problem.raise_early_after_hold(
   @raise_early(Round { ..round, from: @recovery(raised, level) }, raised)
 }
 
-fn Problem.raise_late_after_hold(self, level: Size, held_level: Size, slots: [Slot]) -> List<Slot> {
+// The latest slots are after the recovery, so that round is first. The second needn't stop at the
+// recovery, since a slot that couldn't leave the lower floors can't leave the higher ones.
+fn Problem.raise_late_below_hold(self, level: Size, held_level: Size, slots: [Slot]) -> List<Slot> {
   proved require level < held_level < @device.costs.size and none_above(slots, held_level)
   proved require @adds_up(slots) and @is_safe(slots)
 

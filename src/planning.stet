@@ -62,41 +62,66 @@ pub fn plan(
   Plan { slots: problem.keep_hold(running, usual) }
 }
 
+// The plan with no hold.
 fn Problem.solve(self) -> List<Slot> {
   claim @adds_up(result) and @is_safe(result)
   claim @has_best_weakest_slot(result)
-  claim every level in 1..@device.costs.size {
-    if @goes_early(level) and @can_rise_now(level) { result[0].level >= level }
-  }
-
+  claim every level in 1..@device.costs.size { @rises_now_if_it_can(result, level) }
   claim if @carry_over.spend_up_to_level >= 1 { @works_when_it_can(result) }
 
   var slots = @run(List.filled(@incomes.size, Size(0)))
   proof an_idle_run_is_safe(self, slots)
   for level in 1..@device.costs.size {
-    // Each round leaves a plan that's safe to run.
+    // Each level leaves a plan that's safe to run.
     invariant @adds_up(slots) and @is_safe(slots) and none_above(slots, level - 1)
     invariant every lower in 1..level {
-      if @can_keep_up(lower) { all_reach(slots, lower) }
-    }
-
-    invariant every lower in 1..level {
-      if @goes_early(lower) and @can_rise_now(lower) { slots[0].level >= lower }
+      @rises_now_if_it_can(slots, lower) and if @can_keep_up(lower) { all_reach(slots, lower) }
     }
 
     invariant if level > 1 and @carry_over.spend_up_to_level >= 1 { @works_when_it_can(slots) }
 
-    spec lower = slots
-    if @goes_early(level) { slots = @raise_early(@whole_round(level), slots) }
-    proof keeping_the_work_adds_none(self, lower, slots)
-    spec earlier = slots
-    slots = @raise_late(@whole_round(level), slots)
-    proof keeping_the_work_adds_none(self, earlier, slots)
+    @share_out(edit slots, level, held_level: 0)
   }
 
   proof a_safe_weakest_slot_can_be_kept_up(self, slots)
-
   slots
+}
+
+// Gives `level` to each slot that can afford it. The first slots may have been raised to
+// `held_level` already, which is 0 if there's no hold.
+fn Problem.share_out(self, edit slots: List<Slot>, level: Size, held_level: Size) {
+  proved require 0 < level < @device.costs.size and held_level < @device.costs.size
+  proved require @adds_up(slots) and @is_safe(slots) and none_above(slots, max(level, held_level))
+
+  spec starts_even = held_level == 0 and all_at(old slots, level - 1)
+
+  claim @adds_up(slots) and @is_safe(slots) and @whole_round(level).only_raises(old slots, slots)
+  claim if held_level == 0 and @can_keep_up(level) { all_reach(slots, level) }
+  claim if starts_even { @rises_now_if_it_can(slots, level) }
+  claim if @carry_over.spend_up_to_level >= 1
+      and (starts_even and level == 1 or @works_when_it_can(old slots)) {
+    @works_when_it_can(slots)
+  }
+
+  is_below_hold = level < held_level
+  if @goes_early(level) {
+    slots = if is_below_hold {
+      @raise_early_below_hold(level, held_level, slots)
+    } else {
+      @raise_early(@whole_round(level), slots)
+    }
+  }
+
+  // After an early round, this one is for the slots that have to borrow the carry-over.
+  spec early = slots
+  slots = if is_below_hold {
+    @raise_late_below_hold(level, held_level, slots)
+  } else {
+    @raise_late(@whole_round(level), slots)
+  }
+
+  proof keeping_the_work_adds_none(self, old slots, early)
+  proof keeping_the_work_adds_none(self, early, slots)
 }
 
 // Work that's left to the last slots is put off again by each new plan, until the store has piled

@@ -92,6 +92,13 @@ spec fn Problem.has_best_weakest_slot(self, slots: [Slot]) -> Bool {
   every level in 1..@device.costs.size { all_reach(slots, level) == @can_keep_up(level) }
 }
 
+// If the level goes to the earliest slots, and the first can afford it, then that slot has it.
+spec fn Problem.rises_now_if_it_can(self, slots: [Slot], level: Size) -> Bool {
+  require @adds_up(slots)
+
+  not (@goes_early(level) and @can_rise_now(level)) or slots[0].level >= level
+}
+
 spec fn all_reach(slots: [Slot], level: Int) -> Bool {
   every slot in slots { slot.level >= level }
 }
