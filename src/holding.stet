@@ -31,28 +31,10 @@ fn Problem.keep_hold(self, running: RunningHold, take usual: List<Slot>) -> List
 
   spared = spared_level(weakest, running.level)
   base = @run_capped(usual, spared)
-  must_leave = @must_leave(base, running.level)
-  kept = @slots_kept(running, must_leave)
-  prove every count in 0..=held_slots {
-    if @can_afford_hold(usual, running.level, count) { count <= kept }
-  } by {
-    if @can_afford_hold(usual, running.level, count) {
-      held = burst(capped(usual, spared), running.level, count)
-      an_affordable_schedule_leaves_enough(self, held, running.level, base, must_leave, 0)
-      lower_levels_leave_more(self, @steady(running.level), held, count)
-    }
-  }
-
+  kept = @slots_kept(running, base)
   if usual[..kept].all(slot => slot.level >= running.level) { return usual }
 
-  var slots =
-    @run(List.filled_by(usual.size, at => if at < kept { running.level } else { base[at].level }))
-  proof a_capped_plan_is_safe(self, usual, base, spared)
-  proof a_kept_hold_is_safe(self, base, running.level, kept, must_leave, slots)
-  proof if @carry_over.spend_up_to_level >= 1 {
-    no_safe_plan_works_sooner(self, usual, slots, kept)
-  }
-
+  var slots = @raise_first(base, running.level, kept)
   for level in spared + 1..@device.costs.size {
     invariant @adds_up(slots) and @is_safe(slots) and none_above(slots, max(level, running.level))
     invariant keeps_levels(usual, slots, spared) and starts_at(slots, running.level, kept)
@@ -61,8 +43,7 @@ fn Problem.keep_hold(self, running: RunningHold, take usual: List<Slot>) -> List
   }
 
   proof a_safe_weakest_slot_can_be_kept_up(self, slots)
-  proof keeping_the_work_adds_none(self, usual, slots)
-
+  proof a_hold_adds_no_work(self, usual, slots, kept)
   slots
 }
 
@@ -72,15 +53,19 @@ fn spared_level(weakest: Size, held_level: Size) -> Size {
   if held_level > 1 { max(weakest, 1) } else { weakest }
 }
 
-// How many of the hold's slots can rise to its level, in a row from the first, and leave enough for
-// the rest. One after a gap would be a new rise, paid for by an earlier slot.
-fn Problem.slots_kept(self, running: RunningHold, must_leave: [Amount]) -> Size {
-  proved require running.level < @device.costs.size and must_leave.size == @incomes.size
+// How many of the hold's slots can rise from `base` to its level, in a row from the first, and
+// leave enough for the rest. One after a gap would be a new rise, paid for by an earlier slot.
+fn Problem.slots_kept(self, running: RunningHold, base: [Slot]) -> Size {
+  proved require running.level < @device.costs.size
+  proved require @adds_up(base) and none_above(base, running.level)
 
   spec held_slots = min(running.slots_left, @incomes.size)
 
-  claim result <= held_slots and every at in 0..result { @can_hold(running.level, must_leave, at) }
-  claim result == held_slots or not @can_hold(running.level, must_leave, result)
+  claim result <= held_slots
+  claim every count in 0..=held_slots { @can_hold(base, running.level, count) == (count <= result) }
+
+  must_leave = @must_leave(base, running.level)
+  proof leaving_enough_decides_a_hold(self, base, must_leave, running.level)
 
   store = @device.store
   cost = @device.costs[running.level]
@@ -88,6 +73,7 @@ fn Problem.slots_kept(self, running: RunningHold, must_leave: [Amount]) -> Size 
   var stored = @stored
   for at, income in incomes {
     invariant stored == @store_under(@steady(running.level), at)
+    invariant @leave_enough(running.level, must_leave, at)
 
     floor = @find_floor(at, running.level)
     if store.balance(stored, income, cost) < max(floor, must_leave[at]) { return at }
@@ -95,6 +81,21 @@ fn Problem.slots_kept(self, running: RunningHold, must_leave: [Amount]) -> Size 
   }
 
   incomes.size
+}
+
+// The same plan, with its first `count` slots at `level`.
+fn Problem.raise_first(self, base: [Slot], level: Size, count: Size) -> List<Slot> {
+  proved require level < @device.costs.size and count <= base.size and none_above(base, level)
+  proved require @adds_up(base) and @is_safe(base) and @can_hold(base, level, count)
+
+  claim @adds_up(result) and @is_safe(result)
+  claim every at, slot in base {
+    result[at].level == if at < count { level } else { slot.level }
+  }
+
+  raised = @run(List.filled_by(base.size, at => if at < count { level } else { base[at].level }))
+  proof a_kept_hold_is_safe(self, base, level, count, raised)
+  raised
 }
 
 // A level below the held one may spend a cushion or a carry-over that the held one mayn't. But
@@ -140,7 +141,7 @@ fn Problem.raise_late_below_hold(self, level: Size, held_level: Size, slots: [Sl
 // The first slot from which the plan is as it would be if no slot went above `level`, as after a
 // spill. It's the plan's size if there's no such slot.
 fn Problem.recovery(self, slots: [Slot], level: Size) -> Size {
-  proved require @adds_up(slots)
+  proved require @adds_up(slots) and @is_safe(slots)
 
   claim @has_recovered(slots, level, result)
 
@@ -155,9 +156,13 @@ fn Problem.recovery(self, slots: [Slot], level: Size) -> Size {
 
 // The same plan, with no slot above the level `cap`.
 fn Problem.run_capped(self, slots: [Slot], cap: Size) -> List<Slot> {
-  proved require @adds_up(slots)
+  proved require @adds_up(slots) and @is_safe(slots)
 
-  claim @adds_up(result) and every at, slot in slots { result[at].level == min(slot.level, cap) }
+  claim @adds_up(result) and @is_safe(result)
+  claim every at, slot in slots { result[at].level == min(slot.level, cap) }
+  claim levels_of(result) == capped(slots, cap)
 
-  @run(slots.map(slot => Size(min(slot.level, cap))))
+  lowered = @run(slots.map(slot => Size(min(slot.level, cap))))
+  proof a_capped_plan_is_safe(self, slots, lowered, cap)
+  lowered
 }

@@ -53,53 +53,92 @@ proof fn capping_spares_a_cap(
   }
 }
 
-// `held` is `base` with its first `count` slots raised to `level`, as `slots_kept` allows.
+// `held` is `base` with its first `count` slots raised to `level`.
 proof fn a_kept_hold_is_safe(
   problem: Problem,
   base: [Slot],
   level: Size,
   count: Size,
-  must_leave: [Amount],
   held: [Slot],
 ) {
   spec round = Round { level, floor_level: level, from: 0, to: count }
 
-  require level < problem.device.costs.size, 0 < count <= base.size, none_above(base, level)
-  require problem.adds_up(base), problem.is_safe(base), problem.adds_up(held)
+  require level < problem.device.costs.size, count <= base.size, none_above(base, level)
+  require problem.adds_up(base), problem.is_safe(base), problem.can_hold(base, level, count)
+  require problem.adds_up(held)
   require every at, slot in base {
     held[at].level == if at < count { level } else { slot.level }
   }
 
-  require problem.are_least_to_leave(must_leave, base, level)
-  require every at in 0..count { problem.can_hold(level, must_leave, at) }
-
   claim problem.is_safe(held)
 
-  a_run_has_its_schedules_accounts(problem, held, problem.steady(level), count)
-  leaving_enough_spares_later_slots(problem, base, must_leave, held, level, count, held.size)
+  a_run_has_its_schedules_accounts(problem, held, burst(levels_of(base), level, count), held.size)
   a_safe_raise_leaves_a_safe_plan(problem, base, held, round)
+}
+
+// So `slots_kept` needn't look past the hold's own slots.
+proof fn leaving_enough_decides_a_hold(
+  problem: Problem,
+  base: [Slot],
+  must_leave: [Amount],
+  level: Size,
+) {
+  require problem.adds_up(base), level < problem.device.costs.size, none_above(base, level)
+  require problem.are_least_to_leave(must_leave, base, level)
+
+  claim every count in 0..=base.size {
+    problem.can_hold(base, level, count) == problem.leave_enough(level, must_leave, count)
+  } by {
+    held = burst(levels_of(base), level, count)
+    lower_levels_leave_more(problem, problem.steady(level), held, count)
+    lower_levels_leave_more(problem, held, problem.steady(level), count)
+    if count == 0 {
+      a_run_has_its_schedules_accounts(problem, base, held, base.size)
+    } else if problem.can_hold(base, level, count) {
+      an_affordable_schedule_leaves_enough(problem, held, level, base, must_leave, 0)
+    } else if problem.leave_enough(level, must_leave, count) {
+      leaving_enough_spares_later_slots(problem, base, must_leave, held, level, count, base.size)
+    }
+  }
 }
 
 proof fn leaving_enough_spares_later_slots(
   problem: Problem,
-  slots: [Slot],
+  base: [Slot],
   must_leave: [Amount],
-  raised: [Slot],
+  levels: [Size],
   level: Size,
   from: Int,
   count: Int,
 ) {
-  require problem.adds_up(slots), problem.adds_up(raised), 0 < from <= count <= slots.size
-  require problem.are_least_to_leave(must_leave, slots, level)
-  require raised[from - 1].flow.after >= must_leave[from - 1]
-  require every at in from..slots.size { raised[at].level == slots[at].level }
+  require problem.adds_up(base), problem.is_schedule(levels), 0 < from <= count <= base.size
+  require problem.are_least_to_leave(must_leave, base, level)
+  require problem.store_under(levels, from) >= must_leave[from - 1]
+  require every at in from..base.size { levels[at] == base[at].level }
 
-  claim raised[count - 1].flow.after >= must_leave[count - 1]
+  claim problem.store_under(levels, count) >= must_leave[count - 1]
   claim every at in from..count {
-    raised[at].flow.net() >= min(problem.floor(at, level), slots[at].flow.net())
+    problem.balance_under(levels, at) >= min(problem.floor(at, level), base[at].flow.net())
   }
 
   if count > from {
-    leaving_enough_spares_later_slots(problem, slots, must_leave, raised, level, from, count - 1)
+    leaving_enough_spares_later_slots(problem, base, must_leave, levels, level, from, count - 1)
+  }
+}
+
+// If level 1 may spend the carry-over, the usual plan already works in every slot that a hold could
+// keep, and in any other that could work.
+proof fn a_hold_adds_no_work(problem: Problem, usual: [Slot], held: [Slot], kept: Size) {
+  require problem.adds_up(usual), problem.adds_up(held), problem.is_safe(held)
+  require starts_at(held, 1, kept)
+
+  claim if problem.carry_over.spend_up_to_level >= 1 and problem.works_when_it_can(usual) {
+    starts_at(usual, 1, kept)
+      and if keeps_levels(usual, held, 1) { problem.works_when_it_can(held) }
+  }
+
+  keeping_the_work_adds_none(problem, usual, held)
+  if problem.carry_over.spend_up_to_level >= 1 and problem.works_when_it_can(usual) {
+    no_safe_plan_works_sooner(problem, usual, held, kept)
   }
 }

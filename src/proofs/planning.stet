@@ -32,8 +32,12 @@ proof fn an_affordable_schedule_leaves_enough(
   must_leave: [Amount],
   from: Int,
 ) {
-  require problem.can_afford(levels, level), problem.adds_up(base), 0 <= from <= base.size
-  require every at, slot in base { slot.level <= levels[at] }
+  require problem.is_schedule(levels), problem.adds_up(base), 0 <= from <= base.size
+  require every at, slot in base {
+    slot.level <= levels[at]
+      and problem.balance_under(levels, at) >= min(problem.floor(at, level), slot.flow.net())
+  }
+
   require problem.are_least_to_leave(must_leave, base, level)
 
   claim every at in from..base.size { must_leave[at] <= problem.store_under(levels, at + 1) }

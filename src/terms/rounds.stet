@@ -81,6 +81,16 @@ spec fn Problem.is_least_to_stay(
   }
 }
 
+// At `level`, each of the first `count` slots would leave its floor and what it must for the
+// others.
+spec fn Problem.leave_enough(self, level: Size, must_leave: [Amount], count: Int) -> Bool {
+  require level < @device.costs.size, count <= must_leave.size == @incomes.size
+
+  every at in 0..count {
+    @balance_under(@steady(level), at) >= max(@floor(at, level), must_leave[at])
+  }
+}
+
 // What `raise_late` knows of a slot once it has chosen its level: if the slot starts with `need`,
 // it ends well enough, and leaves `next_need` for the next.
 spec fn Problem.is_safe_choice(

@@ -59,13 +59,17 @@ spec fn Problem.can_rise_now(self, level: Size) -> Bool {
 // The first slots could run at `level`, if the others gave up all that a hold may take.
 spec fn Problem.can_afford_hold(self, usual: [Slot], level: Size, count: Size) -> Bool {
   usual.min_by(slot => slot.level) is some(weakest)
-    and weakest.level <= level
     and @can_afford(burst(capped(usual, spared_level(weakest.level, level)), level, count), level)
 }
 
-// The slot would leave enough, if it and all before it ran at `level`.
-spec fn Problem.can_hold(self, level: Size, must_leave: [Amount], at: Int) -> Bool {
-  require level < @device.costs.size, 0 <= at < must_leave.size == @incomes.size
+// At `level`, the first `count` slots would leave its floor. So would the later ones, or else they
+// would end no worse than they do in `base`.
+spec fn Problem.can_hold(self, base: [Slot], level: Size, count: Size) -> Bool {
+  require @adds_up(base), level < @device.costs.size
 
-  @balance_under(@steady(level), at) >= max(@floor(at, level), must_leave[at])
+  every at, slot in base {
+    floor = @floor(at, level)
+    @balance_under(burst(levels_of(base), level, count), at)
+      >= if at < count { floor } else { min(floor, slot.flow.net()) }
+  }
 }
