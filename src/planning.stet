@@ -8,7 +8,7 @@
 // The words that the claims use are defined in terms/, and their lemmas are in proofs/.
 
 part holding
-part terms/plans, terms/rounds, terms/schedules, terms/work
+part terms/plans, terms/rounds, terms/rules, terms/schedules, terms/work
 part proofs/holding, proofs/planning, proofs/rules, proofs/schedules, proofs/working
 
 import ./cushions { Cushions }

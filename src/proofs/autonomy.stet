@@ -27,15 +27,17 @@ pub proof fn a_higher_slot_leaves_enough_for_a_stretch(
 
   if autonomy.plan(stored, incomes, carry_over) returns planned {
     slot = planned.slots[at]
-    planning.a_slot_leaves_the_cushions_below_its_level(
+    cushions = autonomy.cushions
+    planning.a_slot_leaves_the_cushions_below_its_level(planning.Inputs {
       device,
       stored,
       incomes,
       carry_over,
-      autonomy.cushions,
-      0,
-      none,
-    )
+      cushions,
+      start: 0,
+      running_hold: none,
+    })
+
     if lower < slot.level and used <= device.costs[slot.level] {
       prove slot.flow.after >= autonomy.cushion(lower, at + 1)
       prove device.store.flow(slot.flow.before, income, used).after >= slot.flow.after

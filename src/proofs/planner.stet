@@ -2,6 +2,21 @@
 
 part of planner
 
+// The planner's plan is the plan of these, so every rule holds of it.
+spec fn Planner.inputs(self) -> planning.Inputs {
+  claim result.plan() == @plan
+
+  planning.Inputs {
+    device: @device,
+    stored: @stored,
+    incomes: outlook(@forecaster, @cycles_ahead),
+    carry_over: @carry_over,
+    cushions: @autonomy.cushions,
+    start: @forecaster.slot,
+    running_hold: @running_hold,
+  }
+}
+
 // What `Planner.level` needs to know of the plan's first slot.
 proof fn the_coming_slot_is_affordable(planner: Planner) {
   spec store = planner.device.store
@@ -42,6 +57,7 @@ proof fn the_coming_slot_leaves_the_cushion(
   claim planner.device.store.flow(planner.stored, income, used).after
     >= planner.autonomy.cushions.amount(lower, planner.forecaster.slot + 1)
 
+  planning.a_slot_leaves_the_cushions_below_its_level(planner.inputs())
   prove slot.flow.after >= planner.autonomy.cushions.amount(lower, planner.forecaster.slot + 1)
 }
 
@@ -65,17 +81,7 @@ pub proof fn the_fuller_planner_is_never_weaker(emptier: Planner, fuller: Planne
     and fuller.plan.weakest_level() is some(level)
     and level >= weakest
 
-  planning.a_fuller_store_never_lowers_the_weakest_slot(
-    fuller.device,
-    emptier.stored,
-    fuller.stored,
-    outlook(fuller.forecaster, fuller.cycles_ahead),
-    fuller.carry_over,
-    fuller.autonomy.cushions,
-    fuller.forecaster.slot,
-    emptier.running_hold,
-    fuller.running_hold,
-  )
+  planning.a_fuller_store_never_lowers_the_weakest_slot(emptier.inputs(), fuller.inputs())
 }
 
 pub proof fn a_fuller_start_changes_nothing_else(
@@ -170,15 +176,8 @@ pub proof fn only_a_hold_that_is_needed_changes_the_plan(planner: Planner, plain
     planner.plan == plain.plan
   }
 
-  if planner.running_hold is some(running) {
-    planning.a_hold_does_no_harm(
-      planner.device,
-      planner.stored,
-      outlook(planner.forecaster, planner.cycles_ahead),
-      planner.carry_over,
-      planner.autonomy.cushions,
-      planner.forecaster.slot,
-      running,
-    )
+  if planner.running_hold is some(running)
+      and planning.starts_at(plain.plan.slots, running.level, planner.inputs().held_slots()) {
+    planning.a_hold_that_is_not_needed_changes_nothing(planner.inputs(), running.level)
   }
 }

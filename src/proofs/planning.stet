@@ -178,3 +178,12 @@ proof fn a_recovered_plan_keeps_up_with_the_capped(
     )
   }
 }
+
+// What's claimed of `solve` and `keep_hold` alike.
+proof fn a_plan_is_safe(given: Inputs) {
+  spec problem = given.problem()
+  spec slots = given.plan().slots
+
+  claim problem.adds_up(slots) and problem.is_safe(slots) and problem.has_best_weakest_slot(slots)
+  claim if given.carry_over.spend_up_to_level >= 1 { problem.works_when_it_can(slots) }
+}

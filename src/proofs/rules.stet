@@ -1,545 +1,263 @@
 // The rules of a plan, stated only in terms of what a caller can see.
+//
+// Each holds for any `Inputs`, which are the arguments of a plan. A rule is its `require` and
+// `claim` lines, whose terms are in terms/rules.stet. The lines after those are only its proof.
 
 part of planning
 
-pub proof fn every_unit_is_accounted_for(
-  device: Device,
-  stored: Amount,
-  incomes: [Amount],
-  carry_over: CarryOver,
-  cushions: Cushions,
-  start: Size,
-  hold: RunningHold?,
-) {
-  require stored <= device.store.capacity, carry_over.amount <= device.store.capacity
-  require cushions.fit_in(device.store), holds.fits(hold, device)
+// Accounts
 
-  claim if plan(device, stored, incomes, carry_over, cushions, start, hold) returns planned {
-    planned.slots.size == incomes.size and every at, slot in planned.slots {
-      flow = slot.flow
-      previous = if at == 0 { stored } else { planned.slots[at - 1].flow.after }
-      flow.after == previous + incomes[at] - flow.used - flow.lost - flow.spill
-        and flow.used + flow.shortage == device.costs[slot.level]
-    }
+pub proof fn every_unit_is_accounted_for(given: Inputs) {
+  spec slots = given.plan().slots
+
+  claim slots.size == given.incomes.size and every at, slot in slots {
+    flow = slot.flow
+    previous = if at == 0 { given.stored } else { slots[at - 1].flow.after }
+    flow.after == previous + given.incomes[at] - flow.used - flow.lost - flow.spill
+      and flow.used + flow.shortage == given.device.costs[slot.level]
   }
 }
 
 // So all that's proved of `Store.flow`, such as its losses, holds of each planned slot.
-pub proof fn a_plan_is_what_its_levels_would_do(
-  device: Device,
-  stored: Amount,
-  incomes: [Amount],
-  carry_over: CarryOver,
-  cushions: Cushions,
-  start: Size,
-  hold: RunningHold?,
-) {
-  require stored <= device.store.capacity, carry_over.amount <= device.store.capacity
-  require cushions.fit_in(device.store), holds.fits(hold, device)
-
-  claim if plan(device, stored, incomes, carry_over, cushions, start, hold) returns planned {
-    is_a_run(device, stored, incomes, planned.slots)
-  }
+pub proof fn a_plan_is_what_its_levels_would_do(given: Inputs) {
+  claim given.is_a_run(given.plan().slots)
 }
+
+// What a level must leave
 
 // `frugal` is the same device without its optional levels. A slot that ends short or below the
 // reserve does nothing optional, and the frugal device would have fared no better in it.
-pub proof fn optional_activity_spares_the_reserve(
-  device: Device,
-  frugal: Device,
-  stored: Amount,
-  incomes: [Amount],
-  carry_over: CarryOver,
-  cushions: Cushions,
-  start: Size,
-  hold: RunningHold?,
-) {
-  require stored <= device.store.capacity, carry_over.amount <= device.store.capacity
-  require cushions.fit_in(device.store), holds.fits(hold, device)
-  require frugal.store == device.store, frugal.costs == [device.costs[0]]
+pub proof fn optional_activity_spares_the_reserve(given: Inputs, frugal: Device) {
+  spec bare = Inputs { ..given, device: frugal, running_hold: none }
 
-  claim if plan(device, stored, incomes, carry_over, cushions, start, hold) returns planned
-      and plan(frugal, stored, incomes, carry_over, cushions, start) returns essential {
-    every at, slot in planned.slots {
-      flow = slot.flow
-      unavoidable = essential.slots[at].flow
-      if flow.after < device.store.reserve or flow.shortage > 0 {
-        slot.level == 0
-          and flow.after >= unavoidable.after
-          and flow.shortage <= unavoidable.shortage
-      }
+  require frugal.store == given.device.store, frugal.costs == [given.device.costs[0]]
+
+  claim every at, slot in given.plan().slots {
+    if slot.flow.after < given.device.store.reserve or slot.flow.shortage > 0 {
+      slot.level == 0 and ends_no_worse(slot, bare.plan().slots[at])
     }
   }
 
-  frugal_problem = Problem { device: frugal, stored, incomes, carry_over, cushions, start }
-  fuller_stays_fuller(
-    frugal_problem,
-    Problem { device, stored, incomes, carry_over, cushions, start },
-    0,
-    incomes.size,
+  size = given.incomes.size
+  a_plan_is_safe(given)
+  a_plan_is_safe(bare)
+  prove given.problem().spares_reserve(given.plan().slots)
+  fuller_stays_fuller(bare.problem(), given.problem(), 0, size)
+  a_run_has_its_schedules_accounts(
+    bare.problem(),
+    bare.plan().slots,
+    bare.problem().steady(0),
+    size,
   )
-  if plan(frugal, stored, incomes, carry_over, cushions, start) returns essential {
-    a_run_has_its_schedules_accounts(
-      frugal_problem,
-      essential.slots,
-      frugal_problem.steady(0),
-      incomes.size,
-    )
-  }
 }
 
-// The two may have different holds, since a fuller store may have risen where the other didn't.
-pub proof fn a_fuller_store_never_lowers_the_weakest_slot(
-  device: Device,
-  less: Amount,
-  more: Amount,
-  incomes: [Amount],
-  carry_over: CarryOver,
-  cushions: Cushions,
-  start: Size,
-  hold: RunningHold?,
-  fuller_hold: RunningHold?,
-) {
-  require less <= more <= device.store.capacity, carry_over.amount <= device.store.capacity
-  require cushions.fit_in(device.store), holds.fits(hold, device), holds.fits(fuller_hold, device)
+pub proof fn a_slot_leaves_the_cushions_below_its_level(given: Inputs) {
+  claim every at, slot in given.plan().slots { given.leaves_lower_cushions(slot, at, slot.level) }
 
-  claim if plan(device, less, incomes, carry_over, cushions, start, hold) returns emptier
-      and plan(device, more, incomes, carry_over, cushions, start, fuller_hold) returns fuller
-      and emptier.weakest_level() is some(weakest) {
-    fuller.weakest_level() is some(level) and level >= weakest
-  }
-
-  low = Problem { device, stored: less, incomes, carry_over, cushions, start }
-  high = Problem { device, stored: more, incomes, carry_over, cushions, start }
-  prove every level in 1..device.costs.size {
-    if low.can_keep_up(level) { high.can_keep_up(level) }
-  } by {
-    fuller_stays_fuller(low, high, level, incomes.size)
-  }
-
-  if plan(device, less, incomes, carry_over, cushions, start, hold) returns emptier
-      and plan(device, more, incomes, carry_over, cushions, start, fuller_hold) returns fuller
-      and emptier.weakest_level() is some(weakest) {
-    prove low.has_best_weakest_slot(emptier.slots) and high.has_best_weakest_slot(fuller.slots)
-    prove weakest < device.costs.size and all_reach(emptier.slots, weakest)
-  }
+  a_plan_is_safe(given)
 }
+
+// Where the plan ends a slot short of a level's cushion, the higher levels had no part in that, in
+// any slot.
+pub proof fn higher_levels_spare_a_cushion(given: Inputs, level: Size, run: [Slot]) {
+  spec slots = given.plan().slots
+
+  require level < given.device.costs.size, given.is_a_run(run), is_capped(run, slots, level)
+
+  claim every at, slot in slots {
+    if slot.flow.after < given.cushion_after(level, at) {
+      slot.level <= level and ends_no_worse(slot, run[at])
+    }
+  }
+
+  a_plan_is_safe(given)
+  prove given.problem().spares_cushion(slots, level)
+  a_run_has_its_schedules_accounts(given.problem(), run, capped(slots, level), run.size)
+}
+
+// If the plan ends short of the carry-over, the levels that mayn't spend it had no part in that, in
+// any slot.
+pub proof fn higher_levels_spare_the_carry_over(given: Inputs, run: [Slot]) {
+  spec slots = given.plan().slots
+  spec cap = given.carry_over.spend_up_to_level
+  spec last = run.size - 1
+
+  require run.size > 0, given.is_a_run(run), is_capped(run, slots, cap)
+
+  claim if slots[last].flow.after < given.carry_over.amount {
+    slots[last].level <= cap and ends_no_worse(slots[last], run[last])
+  }
+
+  a_plan_is_safe(given)
+  prove given.problem().spares_carry_over(slots)
+  a_run_has_its_schedules_accounts(given.problem(), run, capped(slots, cap), run.size)
+}
+
+// The weakest slot
 
 // `steady` runs an optional level in every slot. The plan reaches that level throughout exactly
-// when that run never ends short, or below the reserve or a lower level's cushion, and leaves the
-// carry-over if it has to.
+// when that run is affordable.
 pub proof fn the_weakest_slot_is_the_best_that_could_be_kept_up(
-  device: Device,
-  stored: Amount,
-  incomes: [Amount],
-  carry_over: CarryOver,
-  cushions: Cushions,
-  start: Size,
-  hold: RunningHold?,
+  given: Inputs,
   level: Size,
   steady: [Slot],
 ) {
-  require stored <= device.store.capacity, carry_over.amount <= device.store.capacity
-  require cushions.fit_in(device.store), holds.fits(hold, device)
-  require incomes.size > 0, is_a_run(device, stored, incomes, steady)
+  require steady.size > 0, given.is_a_run(steady)
   require level > 0, every slot in steady { slot.level == level }
 
-  spec is_affordable = (every slot in steady {
-    slot.flow.shortage == 0 and slot.flow.after >= device.store.reserve
-  })
-    and leaves_lower_cushions(steady, level, cushions, start)
-    and (level <= carry_over.spend_up_to_level
-      or steady[incomes.size - 1].flow.after >= carry_over.amount)
+  claim given.plan().weakest_level() is some(weakest)
+    and (weakest >= level) == given.is_affordable(steady, level)
 
-  claim if plan(device, stored, incomes, carry_over, cushions, start, hold) returns planned {
-    planned.weakest_level() is some(weakest) and (weakest >= level) == is_affordable
-  }
-
-  problem = Problem { device, stored, incomes, carry_over, cushions, start }
-  a_run_has_its_schedules_accounts(problem, steady, problem.steady(level), incomes.size)
-  prove problem.can_keep_up(level) == is_affordable
+  a_plan_is_safe(given)
+  a_run_is_as_affordable_as_its_schedule(given, steady, given.problem().steady(level), level)
 }
 
-// A device only ever runs a plan's first slot, so work that's put off may never be done. `eager`
-// works in that slot and in no other. If it's affordable, the plan works in that slot too.
-pub proof fn work_that_is_affordable_now_is_not_put_off(
-  device: Device,
-  stored: Amount,
-  incomes: [Amount],
-  carry_over: CarryOver,
-  cushions: Cushions,
-  start: Size,
-  hold: RunningHold?,
-  eager: [Slot],
-) {
-  require stored <= device.store.capacity, carry_over.amount <= device.store.capacity
-  require cushions.fit_in(device.store), holds.fits(hold, device)
-  require incomes.size > 0, is_a_run(device, stored, incomes, eager)
-  require every at, slot in eager {
-    slot.level == if at == 0 { 1 } else { 0 }
+// The two may have different holds, since a fuller store may have risen where the other didn't.
+pub proof fn a_fuller_store_never_lowers_the_weakest_slot(emptier: Inputs, fuller: Inputs) {
+  require emptier.stored <= fuller.stored
+  require fuller == Inputs { ..emptier, stored: fuller.stored, running_hold: fuller.running_hold }
+
+  claim if emptier.plan().weakest_level() is some(weakest) {
+    fuller.plan().weakest_level() is some(level) and level >= weakest
   }
 
-  spec is_affordable = (every slot in eager {
-    slot.flow.shortage == 0 and slot.flow.after >= device.store.reserve
-  })
-    and leaves_lower_cushions(eager, 1, cushions, start)
-    and (carry_over.spend_up_to_level >= 1
-      or min(eager[0].flow.after, eager[incomes.size - 1].flow.after) >= carry_over.amount)
-
-  claim if is_affordable
-      and plan(device, stored, incomes, carry_over, cushions, start, hold) returns planned {
-    planned.slots[0].level > 0
+  a_plan_is_safe(emptier)
+  a_plan_is_safe(fuller)
+  if emptier.plan().weakest_level() is some(weakest) {
+    prove weakest < emptier.device.costs.size and all_reach(emptier.plan().slots, weakest)
+    fuller_stays_fuller(emptier.problem(), fuller.problem(), weakest, fuller.incomes.size)
+    prove weakest == 0 or fuller.problem().can_keep_up(weakest)
   }
-
-  problem = Problem { device, stored, incomes, carry_over, cushions, start }
-  a_run_has_its_schedules_accounts(problem, eager, burst(problem.steady(0), 1, 1), incomes.size)
-  prove if is_affordable { problem.can_rise_now(1) }
 }
 
-// On a store that leaks fast, the same goes for the higher levels. `eager` runs the first slot one
-// level above the plan's weakest, and the others at the weakest. If that's affordable, and doesn't
-// borrow a carry-over that its level mayn't spend, the plan's first slot is at least as high.
-pub proof fn work_is_not_put_off_while_its_supply_leaks_away(
-  device: Device,
-  stored: Amount,
-  incomes: [Amount],
-  carry_over: CarryOver,
-  cushions: Cushions,
-  start: Size,
-  hold: RunningHold?,
-  weakest: Size,
+// Working now
+
+// A device only ever runs a plan's first slot, so a rise that's put off may never come. `eager`
+// runs that slot at `level`, and the others one level lower. If that's affordable and borrows no
+// carry-over, the plan's first slot is at least as high. This holds of level 1, and on a store that
+// leaks fast, of the level just above the plan's weakest.
+pub proof fn a_rise_that_is_affordable_now_is_not_put_off(
+  given: Inputs,
+  level: Size,
   eager: [Slot],
 ) {
-  spec level = weakest + 1
+  spec leaks_fast = given.device.store.losses.leak_fast(given.incomes.size)
 
-  require stored <= device.store.capacity, carry_over.amount <= device.store.capacity
-  require cushions.fit_in(device.store), holds.fits(hold, device)
-  require incomes.size > 0, is_a_run(device, stored, incomes, eager)
+  require level == 1 or (level > 1 and leaks_fast and given.plan().weakest_level() == level - 1)
+  require eager.size > 0, given.is_a_run(eager)
   require every at, slot in eager {
-    slot.level == if at == 0 { level } else { weakest }
+    slot.level == if at == 0 { level } else { level - 1 }
   }
 
-  spec is_affordable = (every slot in eager {
-    slot.flow.shortage == 0 and slot.flow.after >= device.store.reserve
-  })
-    and leaves_lower_cushions(eager, level, cushions, start)
-    and (level <= carry_over.spend_up_to_level
-      or min(eager[0].flow.after, eager[incomes.size - 1].flow.after) >= carry_over.amount)
+  require given.is_affordable(eager, level), given.leaves_carry_over(eager[0], level)
 
-  claim if is_affordable
-      and device.store.losses.leak_fast(incomes.size)
-      and plan(device, stored, incomes, carry_over, cushions, start, hold) returns planned
-      and planned.weakest_level() == weakest {
-    planned.slots[0].level >= level
-  }
+  claim given.plan().slots[0].level >= level
 
-  problem = Problem { device, stored, incomes, carry_over, cushions, start }
-  a_run_has_its_schedules_accounts(
-    problem,
-    eager,
-    burst(problem.steady(weakest), level, 1),
-    incomes.size,
-  )
-  if hold is some(running) {
-    a_hold_does_no_harm(device, stored, incomes, carry_over, cushions, start, running)
-  }
-
-  if is_affordable
-      and plan(device, stored, incomes, carry_over, cushions, start) returns usual
-      and usual.weakest_level() == weakest {
-    prove problem.has_best_weakest_slot(usual.slots) and all_reach(usual.slots, weakest)
-    prove problem.can_rise_now(level)
-  }
+  problem = given.problem()
+  levels = burst(problem.steady(level - 1), level, 1)
+  a_plan_is_safe(given)
+  a_hold_leaves_the_weakest_slot_as_it_is(given)
+  a_run_has_its_schedules_accounts(problem, eager, levels, eager.size)
+  a_run_is_as_affordable_as_its_schedule(given, eager, levels, level)
+  prove level == 1 or all_reach(given.plan().slots, level - 1)
+  prove problem.can_rise_now(level)
 }
 
 // Whatever two carry-overs save, their plans have the same idle slots if level 1 may spend both.
 // They may have different holds, since one may have risen where the other didn't.
-pub proof fn a_carry_over_that_level_1_may_spend_idles_no_slot(
-  device: Device,
-  stored: Amount,
-  incomes: [Amount],
-  carry_over: CarryOver,
-  other: CarryOver,
-  cushions: Cushions,
-  start: Size,
-  hold: RunningHold?,
-  other_hold: RunningHold?,
-) {
-  require max(stored, max(carry_over.amount, other.amount)) <= device.store.capacity
-  require cushions.fit_in(device.store), holds.fits(hold, device), holds.fits(other_hold, device)
-  require carry_over.spend_up_to_level >= 1, other.spend_up_to_level >= 1
+pub proof fn a_carry_over_that_level_1_may_spend_idles_no_slot(one: Inputs, other: Inputs) {
+  require other == Inputs { ..one, carry_over: other.carry_over, running_hold: other.running_hold }
+  require one.carry_over.spend_up_to_level >= 1, other.carry_over.spend_up_to_level >= 1
 
-  claim if plan(device, stored, incomes, carry_over, cushions, start, hold) returns planned
-      and plan(device, stored, incomes, other, cushions, start, other_hold) returns rival {
-    idle_alike(planned.slots, rival.slots)
-  }
+  claim idle_alike(one.plan().slots, other.plan().slots)
 
+  a_plan_is_safe(one)
+  a_plan_is_safe(other)
   work_ignores_a_spendable_carry_over(
-    Problem { device, stored, incomes, carry_over, cushions, start },
-    Problem { device, stored, incomes, carry_over: other, cushions, start },
-    plan(device, stored, incomes, carry_over, cushions, start, hold).slots,
-    plan(device, stored, incomes, other, cushions, start, other_hold).slots,
-    incomes.size,
+    one.problem(),
+    other.problem(),
+    one.plan().slots,
+    other.plan().slots,
+    one.incomes.size,
   )
 }
 
 // A caller who only says how much to save has no more idle slots than one who saves nothing.
-pub proof fn an_amount_alone_idles_no_slot(
-  device: Device,
-  stored: Amount,
-  incomes: [Amount],
-  amount: Amount,
-  cushions: Cushions,
-  start: Size,
-) {
-  require max(stored, amount) <= device.store.capacity, cushions.fit_in(device.store)
+pub proof fn an_amount_alone_idles_no_slot(given: Inputs) {
+  spec spending = Inputs { ..given, carry_over: CarryOver {} }
 
-  claim if plan(device, stored, incomes, CarryOver { amount }, cushions, start) returns saving
-      and plan(device, stored, incomes, CarryOver {}, cushions, start) returns spending {
-    idle_alike(saving.slots, spending.slots)
-  }
+  require given.carry_over == CarryOver { amount: given.carry_over.amount }
 
-  a_carry_over_that_level_1_may_spend_idles_no_slot(
-    device,
-    stored,
-    incomes,
-    CarryOver { amount },
-    CarryOver {},
-    cushions,
-    start,
-    none,
-    none,
-  )
+  claim idle_alike(given.plan().slots, spending.plan().slots)
+
+  a_carry_over_that_level_1_may_spend_idles_no_slot(given, spending)
 }
 
-// `lowered` is the same plan, with each slot capped at the levels that may spend the carry-over. If
-// the plan ends short of the carry-over, the higher levels had no part in that, in any slot.
-pub proof fn higher_levels_spare_the_carry_over(
-  device: Device,
-  stored: Amount,
-  incomes: [Amount],
-  carry_over: CarryOver,
-  cushions: Cushions,
-  start: Size,
-  hold: RunningHold?,
-  lowered: [Slot],
-) {
-  spec cap = carry_over.spend_up_to_level
-  spec last = incomes.size - 1
+// Holds
 
-  require stored <= device.store.capacity, carry_over.amount <= device.store.capacity
-  require cushions.fit_in(device.store), holds.fits(hold, device)
-  require incomes.size > 0, is_a_run(device, stored, incomes, lowered)
-
-  claim if plan(device, stored, incomes, carry_over, cushions, start, hold) returns planned
-      and (every at, slot in planned.slots { lowered[at].level == min(slot.level, cap) })
-      and planned.slots[last].flow.after < carry_over.amount {
-    planned.slots[last].level <= cap
-      and planned.slots[last].flow.after >= lowered[last].flow.after
-      and planned.slots[last].flow.shortage <= lowered[last].flow.shortage
-  }
-
-  problem = Problem { device, stored, incomes, carry_over, cushions, start }
-  if plan(device, stored, incomes, carry_over, cushions, start, hold) returns planned
-      and (every at, slot in planned.slots { lowered[at].level == min(slot.level, cap) }) {
-    a_run_has_its_schedules_accounts(problem, lowered, capped(planned.slots, cap), incomes.size)
-  }
-}
-
-// Each slot leaves the cushion of every level below its own.
-pub proof fn a_slot_leaves_the_cushions_below_its_level(
-  device: Device,
-  stored: Amount,
-  incomes: [Amount],
-  carry_over: CarryOver,
-  cushions: Cushions,
-  start: Size,
-  hold: RunningHold?,
-) {
-  require stored <= device.store.capacity, carry_over.amount <= device.store.capacity
-  require cushions.fit_in(device.store), holds.fits(hold, device)
-
-  claim if plan(device, stored, incomes, carry_over, cushions, start, hold) returns planned {
-    every at, slot in planned.slots {
-      every lower in 0..slot.level { slot.flow.after >= cushions.amount(lower, start + at + 1) }
-    }
-  }
-}
-
-// `lowered` is the same plan, with each slot capped at `level`. Where the plan ends a slot short of
-// that level's cushion, the higher levels had no part in that, in any slot.
-pub proof fn higher_levels_spare_a_cushion(
-  device: Device,
-  stored: Amount,
-  incomes: [Amount],
-  carry_over: CarryOver,
-  cushions: Cushions,
-  start: Size,
-  hold: RunningHold?,
-  level: Size,
-  lowered: [Slot],
-) {
-  require stored <= device.store.capacity, carry_over.amount <= device.store.capacity
-  require cushions.fit_in(device.store), holds.fits(hold, device)
-  require level < device.costs.size, is_a_run(device, stored, incomes, lowered)
-
-  claim if plan(device, stored, incomes, carry_over, cushions, start, hold) returns planned
-      and (every at, slot in planned.slots { lowered[at].level == min(slot.level, level) }) {
-    every at, slot in planned.slots {
-      if slot.flow.after < cushions.amount(level, start + at + 1) {
-        slot.level <= level
-          and slot.flow.after >= lowered[at].flow.after
-          and slot.flow.shortage <= lowered[at].flow.shortage
-      }
-    }
-  }
-
-  problem = Problem { device, stored, incomes, carry_over, cushions, start }
-  if plan(device, stored, incomes, carry_over, cushions, start, hold) returns planned
-      and (every at, slot in planned.slots { lowered[at].level == min(slot.level, level) }) {
-    prove problem.spares_cushion(planned.slots, level)
-    a_run_has_its_schedules_accounts(problem, lowered, capped(planned.slots, level), incomes.size)
-  }
-}
-
-// `held` runs the first `count` of the hold's slots at its level, and all the others at the weakest
-// level of the plan with no hold. If the hold is above level 1, those that work in that plan still
-// do. If the held level could afford that, the plan keeps those slots.
+// `run` has the first `count` of the hold's slots at its level, and all the others at the weakest
+// level of the usual plan. If the hold is above level 1, those that work in that plan still do. If
+// the held level could afford that, the plan keeps those slots.
 pub proof fn a_hold_is_kept_as_far_as_it_can_be_afforded(
-  device: Device,
-  stored: Amount,
-  incomes: [Amount],
-  carry_over: CarryOver,
-  cushions: Cushions,
-  start: Size,
-  hold: RunningHold,
+  given: Inputs,
+  level: Size,
+  weakest: Size,
   count: Size,
-  held: [Slot],
+  run: [Slot],
 ) {
-  require stored <= device.store.capacity, carry_over.amount <= device.store.capacity
-  require cushions.fit_in(device.store), holds.fits(hold, device)
-  require 0 < count <= min(hold.slots_left, incomes.size), is_a_run(device, stored, incomes, held)
+  spec usual = given.usual_plan()
 
-  spec is_affordable = (every slot in held {
-    slot.flow.shortage == 0 and slot.flow.after >= device.store.reserve
-  })
-    and leaves_lower_cushions(held, hold.level, cushions, start)
-    and (hold.level <= carry_over.spend_up_to_level
-      or held[incomes.size - 1].flow.after >= carry_over.amount)
-
-  claim if is_affordable
-      and plan(device, stored, incomes, carry_over, cushions, start) returns usual
-      and plan(device, stored, incomes, carry_over, cushions, start, hold) returns planned
-      and usual.weakest_level() is some(weakest)
-      and every at, slot in held {
-        spared = if hold.level > 1 and usual.slots[at].level > 0 {
-          max(weakest, 1)
-        } else {
-          weakest
-        }
-
-        slot.level == if at < count { hold.level } else { spared }
-      } {
-    every at in 0..count { planned.slots[at].level >= hold.level }
+  require given.running_hold?.level == level, 0 < count <= given.held_slots()
+  require usual.weakest_level() == weakest, given.is_a_run(run), given.is_affordable(run, level)
+  require every at, slot in run {
+    spared = if level > 1 and usual.slots[at].level > 0 { max(weakest, 1) } else { weakest }
+    slot.level == if at < count { level } else { spared }
   }
 
-  problem = Problem { device, stored, incomes, carry_over, cushions, start }
-  if is_affordable
-      and plan(device, stored, incomes, carry_over, cushions, start) returns usual
-      and usual.weakest_level() is some(weakest)
-      and weakest < hold.level
-      and every at, slot in held {
-        spared = if hold.level > 1 and usual.slots[at].level > 0 {
-          max(weakest, 1)
-        } else {
-          weakest
-        }
+  claim starts_at(given.plan().slots, level, count)
 
-        slot.level == if at < count { hold.level } else { spared }
-      } {
-    levels = burst(capped(usual.slots, spared_level(weakest, hold.level)), hold.level, count)
-    a_run_has_its_schedules_accounts(problem, held, levels, incomes.size)
-    prove problem.can_afford(levels, hold.level)
+  if weakest < level {
+    levels = burst(capped(usual.slots, spared_level(weakest, level)), level, count)
+    a_run_is_as_affordable_as_its_schedule(given, run, levels, level)
+    prove given.problem().can_afford_hold(usual.slots, level, count)
   }
 }
 
-// Compared with no hold, a hold leaves the weakest slot as it is, and never leaves its level sooner
-// or drops further in the coming slot. It changes nothing if its slots are at its level already.
-pub proof fn a_hold_does_no_harm(
-  device: Device,
-  stored: Amount,
-  incomes: [Amount],
-  carry_over: CarryOver,
-  cushions: Cushions,
-  start: Size,
-  hold: RunningHold,
-) {
-  spec held_slots = min(hold.slots_left, incomes.size)
+pub proof fn a_hold_leaves_the_weakest_slot_as_it_is(given: Inputs) {
+  claim given.plan().weakest_level() == given.usual_plan().weakest_level()
 
-  require stored <= device.store.capacity, carry_over.amount <= device.store.capacity
-  require cushions.fit_in(device.store), holds.fits(hold, device), incomes.size > 0
+  a_fuller_store_never_lowers_the_weakest_slot(given, Inputs { ..given, running_hold: none })
+  a_fuller_store_never_lowers_the_weakest_slot(Inputs { ..given, running_hold: none }, given)
+}
 
-  claim if plan(device, stored, incomes, carry_over, cushions, start) returns usual
-      and plan(device, stored, incomes, carry_over, cushions, start, hold) returns planned {
-    planned.weakest_level() == usual.weakest_level()
-      and planned.slots[0].level >= min(usual.slots[0].level, hold.level)
-      and (every count in 0..=held_slots {
-        if starts_at(usual.slots, hold.level, count) { starts_at(planned.slots, hold.level, count) }
-      })
-      and if starts_at(usual.slots, hold.level, held_slots) { planned == usual }
-  }
+pub proof fn a_hold_never_drops_below_its_level_sooner(given: Inputs, level: Size, count: Size) {
+  require given.running_hold?.level == level, count <= given.held_slots()
+  require starts_at(given.usual_plan().slots, level, count)
 
-  a_fuller_store_never_lowers_the_weakest_slot(
-    device, stored, stored, incomes, carry_over, cushions, start, hold, none,
-  )
-  a_fuller_store_never_lowers_the_weakest_slot(
-    device, stored, stored, incomes, carry_over, cushions, start, none, hold,
-  )
+  claim starts_at(given.plan().slots, level, count)
+}
+
+pub proof fn a_hold_never_drops_further_in_the_coming_slot(given: Inputs, level: Size) {
+  require given.running_hold?.level == level, given.incomes.size > 0
+
+  claim given.plan().slots[0].level >= min(given.usual_plan().slots[0].level, level)
+}
+
+pub proof fn a_hold_that_is_not_needed_changes_nothing(given: Inputs, level: Size) {
+  require given.running_hold?.level == level
+  require starts_at(given.usual_plan().slots, level, given.held_slots())
+
+  claim given.plan() == given.usual_plan()
 }
 
 // A hold above level 1 takes only what slots would have spent above both level 1 and the weakest
 // level. So each slot that would be working with no hold still is.
-pub proof fn a_hold_above_level_1_idles_no_slot(
-  device: Device,
-  stored: Amount,
-  incomes: [Amount],
-  carry_over: CarryOver,
-  cushions: Cushions,
-  start: Size,
-  hold: RunningHold,
-) {
-  require stored <= device.store.capacity, carry_over.amount <= device.store.capacity
-  require cushions.fit_in(device.store), holds.fits(hold, device), hold.level > 1
+pub proof fn a_hold_above_level_1_idles_no_slot(given: Inputs, weakest: Size) {
+  require (given.running_hold?.level else 0) > 1, given.usual_plan().weakest_level() == weakest
 
-  claim if plan(device, stored, incomes, carry_over, cushions, start) returns usual
-      and plan(device, stored, incomes, carry_over, cushions, start, hold) returns planned
-      and usual.weakest_level() is some(weakest) {
-    every at, slot in usual.slots { planned.slots[at].level >= min(slot.level, max(weakest, 1)) }
+  claim every at, slot in given.usual_plan().slots {
+    given.plan().slots[at].level >= min(slot.level, max(weakest, 1))
   }
 
-  if incomes.size > 0 {
-    a_hold_does_no_harm(device, stored, incomes, carry_over, cushions, start, hold)
-  }
-}
-
-// The end of a slot is measured against the next place's cushions.
-pub spec fn leaves_lower_cushions(
-  slots: [Slot],
-  level: Size,
-  cushions: Cushions,
-  start: Size,
-) -> Bool {
-  every at, slot in slots {
-    every lower in 0..level { slot.flow.after >= cushions.amount(lower, start + at + 1) }
-  }
-}
-
-// What would happen if the device ran at these slots' levels, whether or not it can afford them.
-pub spec fn is_a_run(device: Device, stored: Amount, incomes: [Amount], slots: [Slot]) -> Bool {
-  slots.size == incomes.size and every at, slot in slots {
-    before = if at == 0 { stored } else { slots[at - 1].flow.after }
-    slot.level < device.costs.size
-      and before <= device.store.capacity
-      and slot.flow == device.store.flow(before, incomes[at], device.costs[slot.level])
-  }
+  a_hold_leaves_the_weakest_slot_as_it_is(given)
 }

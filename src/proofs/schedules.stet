@@ -25,6 +25,21 @@ proof fn a_run_has_its_schedules_accounts(
   }
 }
 
+// So what the rules call affordable is what the planning does.
+proof fn a_run_is_as_affordable_as_its_schedule(
+  given: Inputs,
+  run: [Slot],
+  levels: [Size],
+  level: Size,
+) {
+  require run.size > 0, given.is_a_run(run), levels.size == run.size
+  require every at, slot in run { slot.level == levels[at] }
+
+  claim given.is_affordable(run, level) == given.problem().can_afford(levels, level)
+
+  a_run_has_its_schedules_accounts(given.problem(), run, levels, run.size)
+}
+
 proof fn lower_levels_leave_more(problem: Problem, lower: [Size], higher: [Size], count: Int) {
   require problem.is_schedule(lower), problem.is_schedule(higher), 0 <= count <= lower.size
   require every at in 0..count { lower[at] <= higher[at] }

@@ -2,6 +2,12 @@
 
 part of planning
 
+// The proofs of the rules start from this.
+spec fn Inputs.problem(self) -> Problem {
+  Inputs { device, stored, incomes, carry_over, cushions, start, .. } = self
+  Problem { device, stored, incomes, carry_over, cushions, start }
+}
+
 // There's a slot for each income, which starts where the last one ended and has sound accounts.
 spec fn Problem.adds_up(self, slots: [Slot]) -> Bool {
   slots.size == @incomes.size and every at in 0..slots.size { @slot_adds_up(slots, at) }
@@ -109,11 +115,6 @@ spec fn all_at(slots: [Slot], level: Int) -> Bool {
 
 spec fn none_above(slots: [Slot], level: Int) -> Bool {
   every slot in slots { slot.level <= level }
-}
-
-// The first `count` slots are at `level` or higher.
-pub spec fn starts_at(slots: [Slot], level: Size, count: Int) -> Bool {
-  count <= slots.size and every at in 0..count { slots[at].level >= level }
 }
 
 // No slot is lower than it usually is, unless it's still at `level` or above.

@@ -40,7 +40,3 @@ spec fn differ_only_in_spendable_carry_over(one: Problem, other: Problem) -> Boo
     and one.start == other.start
     and min(one.carry_over.spend_up_to_level, other.carry_over.spend_up_to_level) >= 1
 }
-
-pub spec fn idle_alike(one: [Slot], other: [Slot]) -> Bool {
-  one.size == other.size and every at, slot in one { (slot.level == 0) == (other[at].level == 0) }
-}
