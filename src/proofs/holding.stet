@@ -13,11 +13,8 @@ proof fn a_capped_plan_is_safe(problem: Problem, slots: [Slot], lowered: [Slot],
   }
 
   prove every level in 0..problem.device.costs.size { problem.spares_cushion(lowered, level) } by {
-    prove problem.spares_cushion(slots, level)
     capping_spares_a_cap(problem, slots, lowered, cap, level)
   }
-
-  capping_spares_a_cap(problem, slots, lowered, cap, cap)
 }
 
 // No slot ends worse for a cap. It makes no difference to what a lower cap would leave, and a

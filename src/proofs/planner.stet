@@ -57,8 +57,13 @@ proof fn the_coming_slot_leaves_the_cushion(
   claim planner.device.store.flow(planner.stored, income, used).after
     >= planner.autonomy.cushions.amount(lower, planner.forecaster.slot + 1)
 
-  planning.a_slot_leaves_the_cushions_below_its_level(planner.inputs())
-  prove slot.flow.after >= planner.autonomy.cushions.amount(lower, planner.forecaster.slot + 1)
+  // The planned slot leaves the cushion, and the real one leaves at least as much.
+  given = planner.inputs()
+  planning.a_slot_leaves_the_cushions_below_its_level(given)
+  prove given.leaves_lower_cushions(slot, 0, slot.level)
+  prove slot.flow.after >= given.cushion_after(lower, 0)
+  planning.a_plan_is_what_its_levels_would_do(given)
+  prove planner.device.store.flow(planner.stored, income, used).after >= slot.flow.after
 }
 
 // A fuller store never lowers a planner's weakest slot. Two planners that start alike but for their

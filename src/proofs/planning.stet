@@ -47,16 +47,6 @@ proof fn an_affordable_schedule_leaves_enough(
   if from + 1 < base.size {
     next = from + 1
     an_affordable_schedule_leaves_enough(problem, levels, level, base, must_leave, next)
-    stored = problem.store_under(levels, next)
-    costs = problem.device.costs
-    more_stored_and_less_used_leave_more(
-      problem.device.store,
-      problem.incomes[next],
-      stored,
-      stored,
-      costs[levels[next]],
-      costs[base[next].level],
-    )
     prove problem.is_least_to_leave(must_leave, base, level, from)
   }
 }
@@ -67,14 +57,6 @@ proof fn an_idle_run_is_safe(problem: Problem, idle: [Slot]) {
   claim problem.is_safe(idle)
 
   a_run_has_its_schedules_accounts(problem, idle, problem.steady(0), idle.size)
-  prove problem.spares_carry_over(idle) by {
-    cap = problem.carry_over.spend_up_to_level
-    a_run_has_its_schedules_accounts(problem, idle, capped(idle, cap), idle.size)
-  }
-
-  prove every cap in 0..problem.device.costs.size { problem.spares_cushion(idle, cap) } by {
-    a_run_has_its_schedules_accounts(problem, idle, capped(idle, cap), idle.size)
-  }
 }
 
 proof fn a_safe_weakest_slot_can_be_kept_up(problem: Problem, slots: [Slot]) {

@@ -40,8 +40,6 @@ pub proof fn optional_activity_spares_the_reserve(given: Inputs, frugal: Device)
 
   size = given.incomes.size
   a_plan_is_safe(given)
-  a_plan_is_safe(bare)
-  prove given.problem().spares_reserve(given.plan().slots)
   fuller_stays_fuller(bare.problem(), given.problem(), 0, size)
   a_run_has_its_schedules_accounts(
     bare.problem(),
@@ -89,7 +87,6 @@ pub proof fn higher_levels_spare_the_carry_over(given: Inputs, run: [Slot]) {
   }
 
   a_plan_is_safe(given)
-  prove given.problem().spares_carry_over(slots)
   a_run_has_its_schedules_accounts(given.problem(), run, capped(slots, cap), run.size)
 }
 
@@ -124,9 +121,7 @@ pub proof fn a_fuller_store_never_lowers_the_weakest_slot(emptier: Inputs, fulle
   a_plan_is_safe(emptier)
   a_plan_is_safe(fuller)
   if emptier.plan().weakest_level() is some(weakest) {
-    prove weakest < emptier.device.costs.size and all_reach(emptier.plan().slots, weakest)
     fuller_stays_fuller(emptier.problem(), fuller.problem(), weakest, fuller.incomes.size)
-    prove weakest == 0 or fuller.problem().can_keep_up(weakest)
   }
 }
 
@@ -159,7 +154,6 @@ pub proof fn a_rise_that_is_affordable_now_is_not_put_off(
   a_hold_leaves_the_weakest_slot_as_it_is(given)
   a_run_has_its_schedules_accounts(problem, eager, levels, eager.size)
   a_run_is_as_affordable_as_its_schedule(given, eager, levels, level)
-  prove level == 1 or all_reach(given.plan().slots, level - 1)
   prove problem.can_rise_now(level)
 }
 
@@ -171,8 +165,6 @@ pub proof fn a_carry_over_that_level_1_may_spend_idles_no_slot(one: Inputs, othe
 
   claim idle_alike(one.plan().slots, other.plan().slots)
 
-  a_plan_is_safe(one)
-  a_plan_is_safe(other)
   work_ignores_a_spendable_carry_over(
     one.problem(),
     other.problem(),

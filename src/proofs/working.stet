@@ -38,8 +38,6 @@ proof fn a_safe_slot_leaves_enough_to_idle(problem: Problem, slots: [Slot], at: 
   claim slots[at].level == 0 or slots[at].flow.net() >= problem.floor(at, 1)
 
   prove problem.spares_cushion(slots, 0)
-
-  lower_levels_leave_more(problem, capped(slots, 0), problem.steady(0), slots.size)
 }
 
 proof fn a_safe_plan_could_idle(problem: Problem, slots: [Slot], at: Int, stored: Amount) {
@@ -80,7 +78,6 @@ proof fn a_safe_slot_that_works_can_work(problem: Problem, slots: [Slot], at: In
 
   a_run_has_its_schedules_accounts(problem, slots, levels_of(slots), slots.size)
   lower_levels_leave_more(problem, capped(slots, 1), levels_of(slots), slots.size)
-  a_safe_slot_leaves_enough_to_idle(problem, slots, at)
   left = problem.balance_under(capped(slots, 1), at).clamp(0, store.capacity)
   a_safe_plan_could_idle(problem, slots, at + 1, left)
 }
@@ -131,8 +128,6 @@ proof fn idling_ignores_a_spendable_carry_over(
   decreases one.incomes.size - at
 
   if at < one.incomes.size {
-    fuller_stays_fuller(one, other, 0, one.incomes.size)
-    fuller_stays_fuller(other, one, 0, one.incomes.size)
     left = store.balance(stored, one.incomes[at], one.device.costs[0]).clamp(0, store.capacity)
     idling_ignores_a_spendable_carry_over(one, other, at + 1, left)
   }
