@@ -88,8 +88,9 @@ fn Problem.solve(self) -> List<Slot> {
 }
 
 // Gives `level` to each slot that can afford it. The first slots may have been raised to
-// `held_level` already, which is 0 if there's no hold.
-fn Problem.share_out(self, edit slots: List<Slot>, level: Size, held_level: Size) {
+// `held_level` already, which is 0 if there's no hold. It's inline so that `goes_early` works out
+// its power once for a plan, and not for each level.
+inline fn Problem.share_out(self, edit slots: List<Slot>, level: Size, held_level: Size) {
   proved require 0 < level < @device.costs.size and held_level < @device.costs.size
   proved require @adds_up(slots) and @is_safe(slots) and none_above(slots, max(level, held_level))
 
