@@ -2,12 +2,11 @@ import harvest {
   Amount, Autonomy, AutonomyError, CarryOver, Device, Losses, OverCapacity, Plan, Prediction, Store,
   Stretch,
 }
-
-fn small_device() -> Device { Device.new(Store { capacity: 100, reserve: 10 }, [1, 5, 9]) }
+import ./helpers { small_device }
 
 // The small device's cushion for each level, with no lean income.
 fn small_cushions(stretches: [Stretch]) -> List<Amount> {
-  autonomy = Autonomy.new(small_device(), stretches)
+  autonomy = Autonomy.new(small_device(levels: 3), stretches)
   List.filled_by(3, level => autonomy.cushion(level, place: 0))
 }
 
@@ -40,14 +39,14 @@ test "README.md's sensor has the cushion and the limit that it says" {
 
 test "lean income that would spill doesn't lengthen a stretch" {
   night = List.filled(19, Amount(0))
-  expect Autonomy.new(small_device(), [0, 19], [1000] + night) fails :stretch_too_long(
+  expect Autonomy.new(small_device(levels: 3), [0, 19], [1000] + night) fails :stretch_too_long(
     level: 1,
     longest: 18,
   )
 }
 
 test "too many stretches, or no lean incomes, are refused" {
-  device = small_device()
+  device = small_device(levels: 3)
   expect Autonomy.new(device, [0, 0, 0, 0]) fails :too_many_stretches(stretches: 4, levels: 3)
   expect Autonomy.new(device, [1], lean_incomes: []) fails :no_lean_incomes
   expect Autonomy.new(device, [], lean_incomes: []) fails :no_lean_incomes
@@ -63,7 +62,7 @@ test "each refusal says what's wrong" {
 }
 
 // The cushions are 20 and 50.
-fn small_autonomy() -> Autonomy { Autonomy.new(small_device(), [20, 6]) }
+fn small_autonomy() -> Autonomy { Autonomy.new(small_device(levels: 3), [20, 6]) }
 
 fn dark_plan(stored: Amount, carry_over: CarryOver = CarryOver {}) -> Plan {
   small_autonomy().plan(stored, [0, 0, 0, 0], carry_over)
@@ -74,9 +73,9 @@ fn ends(plan: Plan) -> List<Amount> { plan.slots.map(slot => slot.flow.after) }
 test "activity above a level leaves that level's cushion" {
   expect dark_plan(78).levels() == [1, 1, 2, 2] and ends(dark_plan(78)).last() == 50
 
-  no_stretches = Autonomy.new(small_device(), []).plan(78, [0, 0, 0, 0])
+  no_stretches = Autonomy.new(small_device(levels: 3), []).plan(78, [0, 0, 0, 0])
   expect no_stretches.levels() == [2, 2, 2, 2]
-  expect no_stretches == harvest.plan(small_device(), 78, [0, 0, 0, 0])
+  expect no_stretches == harvest.plan(small_device(levels: 3), 78, [0, 0, 0, 0])
 }
 
 test "a cushion and a carry-over aren't added together" {
@@ -95,7 +94,7 @@ test "a plan may start short of a cushion" {
 }
 
 test "a level stops short of its stretch if level 0 is expected to need the rest" {
-  autonomy = Autonomy.new(small_device(), [0, 6])
+  autonomy = Autonomy.new(small_device(levels: 3), [0, 6])
   expect autonomy.cushion(1, place: 0) == 40
   expect autonomy.plan(40, List.filled(6, Amount(0))).levels() == [1, 1, 1, 1, 1, 1]
   expect autonomy.plan(40, List.filled(10, Amount(0))).levels() == [1, 1, 1, 1, 1, 0, 0, 0, 0, 0]

@@ -1,10 +1,10 @@
 import harvest { CarryOver, Horizon }
-import ./runs { day_with_sun, follow, leaky_sensor, small_device }
+import ./helpers { day_with_sun, follow, leaky_planner, small_device }
 
 test "a leaky sensor that's asked to save less still works in every hour of a year" {
   day = day_with_sun(30)
-  var planner = leaky_sensor(day, Horizon { carry_over: CarryOver { amount: each(3000, 2000) } })
-  expect follow(edit planner, day, days: 365).count(level => level == 0) == 0
+  var planner = leaky_planner(day, Horizon { carry_over: CarryOver { amount: each(3000, 2000) } })
+  expect follow(edit planner, day, times: 365).count(level => level == 0) == 0
 }
 
 test "level 1 may spend a single plan's carry-over, unless it's told not to" {

@@ -21,7 +21,7 @@ pub fn running_after(levels: [Size], hold: Int) -> RunningHold? {
   none
 }
 
-pub fn held_levels(world: World, hold: RunningHold) -> List<Size> {
+pub fn slow_held_levels(world: World, hold: RunningHold) -> List<Size> {
   levels_around(world, hold, (levels, at, previous) => {
     world.is_affordable(levels) and spares_held_floors(world, hold, levels, at, previous)
   })
@@ -117,7 +117,7 @@ test "plans with a hold have the model's levels" {
   for _ in 0..12_000 {
     (world, hold) = random_case(edit rng, scale)
     levels = real_levels(world, hold)
-    expect levels == held_levels(world, hold)
+    expect levels == slow_held_levels(world, hold)
     if levels != world.slow_levels() { changed += 1 }
   }
 
@@ -137,7 +137,7 @@ test "so do plans with a hold of the top level, on a store that leaks fast" {
 
     hold = RunningHold { level: 3, slots_left: 1 + rng.below(2) }
     levels = real_levels(world, hold)
-    expect levels == held_levels(world, hold)
+    expect levels == slow_held_levels(world, hold)
     if levels != world.slow_levels() and levels.has(2) { changed += 1 }
   }
 

@@ -2,7 +2,7 @@ import harvest {
   Amount, Autonomy, CarryOver, Device, Forecaster, Hold, Horizon, OverCapacity, Planner,
   RunningHold, Store,
 }
-import ./runs { follow, small_device, taught }
+import ./helpers { follow, small_device, steps, taught }
 
 const horizon = Horizon { cycles_ahead: 1, carry_over: CarryOver {} }
 
@@ -64,20 +64,17 @@ test "a hold outlasts a drop that's only planned, and ends when the drop is repo
   expect plan_after_reading(planner, 18) == [1, 1, 1, 2, 2]
 }
 
-fn rises(levels: [Size]) -> Int {
-  List.filled_by(levels.size - 1, at => levels[at] < levels[at + 1]).count(has_risen => has_risen)
-}
-
 test "a hold that can't be kept doesn't make the level flicker" {
   var planner = Planner.new(small_device(), taught([15, 2]), 100, Horizon { cycles_ahead: 1 }, 6)
-  expect rises(follow(edit planner, [15, 2], days: 5000)) == 1250
+  expect steps(follow(edit planner, [15, 2], times: 5000)).count(step => step > 0) == 1250
 }
 
 test "a long hold lets a device settle at the level that it can keep" {
   day: List<Amount> = [12, 12, 7, 7]
   var planner = Planner.new(small_device(), taught(day), 100, hold: 24)
-  levels = follow(edit planner, day, days: 2500)
-  expect rises(levels) == 1 and levels.last_items(9000).all(level => level == 2)
+  levels = follow(edit planner, day, times: 2500)
+  expect steps(levels).count(step => step > 0) == 1
+  expect levels.last_items(9000).all(level => level == 2)
 }
 
 test "a reading, a resume that missed nothing and a refused call all leave a hold running" {
@@ -197,7 +194,7 @@ test "a small store idles no more with a hold than without" {
   device = Device.new(Store { capacity: 600, reserve: 300 }, [2, 22, 42, 82])
   day = List.filled_by(24, hour => Amount(if 8 <= hour < 16 { 90 } else { 0 }))
   var planner = Planner.new(device, taught(day), 300, hold: each(1, 6))
-  last_day = follow(edit planner, day, days: 100).last_items(24).map(level => "{level}")
+  last_day = follow(edit planner, day, times: 100).last_items(24).map(level => "{level}")
   expect last_day.join("") == "111110002222223311111111"
 }
 

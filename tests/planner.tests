@@ -4,7 +4,7 @@ import harvest {
   OverCapacity, Plan, Planner, Prediction, Store,
 }
 import random
-import ./runs { clear_day, follow, small_device, taught }
+import ./helpers { clear_day, day_with_sun, demo_sensor, follow, small_device, steps, taught }
 
 const day: List<Amount> = [0, 20, 20, 0]
 
@@ -14,21 +14,19 @@ fn sensor() -> Device {
 
 // It has seen one usual day.
 fn trained(stored: Amount, horizon: Horizon = Horizon {}) -> Planner {
-  var forecaster = Forecaster.new(day.size)
-  for income in day { forecaster.record(income) }
-  Planner.new(sensor(), forecaster, stored, horizon)
+  Planner.new(sensor(), taught(day), stored, horizon)
 }
 
 test "usual days run at one level, day and night" {
   var planner = trained(110)
-  expect follow(edit planner, day, days: 30).all(level => level == 2)
+  expect follow(edit planner, day, times: 30).all(level => level == 2)
   expect planner.stored == 110
 }
 
 test "a device that starts empty and knows nothing works up to the level that it can keep" {
   var planner = Planner.new(sensor(), Forecaster.new(4), 0)
   expect planner.level() == 0
-  _ = follow(edit planner, day, days: 20)
+  _ = follow(edit planner, day, times: 20)
   expect follow(edit planner, day) == [2, 2, 2, 2]
 }
 
@@ -49,26 +47,23 @@ test "the level is the coming slot's, even if the slot after it can afford more"
 
 test "optional work carries on through a lean stretch that nobody forecast" {
   var planner = trained(110)
-  _ = follow(edit planner, day, days: 10)
-  expect follow(edit planner, [0, 4, 4, 0], days: 5).min() == 1
+  _ = follow(edit planner, day, times: 10)
+  expect follow(edit planner, [0, 4, 4, 0], times: 5).min() == 1
 }
 
 test "a device that can't afford to work in every slot still works every day" {
   // Each day brings enough for two slots of work. Saved up, all of it would leak.
   leaky = Store { capacity: 1000, losses: Losses { leak_ppm: 50_000 } }
   lean_day: List<Amount> = [6, 6, 6, 6]
-  var forecaster = Forecaster.new(lean_day.size)
-  for income in lean_day { forecaster.record(income) }
-
   horizon = each(Horizon {}, Horizon { carry_over: CarryOver {} })
-  var planner = Planner.new(Device.new(leaky, [0, 12]), forecaster, 120, horizon)
+  var planner = Planner.new(Device.new(leaky, [0, 12]), taught(lean_day), 120, horizon)
   for _ in 0..100 { expect follow(edit planner, lean_day).has(1) }
 }
 
 test "a store that can't bridge a whole drought is still put to work, down to its reserve" {
   device = Device.new(Store { capacity: 60, reserve: 10 }, [0, 10])
   var planner = Planner.new(device, Forecaster.new(4), 60)
-  expect follow(edit planner, [0, 0, 0, 0], days: 100).sum() == 5
+  expect follow(edit planner, [0, 0, 0, 0], times: 100).sum() == 5
   expect planner.stored == 10
 }
 
@@ -95,8 +90,7 @@ test "a carry-over that's given decides which levels may spend it" {
 }
 
 test "a planner that starts with more never has a lower weakest slot" {
-  var forecaster = Forecaster.new(day.size)
-  for income in [0, 15, 15, 0] { forecaster.record(income) }
+  forecaster = taught([0, 15, 15, 0])
 
   // This income can't keep up level 2, so that takes a store above the carry-over.
   weakest = List.filled_by(211, stored => {
@@ -166,7 +160,7 @@ test "a planner that's rebuilt from a saved forecaster carries on as before" {
   forecaster = bytes.try_decode<Forecaster>(saved) else panic("it was just saved")
   var restored = Planner.new(sensor(), forecaster, planner.stored)
   expect restored.plan == planner.plan
-  expect follow(edit restored, day, days: 3) == follow(edit planner, day, days: 3)
+  expect follow(edit restored, day, times: 3) == follow(edit planner, day, times: 3)
   expect bytes.try_decode<Forecaster>(saved[..saved.size - 1]) is none
 }
 
@@ -187,12 +181,9 @@ test "more than the store holds is refused, and changes nothing" {
 
 // Level 1 must outlast five slots.
 fn cushioned(lean_incomes: [Amount], stored: Amount) -> Planner {
-  device = Device.new(Store { capacity: 100, reserve: 10 }, [1, 5, 9])
-  var forecaster = Forecaster.new(4)
-  for income in [0, 0, 20, 20] { forecaster.record(income) }
-
+  autonomy = Autonomy.new(small_device(levels: 3), [0, 5], lean_incomes)
   horizon = Horizon { cycles_ahead: 1, carry_over: CarryOver {} }
-  Planner.with_autonomy(Autonomy.new(device, [0, 5], lean_incomes), forecaster, stored, horizon)
+  Planner.with_autonomy(autonomy, taught([0, 0, 20, 20]), stored, horizon)
 }
 
 test "a planner's lean incomes keep their place in the cycle" {
@@ -233,40 +224,29 @@ test "one slot whose forecast income fails can take its whole cost out of a cush
 }
 
 test "ten days of autonomy keep the demo's sensor working through ten dark days" {
-  losses = Losses { charging_ppm: 100_000, leak_ppm: 200 }
-  device = Device.new(Store { capacity: 6000, reserve: 300, losses }, [2, 22, 42, 62, 82, 122])
-  dark_day: List<Amount> = clear_day.map(income => income * 5 / 100)
-  autonomy = Autonomy.new(device, [0, 240], dark_day)
+  dark_day = day_with_sun(5)
+  autonomy = Autonomy.new(demo_sensor(), [0, 240], dark_day)
   for hour in 0..24 { expect autonomy.cushion(1, hour) == 4620 }
 
   var (planner, idle_hours) = each(
     (Planner.with_autonomy(autonomy, Forecaster.new(24), 1500), 0),
-    (Planner.new(device, Forecaster.new(24), 1500), 107),
+    (Planner.new(demo_sensor(), Forecaster.new(24), 1500), 107),
   )
-  levels = follow(edit planner, clear_day, days: 20) + follow(edit planner, dark_day, days: 10)
+  levels = follow(edit planner, clear_day, times: 20) + follow(edit planner, dark_day, times: 10)
   expect levels.count(level => level == 0) == idle_hours
 }
 
 test "a hold cuts the changes of level of a sensor with ten days of autonomy, and costs it no work" {
-  losses = Losses { charging_ppm: 100_000, leak_ppm: 200 }
-  device = Device.new(Store { capacity: 6000, reserve: 300, losses }, [2, 22, 42, 62, 82, 122])
-  autonomy = Autonomy.new(device, [0, 240], clear_day.map(income => Amount(income * 5 / 100)))
+  autonomy = Autonomy.new(demo_sensor(), [0, 240], day_with_sun(5))
   var rng = random.new(1), weather = List<Amount>()
-  for _ in 0..200 {
-    percent = 5 + rng.below(96)
-    for income in clear_day { weather.push(income * percent / 100) }
-  }
+  for _ in 0..200 { weather += day_with_sun(5 + rng.below(96)) }
 
   var plain = Planner.with_autonomy(autonomy, Forecaster.new(24), 1500)
   var held = Planner.with_autonomy(autonomy, Forecaster.new(24), 1500, hold: 24)
   usual = follow(edit plain, weather)
   steadier = follow(edit held, weather)
-  expect changes(steadier) * 3 < changes(usual) * 2
+  expect steps(steadier).count(step => step != 0) * 3 < steps(usual).count(step => step != 0) * 2
   expect steadier.sum() >= usual.sum() and not steadier.has(0)
-}
-
-fn changes(levels: [Size]) -> Int {
-  List.filled_by(levels.size - 1, at => levels[at] != levels[at + 1]).count(differs => differs)
 }
 
 // This would stop compiling if these calls gained a failure, or a Plan or a Horizon a field.

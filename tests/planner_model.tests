@@ -7,7 +7,7 @@ import harvest {
 }
 import random
 import ./history { History, random_amount, random_forecaster, random_gap }
-import ./hold_model { held_levels, running_after }
+import ./hold_model { slow_held_levels, running_after }
 import ./lean_model { Lean, add_random_lean }
 import ./model { World, outcome_of, random_world }
 
@@ -117,7 +117,7 @@ fn Run.expect_agreement(self) {
   running = running_after(@reported, @hold)
   expect @planner.running_hold == running
 
-  levels = if running is some(hold) { held_levels(world, hold) } else { world.slow_levels() }
+  levels = if running is some(hold) { slow_held_levels(world, hold) } else { world.slow_levels() }
   expect @planner.plan.levels() == levels and @planner.level() == levels[0]
   expect slots.map(slot => outcome_of(slot.flow)) == world.outcomes(levels)
   for level in 0..world.cushions.size {

@@ -1,7 +1,7 @@
 import harvest { Amount, Device, Forecaster, Learning, Losses, Planner, Store }
 import random
 import ./history { random_amount, random_forecaster }
-import ./runs { follow, taught }
+import ./helpers { follow, taught }
 
 test "a device whose work costs just its income carries on, once one odd slot has faded" {
   set_time_limit(120s)
@@ -12,7 +12,7 @@ test "a device whose work costs just its income carries on, once one odd slot ha
   )
   odd: Amount = each(101, 99)
   var planner = Planner.new(device, taught([odd] + List.filled(23, Amount(100))), 0)
-  _ = follow(edit planner, [100], days: 4800)
+  _ = follow(edit planner, [100], times: 4800)
   for _ in 0..=4800 {
     expect planner.plan.slots.all(slot => slot.flow.income == 100)
     expect planner.level() == level and planner.plan.shortages() == []
