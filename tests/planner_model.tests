@@ -6,7 +6,8 @@ import harvest {
   Amount, CarryOver, Count, Device, Forecaster, Hold, Horizon, OverCapacity, Planner,
 }
 import random
-import ./history { History, random_amount, random_forecaster, random_gap }
+import ./drawing { expect_same_learning, random_amount, random_forecaster, random_gap }
+import ./forecaster_model { History }
 import ./hold_model { slow_held_levels, running_after }
 import ./lean_model { Lean, add_random_lean }
 import ./model { World, outcome_of, random_world }
@@ -104,7 +105,7 @@ fn Run.restart(edit self) {
 
 fn Run.expect_agreement(self) {
   expect @planner.stored == @world.stored
-  @history.expect_same_learning(@planner.forecaster)
+  expect_same_learning(@planner.forecaster, @history)
 
   // The forecast is checked to within a float's rounding, and the plan for it exactly.
   slots = @planner.plan.slots

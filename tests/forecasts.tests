@@ -1,6 +1,7 @@
+import bytes
 import harvest { Amount, Device, Forecaster, Learning, Losses, Planner, Store }
 import random
-import ./history { random_amount, random_forecaster }
+import ./drawing { expect_same_learning, random_amount, random_forecaster, random_gap }
 import ./helpers { follow, taught }
 
 test "a device whose work costs just its income carries on, once one odd slot has faded" {
@@ -48,4 +49,31 @@ test "so is a steady income under settings that remember a long time" {
   forecaster.record(odd)
   for _ in 0..900_000 { forecaster.record(income) }
   expect forecaster.forecast(100) == List.filled(100, income)
+}
+
+test "a forecaster agrees with its model through records, skips and restarts" (seed: u64) {
+  var rng = random.new(seed)
+  scale = [3, 1000, 1_000_000_000_000][rng.below(3)]
+  var (forecaster, model) = random_forecaster(edit rng, max_cycle: 13)
+  for _ in 0..50 {
+    match rng.below(10) {
+      0 => {
+        gap = random_gap(edit rng)
+        forecaster.skip(gap)
+        model.skip(gap)
+      }
+      1 => {
+        saved = bytes.encode(forecaster)
+        forecaster = bytes.try_decode<Forecaster>(saved) else panic("it was just saved")
+      }
+      else => {
+        income = random_amount(edit rng, scale)
+        forecaster.record(income)
+        model.record(income)
+      }
+    }
+
+    expect_same_learning(forecaster, model)
+    model.expect_forecast(forecaster.forecast(3 * model.cycle))
+  }
 }
