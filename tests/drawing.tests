@@ -1,8 +1,12 @@
 // Draws cases for the slow models, and puts the same cases to the package.
 
-import harvest { Amount, Count, Forecaster, Learning }
+import harvest {
+  Amount, Autonomy, CarryOver, Count, Device, Flow, Forecaster, Learning, Losses, Store, Stretch,
+}
 import random
+import ./cushion_model { Lean }
 import ./forecaster_model { History, is_close }
+import ./plan_model { Outcome, World }
 
 // A new forecaster and its model. A third of them have the defaults that README.md states.
 pub fn random_forecaster(edit rng: random.Rng, max_cycle: Int) -> (Forecaster, History) {
@@ -36,6 +40,62 @@ pub fn random_amount(edit rng: random.Rng, most: Int) -> Amount {
 // No slots, or a few, or so many that nothing is recent any more.
 pub fn random_gap(edit rng: random.Rng) -> Size {
   [0, 1, rng.below(30), 4_000_000_000 + rng.below(30)][rng.below(4)]
+}
+
+// Amounts go up to `scale`. A small one makes ties and rounding matter.
+pub fn random_world(edit rng: random.Rng, scale: Int, max_slots: Int) -> World {
+  shares = [0, 0, 0, 1, 30_000, 250_000, rng.below(1_000_000), 999_999, 1_000_000]
+  losses = Losses {
+    charging_ppm: shares[rng.below(shares.size)],
+    leak_ppm: shares[rng.below(shares.size)],
+    drain: often_zero(edit rng, scale / 10),
+  }
+
+  capacity = rng.below(scale + 1)
+  World {
+    store: Store { capacity, reserve: often_zero(edit rng, capacity), losses },
+    costs: List.filled_by(1 + rng.below(4), _ => Amount(rng.below(scale / 3))).sorted(),
+    stored: rng.below(capacity + 1),
+    incomes: List.filled_by(1 + rng.below(max_slots), _ => often_zero(edit rng, scale)),
+    carry_over: CarryOver {
+      amount: often_zero(edit rng, capacity),
+      spend_up_to_level: rng.below(3),
+    },
+  }
+}
+
+pub fn often_zero(edit rng: random.Rng, most: Int) -> Amount {
+  if rng.below(2) == 0 { 0 } else { rng.below(most + 1) }
+}
+
+pub fn random_lean(edit rng: random.Rng, world: World, scale: Int, places: Int) -> Lean {
+  Lean {
+    incomes: List.filled_by(places, _ => often_zero(edit rng, scale / 2)),
+    stretches: List.filled_by(rng.below(world.costs.size + 1), _ => {
+      Stretch([0, 1, 2, rng.below(12)][rng.below(4)])
+    }),
+  }
+}
+
+// Draws stretches, and shortens any that would be refused. Gives the world their cushions.
+pub fn add_random_lean(edit rng: random.Rng, edit world: World, scale: Int, places: Int) -> Lean {
+  var lean = random_lean(edit rng, world, scale, places)
+  loop {
+    world.cushions = lean.cushions(world) catch :stretch_too_long(level, longest) {
+      lean.stretches[level] = longest
+      continue
+    }
+
+    return lean
+  }
+}
+
+pub fn real_autonomy(world: World, lean: Lean) -> Autonomy {
+  Autonomy.new(Device.new(world.store, world.costs), lean.stretches, lean.incomes)
+}
+
+pub fn outcome_of(flow: Flow) -> Outcome {
+  Outcome { after: flow.after, lost: flow.lost, spill: flow.spill, shortage: flow.shortage }
 }
 
 // Expects the forecaster to be at the model's place in the cycle, and to have learned the same.

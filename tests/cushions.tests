@@ -2,7 +2,11 @@ import harvest {
   Amount, Autonomy, AutonomyError, CarryOver, Device, Losses, OverCapacity, Plan, Prediction, Store,
   Stretch,
 }
+import random
+import ./cushion_model { Lean }
+import ./drawing { add_random_lean, outcome_of, random_lean, random_world, real_autonomy }
 import ./helpers { small_device }
+import ./plan_model { World }
 
 // The small device's cushion for each level, with no lean income.
 fn small_cushions(stretches: [Stretch]) -> List<Amount> {
@@ -126,4 +130,69 @@ test "work isn't put off for a cushion that's only due at the end of the plan" {
 test "a plan with cushions refuses more than the store holds" {
   expect dark_plan(101) fails OverCapacity { amount: 101, capacity: 100 }
   expect dark_plan(0, CarryOver { amount: 101 }) fails OverCapacity { amount: 101, capacity: 100 }
+}
+
+fn real_plan(world: World, lean: Lean) -> Plan {
+  real_autonomy(world, lean).plan(world.stored, world.incomes, world.carry_over)
+}
+
+test "cushions and refusals are the model's" {
+  scale = each(12, 60, 1_000_000_000_000)
+  var rng = random.new(5), refused = 0
+  for _ in 0..2000 {
+    world = random_world(edit rng, scale, 1)
+    lean = random_lean(edit rng, world, scale, places: 1 + rng.below(5))
+    rows = lean.cushions(world) catch refusal {
+      expect real_autonomy(world, lean) fails AutonomyError(real) and real == refusal
+      refused += 1
+      continue
+    }
+
+    autonomy = real_autonomy(world, lean)
+    for level, row in rows {
+      for place, cushion in row { expect autonomy.cushion(level, place) == cushion }
+    }
+  }
+
+  expect 200 < refused < 1800
+}
+
+test "plans with cushions have the model's levels, accounts and warnings" {
+  scale = each(12, 60, 1_000_000_000_000)
+  var rng = random.new(6)
+  for _ in 0..2000 {
+    var world = random_world(edit rng, scale, 12)
+    lean = add_random_lean(edit rng, edit world, scale, places: 1 + rng.below(5))
+    plan = real_plan(world, lean)
+    expect plan.levels() == world.slow_levels()
+    expect plan.slots.map(slot => outcome_of(slot.flow)) == world.outcomes(plan.levels())
+
+    autonomy = real_autonomy(world, lean)
+    for level in 0..world.costs.size {
+      expect autonomy.warnings(plan, level, start: 0) == world.warnings(plan.levels(), level)
+    }
+  }
+}
+
+test "no schedule that leaves the cushions is better than the plan" {
+  var rng = random.new(7)
+  for _ in 0..1000 {
+    var world = random_world(edit rng, 30, 5)
+    lean = add_random_lean(edit rng, edit world, 30, places: 1 + rng.below(3))
+    world.expect_no_better_schedule(real_plan(world, lean).levels())
+  }
+}
+
+test "after each planned slot, every lower level can outlast its stretch" {
+  var rng = random.new(8)
+  for _ in 0..2000 {
+    var world = random_world(edit rng, 60, 8)
+    lean = add_random_lean(edit rng, edit world, 60, places: 1 + rng.below(5))
+    for at, slot in real_plan(world, lean).slots {
+      for level, stretch in lean.stretches.first_items(slot.level) {
+        lower = world.cushions[..level]
+        expect lean.slots_outlasted(world, lower, at + 1, slot.flow.after, stretch) == stretch
+      }
+    }
+  }
 }

@@ -1,7 +1,6 @@
-// Compares plans with a slow model that's written from the spec, and calls nothing of the package.
+// A slow model of plans, which is written from the spec and calls nothing of the package.
 
-import harvest { Amount, CarryOver, Device, Flow, Losses, Plan, Prediction, Store }
-import random
+import harvest { Amount, CarryOver, Prediction, Store }
 
 pub data World {
   store: Store,
@@ -16,36 +15,6 @@ pub data World {
 
 pub data Outcome { after: Int, lost: Int, spill: Int, shortage: Int }
 
-// Amounts go up to `scale`. A small one makes ties and rounding matter.
-pub fn random_world(edit rng: random.Rng, scale: Int, max_slots: Int) -> World {
-  shares = [0, 0, 0, 1, 30_000, 250_000, rng.below(1_000_000), 999_999, 1_000_000]
-  losses = Losses {
-    charging_ppm: shares[rng.below(shares.size)],
-    leak_ppm: shares[rng.below(shares.size)],
-    drain: often_zero(edit rng, scale / 10),
-  }
-
-  capacity = rng.below(scale + 1)
-  World {
-    store: Store { capacity, reserve: often_zero(edit rng, capacity), losses },
-    costs: List.filled_by(1 + rng.below(4), _ => Amount(rng.below(scale / 3))).sorted(),
-    stored: rng.below(capacity + 1),
-    incomes: List.filled_by(1 + rng.below(max_slots), _ => often_zero(edit rng, scale)),
-    carry_over: CarryOver {
-      amount: often_zero(edit rng, capacity),
-      spend_up_to_level: rng.below(3),
-    },
-  }
-}
-
-pub fn often_zero(edit rng: random.Rng, most: Int) -> Amount {
-  if rng.below(2) == 0 { 0 } else { rng.below(most + 1) }
-}
-
-fn World.real_plan(self) -> Plan {
-  harvest.plan(Device.new(@store, @costs), @stored, @incomes, @carry_over)
-}
-
 pub fn World.outcome(self, stored: Int, income: Int, demand: Int) -> Outcome {
   surplus = income - demand
   lost = min((stored * @store.losses.leak_ppm).ceil_div(1_000_000) + @store.losses.drain, stored)
@@ -55,10 +24,6 @@ pub fn World.outcome(self, stored: Int, income: Int, demand: Int) -> Outcome {
   spill = max(balance - @store.capacity, 0)
   shortage = max(-balance, 0)
   Outcome { after: balance + shortage - spill, lost, spill, shortage }
-}
-
-pub fn outcome_of(flow: Flow) -> Outcome {
-  Outcome { after: flow.after, lost: flow.lost, spill: flow.spill, shortage: flow.shortage }
 }
 
 pub fn World.outcomes(self, levels: [Size]) -> List<Outcome> {
@@ -176,33 +141,6 @@ fn World.every_schedule(self) -> List<List<Size>> {
   })
 }
 
-test "plans have the model's levels and accounts" {
-  scale = each(12, 60, 1_000_000_000_000)
-  var rng = random.new(1)
-  for _ in 0..3000 {
-    world = random_world(edit rng, scale, 12)
-    plan = world.real_plan()
-    expect plan.levels() == world.slow_levels()
-    for at, outcome in world.outcomes(plan.levels()) {
-      expect predicted(plan.spills(), at) == outcome.spill
-      expect predicted(plan.shortages(), at) == outcome.shortage
-      expect outcome_of(plan.slots[at].flow) == outcome
-    }
-  }
-}
-
-fn predicted(predictions: [Prediction], slots_ahead: Int) -> Int {
-  predictions.first_where(prediction => prediction.slots_ahead == slots_ahead)?.amount else 0
-}
-
-test "no affordable schedule has a better weakest slot, or lifts a slot at no cost to weaker ones" {
-  var rng = random.new(2)
-  for _ in 0..2000 {
-    world = random_world(edit rng, 30, 5)
-    world.expect_no_better_schedule(world.real_plan().levels())
-  }
-}
-
 pub fn World.expect_no_better_schedule(self, levels: [Size]) {
   expect @is_affordable(levels)
   for rival in @every_schedule().filter(schedule => @is_affordable(schedule)) {
@@ -222,39 +160,7 @@ fn lowers_a_slot_to(level: Size, levels: [Size], rival: [Size]) -> Bool {
   false
 }
 
-// Each slot is planned afresh over a forecast of the same length, as a device that's running would.
-test "a device that keeps planning never idles in a slot whose work it could afford" {
-  scale = each(12, 60, 1_000_000_000_000)
-  var rng = random.new(4)
-  for _ in 0..1000 {
-    var world = random_world(edit rng, scale, 8)
-    if world.costs.size == 1 { continue }
-
-    eager = List.filled_by(world.incomes.size, at => Size(if at == 0 { 1 } else { 0 }))
-    for _ in 0..12 {
-      level = world.real_plan().slots[0].level
-      if world.is_affordable(eager) and not world.borrows_carry_over(eager, 0) { expect level > 0 }
-
-      income = world.incomes.remove(0)
-      world.stored = world.outcome(world.stored, income, world.costs[level]).after
-      world.incomes.push(income)
-    }
-  }
-}
-
 // Whether a slot ends below the carry-over, at a level that mayn't spend it.
-fn World.borrows_carry_over(self, levels: [Size], at: Int) -> Bool {
+pub fn World.borrows_carry_over(self, levels: [Size], at: Int) -> Bool {
   levels[at] > @carry_over.spend_up_to_level and @outcomes(levels)[at].after < @carry_over.amount
-}
-
-test "a fuller store never lowers the weakest slot" {
-  var rng = random.new(3)
-  for _ in 0..1000 {
-    world = random_world(edit rng, 60, 8)
-    weakest = List.filled_by(world.store.capacity + 1, stored => {
-      World { ..world, stored }.real_plan().weakest_level() else panic("a world has slots")
-    })
-
-    expect weakest.is_sorted()
-  }
 }

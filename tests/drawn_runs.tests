@@ -1,16 +1,19 @@
 // Takes a planner through a drawn run of all its calls. After each, what it has learned is compared
-// with one slow model, and what it plans with the other.
+// with the forecaster's slow model, and what it plans with the others.
 
 import bytes
 import harvest {
   Amount, CarryOver, Count, Device, Forecaster, Hold, Horizon, OverCapacity, Planner,
 }
 import random
-import ./drawing { expect_same_learning, random_amount, random_forecaster, random_gap }
+import ./cushion_model { Lean }
+import ./drawing {
+  add_random_lean, expect_same_learning, outcome_of, random_amount, random_forecaster, random_gap,
+  random_world, real_autonomy,
+}
 import ./forecaster_model { History }
-import ./hold_model { slow_held_levels, running_after }
-import ./lean_model { Lean, add_random_lean }
-import ./model { World, outcome_of, random_world }
+import ./hold_model { running_after, slow_held_levels }
+import ./plan_model { World }
 
 type Run {
   planner: Planner,
@@ -61,7 +64,7 @@ fn new_planner(
   hold: Hold,
 ) -> Planner {
   if lean is some(given) {
-    Planner.with_autonomy(given.real_autonomy(world), forecaster, world.stored, horizon, hold)
+    Planner.with_autonomy(real_autonomy(world, given), forecaster, world.stored, horizon, hold)
   } else {
     Planner.new(Device.new(world.store, world.costs), forecaster, world.stored, horizon, hold)
   }
@@ -115,10 +118,15 @@ fn Run.expect_agreement(self) {
   @history.expect_forecast(incomes)
 
   world = World { ..@world, incomes, start: @history.now }
-  running = running_after(@reported, @hold)
-  expect @planner.running_hold == running
+  running_hold = running_after(@reported, @hold)
+  expect @planner.running_hold == running_hold
 
-  levels = if running is some(hold) { slow_held_levels(world, hold) } else { world.slow_levels() }
+  levels = if running_hold is some(running) {
+    slow_held_levels(world, running)
+  } else {
+    world.slow_levels()
+  }
+
   expect @planner.plan.levels() == levels and @planner.level() == levels[0]
   expect slots.map(slot => outcome_of(slot.flow)) == world.outcomes(levels)
   for level in 0..world.cushions.size {
