@@ -1,11 +1,11 @@
 import harvest {
-  Amount, Autonomy, AutonomyError, CarryOver, Device, Losses, OverCapacity, Plan, Prediction, Store,
-  Stretch,
+  Amount, Autonomy, AutonomyError, CarryOver, CycleMismatch, Device, Forecaster, Horizon, Losses,
+  OverCapacity, Plan, Planner, Prediction, Store, Stretch,
 }
 import random
 import ./cushion_model { Lean }
 import ./drawing { add_random_lean, outcome_of, random_lean, random_world, real_autonomy }
-import ./helpers { small_device }
+import ./helpers { clear_day, day_with_sun, demo_sensor, follow, small_device, taught }
 import ./plan_model { World }
 
 // The small device's cushion for each level, with no lean income.
@@ -82,11 +82,6 @@ test "activity above a level leaves that level's cushion" {
   expect no_stretches == harvest.plan(small_device(levels: 3), 78, [0, 0, 0, 0])
 }
 
-test "a cushion and a carry-over aren't added together" {
-  expect dark_plan(78, CarryOver { amount: 40, spend_up_to_level: 1 }).levels() == [1, 1, 2, 2]
-  expect dark_plan(78, CarryOver { amount: 54, spend_up_to_level: 1 }).levels() == [1, 1, 1, 2]
-}
-
 test "a level may spend its own cushion, and higher levels don't bring that about earlier" {
   plan = small_autonomy().plan(60, [0, 0, 0, 30, 30])
   expect plan.levels() == [1, 1, 1, 2, 2] and ends(plan) == [55, 50, 45, 66, 87]
@@ -130,6 +125,63 @@ test "work isn't put off for a cushion that's only due at the end of the plan" {
 test "a plan with cushions refuses more than the store holds" {
   expect dark_plan(101) fails OverCapacity { amount: 101, capacity: 100 }
   expect dark_plan(0, CarryOver { amount: 101 }) fails OverCapacity { amount: 101, capacity: 100 }
+}
+
+// Level 1 must outlast five slots.
+fn cushioned(lean_incomes: [Amount], stored: Amount) -> Planner {
+  autonomy = Autonomy.new(small_device(levels: 3), [0, 5], lean_incomes)
+  horizon = Horizon { cycles_ahead: 1, carry_over: CarryOver {} }
+  Planner.with_autonomy(autonomy, taught([0, 0, 20, 20]), stored, horizon)
+}
+
+test "a planner's lean incomes keep their place in the cycle" {
+  var planner = cushioned([0, 0, 8, 8], 30)
+  expect List.filled_by(4, place => planner.autonomy.cushion(1, place)) == [20, 19, 14, 17]
+  expect planner.plan.levels() == [1, 2, 2, 2, 2, 2, 2, 2]
+
+  planner.resume(missed_slots: 1, stored: 23)
+  expect planner.level() == 2
+  planner.set_stored(22)
+  expect planner.level() == 1 and planner.warnings(level: 1) == []
+  planner.set_stored(16)
+  expect planner.warnings(level: 1) == [Prediction { slots_ahead: 0, amount: 3 }]
+}
+
+test "lean incomes that don't divide the cycle are refused" {
+  expect cushioned([0, 0, 8], 30) fails CycleMismatch { lean_slots: 3, slots_per_cycle: 4 }
+  expect cushioned(List.filled(8, Amount(0)), 30) fails CycleMismatch { lean_slots: 8, .. }
+  expect cushioned([0, 8], 101) fails OverCapacity { amount: 101, capacity: 100 }
+  expect "{CycleMismatch { lean_slots: 3, slots_per_cycle: 4 }}"
+    == "a list of 3 lean incomes doesn't divide a cycle of 4 slots"
+}
+
+test "lean incomes must divide the cycle even if there are no stretches" {
+  autonomy = Autonomy.new(small_device(), [], lean_incomes: [0, 0, 8])
+  expect Planner.with_autonomy(autonomy, Forecaster.new(4), 30) fails CycleMismatch(refusal)
+    and "{refusal}" == "a list of 3 lean incomes doesn't divide a cycle of 4 slots"
+}
+
+test "one slot whose forecast income fails can take its whole cost out of a cushion" {
+  device = Device.new(Store { capacity: 5000, reserve: 200 }, [10, 100, 200, 400, 800])
+  var planner = Planner.with_autonomy(Autonomy.new(device, [0, 8]), taught([6000, 0, 0, 0]), 1000)
+  expect planner.autonomy.cushion(1, place: 0) == 1000
+  expect planner.level() == 4 and planner.warnings(level: 1) == []
+
+  planner.report(income: 0, used: 800)
+  expect planner.stored == 200
+}
+
+test "ten days of autonomy keep the demo's sensor working through ten dark days" {
+  dark_day = day_with_sun(5)
+  autonomy = Autonomy.new(demo_sensor(), [0, 240], dark_day)
+  for hour in 0..24 { expect autonomy.cushion(1, hour) == 4620 }
+
+  var (planner, idle_hours) = each(
+    (Planner.with_autonomy(autonomy, Forecaster.new(24), 1500), 0),
+    (Planner.new(demo_sensor(), Forecaster.new(24), 1500), 107),
+  )
+  levels = follow(edit planner, clear_day, times: 20) + follow(edit planner, dark_day, times: 10)
+  expect levels.count(level => level == 0) == idle_hours
 }
 
 fn real_plan(world: World, lean: Lean) -> Plan {

@@ -1,12 +1,69 @@
 // Tests how a running hold reshapes one plan. holds.tests has when a planner's holds begin and end.
 
-import harvest { Amount, Device, Losses, RunningHold }
+import harvest { Amount, CarryOver, Device, Losses, RunningHold, Store }
 import random
 import ../src/cushions { Cushions }
 import ../src/planning
 import ./drawing { add_random_lean, often_zero, outcome_of, random_world }
 import ./hold_model { levels_around, slow_held_levels }
 import ./plan_model { World }
+
+fn held_levels(
+  device: Device,
+  stored: Amount,
+  incomes: [Amount],
+  level: Size,
+  carry_over: CarryOver = CarryOver {},
+) -> List<Size> {
+  running_hold = RunningHold { level, slots_left: 2 }
+  planning.plan(device, stored, incomes, carry_over, running_hold: running_hold).levels()
+}
+
+test "a hold leaves level 1 to later slots, even if one of them would be idle anyway" {
+  device = Device.new(Store { capacity: 100 }, [0, 10, 20])
+  expect held_levels(device, 50, [0, 0, 0, 0, 0, 0], level: 2) == [1, 1, 1, 1, 1, 0]
+  expect held_levels(device, 50, [0, 0, 0, 0, 0], level: 2) == [1, 1, 1, 1, 1]
+}
+
+test "a hold still takes what's spent above level 1, in a plan with an idle slot" {
+  device = Device.new(Store { capacity: 50 }, [0, 10, 20])
+  incomes: List<Amount> = [0, 0, 40, 40, 0, 0, 0, 0, 0, 0]
+  expect planning.plan(device, 40, incomes).levels() == [1, 2, 2, 2, 1, 1, 1, 1, 1, 0]
+  expect held_levels(device, 40, incomes, level: 2) == [2, 2, 1, 2, 1, 1, 1, 1, 1, 0]
+}
+
+test "a hold of level 1 moves work from later slots to its own" {
+  device = Device.new(Store { capacity: 100 }, [0, 10])
+  carry_over = CarryOver { amount: 50, spend_up_to_level: 0 }
+  expect planning.plan(device, 60, [0, 0, 0, 0, 20], carry_over).levels() == [1, 0, 0, 1, 1]
+  expect held_levels(device, 60, [0, 0, 0, 0, 20], level: 1, carry_over) == [1, 1, 0, 0, 1]
+}
+
+test "a hold that can't be kept in the coming slot changes nothing" {
+  device = Device.new(Store { capacity: 100 }, [0, 10, 20])
+  expect held_levels(device, 10, [0, 10, 0, 0], level: 2) == [1, 1, 0, 0]
+}
+
+test "a held slot leaves a carry-over that its level mayn't spend" {
+  device = Device.new(Store { capacity: 100 }, [0, 10, 20])
+  carry_over = CarryOver { amount: 50, spend_up_to_level: 1 }
+  expect held_levels(device, 100, [0, 0, 0, 0], level: 2, carry_over) == [2, 1, 1, 1]
+  expect held_levels(device, 90, [0, 0, 0, 0], level: 2, carry_over) == [1, 1, 1, 1]
+}
+
+test "a hold is kept only as far as it leaves level 1 the carry-over that it would spend" {
+  device = Device.new(Store { capacity: 50 }, [0, 20, 30])
+  carry_over = CarryOver { amount: 25, spend_up_to_level: 1 }
+  expect held_levels(device, 25, [30, 30, 40, 0, 0, 0], 2, carry_over) == [2, 1, 1, 1, 1, 0]
+  expect held_levels(device, 25, [30, 30, 45, 0, 0, 0], 2, carry_over) == [2, 2, 1, 1, 1, 0]
+}
+
+test "a lower level spends the carry-over only once the store has recovered from the hold" {
+  device = Device.new(Store { capacity: 50 }, [0, 0, 20, 30])
+  carry_over = CarryOver { amount: 25, spend_up_to_level: 2 }
+  expect held_levels(device, 25, [30, 30, 40, 0, 0, 0], 3, carry_over) == [3, 3, 1, 1, 2, 2]
+  expect held_levels(device, 25, [30, 30, 45, 0, 0, 0], 3, carry_over) == [3, 3, 2, 1, 2, 2]
+}
 
 // Incomes are near the costs, so that there's often enough for a hold and not for everything.
 fn random_case(edit rng: random.Rng, scale: Int) -> (World, RunningHold) {

@@ -33,6 +33,17 @@ pub fn leaky_planner(day: [Amount], horizon: Horizon) -> Planner {
   Planner.new(demo_sensor(leak_ppm: 10_000), taught(day), 1500, horizon)
 }
 
+pub const short_day: List<Amount> = [0, 20, 20, 0]
+
+pub fn small_sensor() -> Device {
+  Device.new(Store { capacity: 210, reserve: 10 }, [1, 5, 10, 20])
+}
+
+// It plans for the small sensor, and has seen one short day.
+pub fn trained(stored: Amount, horizon: Horizon = Horizon {}) -> Planner {
+  Planner.new(small_sensor(), taught(short_day), stored, horizon)
+}
+
 // Reports the incomes `times` over, each at its planned level's cost, and returns those levels.
 pub fn follow(edit planner: Planner, incomes: [Amount], times: Int = 1) -> List<Size> {
   var levels = List<Size>()

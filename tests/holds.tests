@@ -2,7 +2,8 @@ import harvest {
   Amount, Autonomy, CarryOver, Device, Forecaster, Hold, Horizon, OverCapacity, Planner,
   RunningHold, Store,
 }
-import ./helpers { follow, small_device, steps, taught }
+import random
+import ./helpers { day_with_sun, demo_sensor, follow, small_device, steps, taught }
 
 const horizon = Horizon { cycles_ahead: 1, carry_over: CarryOver {} }
 
@@ -200,4 +201,17 @@ test "a small store idles no more with a hold than without" {
 
 test "a hold may outlast the plan" {
   expect plan_after_reading(risen(hold: 1_000_000), 22) == [2, 2, 2, 1, 1, 1]
+}
+
+test "a hold cuts the changes of level of a sensor with ten days of autonomy, and costs it no work" {
+  autonomy = Autonomy.new(demo_sensor(), [0, 240], day_with_sun(5))
+  var rng = random.new(1), weather = List<Amount>()
+  for _ in 0..200 { weather += day_with_sun(5 + rng.below(96)) }
+
+  var plain = Planner.with_autonomy(autonomy, Forecaster.new(24), 1500)
+  var held = Planner.with_autonomy(autonomy, Forecaster.new(24), 1500, hold: 24)
+  usual = follow(edit plain, weather)
+  steadier = follow(edit held, weather)
+  expect steps(steadier).count(step => step != 0) * 3 < steps(usual).count(step => step != 0) * 2
+  expect steadier.sum() >= usual.sum() and not steadier.has(0)
 }

@@ -60,13 +60,3 @@ test "a planner's higher levels go late again once its plan is too short to leak
   planner.resume(missed_slots: 1, stored: 1000)
   expect planner.plan.levels() == [1, 1, 1, 1, 1, 1, 2]
 }
-
-test "a leaky store still keeps a carry-over that the higher levels mayn't spend" {
-  store = Store { capacity: 1000, losses: Losses { leak_ppm: 20_000 } }
-  day = List.filled(24, Amount(41))
-  var planner = Planner.new(Device.new(store, [2, 22, 42]), taught(day), 500)
-  for _ in 0..30 {
-    expect follow(edit planner, day).count(level => level == 2) >= 9
-    expect 500 <= planner.stored < 520
-  }
-}

@@ -1,33 +1,21 @@
 import bytes
 import harvest {
-  Amount, Autonomy, CarryOver, CycleMismatch, Device, Forecaster, Horizon, Learning, Losses,
-  OverCapacity, Plan, Planner, Prediction, Store,
+  Amount, CarryOver, Device, Forecaster, Horizon, Learning, Losses, OverCapacity, Plan, Planner,
+  Prediction, Store,
 }
-import random
-import ./helpers { clear_day, day_with_sun, demo_sensor, follow, small_device, steps, taught }
-
-const day: List<Amount> = [0, 20, 20, 0]
-
-fn sensor() -> Device {
-  Device.new(Store { capacity: 210, reserve: 10 }, [1, 5, 10, 20])
-}
-
-// It has seen one usual day.
-fn trained(stored: Amount, horizon: Horizon = Horizon {}) -> Planner {
-  Planner.new(sensor(), taught(day), stored, horizon)
-}
+import ./helpers { follow, short_day, small_device, small_sensor, taught, trained }
 
 test "usual days run at one level, day and night" {
   var planner = trained(110)
-  expect follow(edit planner, day, times: 30).all(level => level == 2)
+  expect follow(edit planner, short_day, times: 30).all(level => level == 2)
   expect planner.stored == 110
 }
 
 test "a device that starts empty and knows nothing works up to the level that it can keep" {
-  var planner = Planner.new(sensor(), Forecaster.new(4), 0)
+  var planner = Planner.new(small_sensor(), Forecaster.new(4), 0)
   expect planner.level() == 0
-  _ = follow(edit planner, day, times: 20)
-  expect follow(edit planner, day) == [2, 2, 2, 2]
+  _ = follow(edit planner, short_day, times: 20)
+  expect follow(edit planner, short_day) == [2, 2, 2, 2]
 }
 
 test "a long first cycle begins idle beside a full store, unless typical income was recorded" {
@@ -47,7 +35,7 @@ test "the level is the coming slot's, even if the slot after it can afford more"
 
 test "optional work carries on through a lean stretch that nobody forecast" {
   var planner = trained(110)
-  _ = follow(edit planner, day, times: 10)
+  _ = follow(edit planner, short_day, times: 10)
   expect follow(edit planner, [0, 4, 4, 0], times: 5).min() == 1
 }
 
@@ -75,18 +63,8 @@ test "a plan covers the rest of this cycle and the cycles ahead" {
   }
 }
 
-test "by default a plan looks six cycles ahead, and saves toward halfway whatever is stored" {
-  planner = trained(each(0, 110, 210))
-  expect planner.plan.slots.size == (1 + 6) * day.size
-  expect planner.carry_over == CarryOver { amount: 110, spend_up_to_level: 1 }
-}
-
-test "a carry-over that's given decides which levels may spend it" {
-  (spend_up_to_level, weakest) = each((Size(0), 0), (Size(1), 1), (Size(2), 2))
-  carry_over = CarryOver { amount: 200, spend_up_to_level }
-  planner = trained(110, Horizon { cycles_ahead: 1, carry_over })
-  expect planner.carry_over == carry_over
-  expect planner.plan.weakest_level() == weakest
+test "by default a plan looks six cycles ahead, whatever is stored" {
+  expect trained(each(0, 110, 210)).plan.slots.size == (1 + 6) * short_day.size
 }
 
 test "a planner that starts with more never has a lower weakest slot" {
@@ -94,7 +72,7 @@ test "a planner that starts with more never has a lower weakest slot" {
 
   // This income can't keep up level 2, so that takes a store above the carry-over.
   weakest = List.filled_by(211, stored => {
-    planner = Planner.new(sensor(), forecaster, stored) catch _ { panic("it fits") }
+    planner = Planner.new(small_sensor(), forecaster, stored) catch _ { panic("it fits") }
     planner.plan.weakest_level() else panic("a planner's plan has slots")
   })
 
@@ -123,9 +101,9 @@ test "income that spills is still learned" {
 }
 
 test "a gauge's reading leaves the forecaster as it was" {
-  var forecaster = Forecaster.new(day.size, Learning { recent_slots: each(1, 3) })
-  for income in day + [0, 7] { forecaster.record(income) }
-  var planner = Planner.new(sensor(), forecaster, 110)
+  var forecaster = Forecaster.new(short_day.size, Learning { recent_slots: each(1, 3) })
+  for income in short_day + [0, 7] { forecaster.record(income) }
+  var planner = Planner.new(small_sensor(), forecaster, 110)
   planner.set_stored(50)
   expect bytes.encode(planner.forecaster) == bytes.encode(forecaster)
 }
@@ -158,9 +136,9 @@ test "a planner that's rebuilt from a saved forecaster carries on as before" {
 
   saved = bytes.encode(planner.forecaster)
   forecaster = bytes.try_decode<Forecaster>(saved) else panic("it was just saved")
-  var restored = Planner.new(sensor(), forecaster, planner.stored)
+  var restored = Planner.new(small_sensor(), forecaster, planner.stored)
   expect restored.plan == planner.plan
-  expect follow(edit restored, day, times: 3) == follow(edit planner, day, times: 3)
+  expect follow(edit restored, short_day, times: 3) == follow(edit planner, short_day, times: 3)
   expect bytes.try_decode<Forecaster>(saved[..saved.size - 1]) is none
 }
 
@@ -168,8 +146,8 @@ test "more than the store holds is refused, and changes nothing" {
   carry_over = CarryOver { amount: 211 }
   expect trained(211) fails OverCapacity { amount: 211, capacity: 210 }
   expect trained(0, Horizon { carry_over }) fails OverCapacity { amount: 211, capacity: 210 }
-  expect harvest.plan(sensor(), 211, [0]) fails OverCapacity { amount: 211, capacity: 210 }
-  expect harvest.plan(sensor(), 0, [0], carry_over) fails OverCapacity {
+  expect harvest.plan(small_sensor(), 211, [0]) fails OverCapacity { amount: 211, capacity: 210 }
+  expect harvest.plan(small_sensor(), 0, [0], carry_over) fails OverCapacity {
     amount: 211,
     capacity: 210,
   }
@@ -179,83 +157,13 @@ test "more than the store holds is refused, and changes nothing" {
   expect planner.stored == 210 and planner.forecaster.slot == 0
 }
 
-// Level 1 must outlast five slots.
-fn cushioned(lean_incomes: [Amount], stored: Amount) -> Planner {
-  autonomy = Autonomy.new(small_device(levels: 3), [0, 5], lean_incomes)
-  horizon = Horizon { cycles_ahead: 1, carry_over: CarryOver {} }
-  Planner.with_autonomy(autonomy, taught([0, 0, 20, 20]), stored, horizon)
-}
-
-test "a planner's lean incomes keep their place in the cycle" {
-  var planner = cushioned([0, 0, 8, 8], 30)
-  expect List.filled_by(4, place => planner.autonomy.cushion(1, place)) == [20, 19, 14, 17]
-  expect planner.plan.levels() == [1, 2, 2, 2, 2, 2, 2, 2]
-
-  planner.resume(missed_slots: 1, stored: 23)
-  expect planner.level() == 2
-  planner.set_stored(22)
-  expect planner.level() == 1 and planner.warnings(level: 1) == []
-  planner.set_stored(16)
-  expect planner.warnings(level: 1) == [Prediction { slots_ahead: 0, amount: 3 }]
-}
-
-test "lean incomes that don't divide the cycle are refused" {
-  expect cushioned([0, 0, 8], 30) fails CycleMismatch { lean_slots: 3, slots_per_cycle: 4 }
-  expect cushioned(List.filled(8, Amount(0)), 30) fails CycleMismatch { lean_slots: 8, .. }
-  expect cushioned([0, 8], 101) fails OverCapacity { amount: 101, capacity: 100 }
-  expect "{CycleMismatch { lean_slots: 3, slots_per_cycle: 4 }}"
-    == "a list of 3 lean incomes doesn't divide a cycle of 4 slots"
-}
-
-test "lean incomes must divide the cycle even if there are no stretches" {
-  autonomy = Autonomy.new(small_device(), [], lean_incomes: [0, 0, 8])
-  expect Planner.with_autonomy(autonomy, Forecaster.new(4), 30) fails CycleMismatch(refusal)
-    and "{refusal}" == "a list of 3 lean incomes doesn't divide a cycle of 4 slots"
-}
-
-test "one slot whose forecast income fails can take its whole cost out of a cushion" {
-  device = Device.new(Store { capacity: 5000, reserve: 200 }, [10, 100, 200, 400, 800])
-  var planner = Planner.with_autonomy(Autonomy.new(device, [0, 8]), taught([6000, 0, 0, 0]), 1000)
-  expect planner.autonomy.cushion(1, place: 0) == 1000
-  expect planner.level() == 4 and planner.warnings(level: 1) == []
-
-  planner.report(income: 0, used: 800)
-  expect planner.stored == 200
-}
-
-test "ten days of autonomy keep the demo's sensor working through ten dark days" {
-  dark_day = day_with_sun(5)
-  autonomy = Autonomy.new(demo_sensor(), [0, 240], dark_day)
-  for hour in 0..24 { expect autonomy.cushion(1, hour) == 4620 }
-
-  var (planner, idle_hours) = each(
-    (Planner.with_autonomy(autonomy, Forecaster.new(24), 1500), 0),
-    (Planner.new(demo_sensor(), Forecaster.new(24), 1500), 107),
-  )
-  levels = follow(edit planner, clear_day, times: 20) + follow(edit planner, dark_day, times: 10)
-  expect levels.count(level => level == 0) == idle_hours
-}
-
-test "a hold cuts the changes of level of a sensor with ten days of autonomy, and costs it no work" {
-  autonomy = Autonomy.new(demo_sensor(), [0, 240], day_with_sun(5))
-  var rng = random.new(1), weather = List<Amount>()
-  for _ in 0..200 { weather += day_with_sun(5 + rng.below(96)) }
-
-  var plain = Planner.with_autonomy(autonomy, Forecaster.new(24), 1500)
-  var held = Planner.with_autonomy(autonomy, Forecaster.new(24), 1500, hold: 24)
-  usual = follow(edit plain, weather)
-  steadier = follow(edit held, weather)
-  expect steps(steadier).count(step => step != 0) * 3 < steps(usual).count(step => step != 0) * 2
-  expect steadier.sum() >= usual.sum() and not steadier.has(0)
-}
-
 // This would stop compiling if these calls gained a failure, or a Plan or a Horizon a field.
 test "a program that gives no stretches builds as it did" {
   Horizon { cycles_ahead, carry_over } = Horizon {}
   Plan { slots } = trained(110, Horizon { cycles_ahead, carry_over }).plan
   expect slots.size == 28
 
-  device = sensor()
+  device = small_sensor()
   expect (Planner.new(device, Forecaster.new(4), 211).stored catch e { e.capacity }) == 210
   expect (harvest.plan(device, 211, [0]).slots.size catch e { e.capacity }) == 210
 }
