@@ -81,7 +81,7 @@ test "a trickle of less than a unit a slot still adds up" {
   expect forecaster.forecast(8) == [0, 0, 0, 1, 0, 0, 0, 1]
 }
 
-test "so does a trickle that's all but nothing, or a small part on top of whole units" {
+test "a trickle adds up even if it's all but nothing, or a small part on top of whole units" {
   (income, slots) = each((F64(2).powi(-21), 1 << 21), (100.0 + F64(2).powi(-16), 1 << 16))
   forecaster = Forecaster { learning: Learning {}, pattern: [Usual { income, cycles: 1 }] }
   forecast = forecaster.forecast(slots)
@@ -156,7 +156,7 @@ test "any forecaster that can be read back carries on" (
   forecaster.expect_to_carry_on(income, gap)
 }
 
-test "so does one whose numbers are at their limits" {
+test "a forecaster whose numbers are at their limits carries on" {
   tiny = F64.from_bits(1)
   most = Count(1 << 56)
   count = each(Count(1), most)

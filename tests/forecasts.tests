@@ -42,7 +42,7 @@ test "a cycle that repeats is forecast exactly, once whatever came before it has
 }
 
 // The longer an average is, the further short of the truth a float leaves it.
-test "so is a steady income under settings that remember a long time" {
+test "a steady income is forecast exactly, even under settings that remember a long time" {
   learning = each(Learning { recent_slots: 21_600 }, Learning { memory_cycles: 20_000 })
   (odd, income) = each<(Amount, Amount)>((123_456_790, 123_456_789), (0, 1_100_000_000))
   var forecaster = Forecaster.new(1, learning)

@@ -25,7 +25,7 @@ test "a hold leaves level 1 to later slots, even if one of them would be idle an
   expect held_levels(device, 50, [0, 0, 0, 0, 0], level: 2) == [1, 1, 1, 1, 1]
 }
 
-test "a hold still takes what's spent above level 1, in a plan with an idle slot" {
+test "a hold takes what's spent above level 1, even in a plan with an idle slot" {
   device = Device.new(Store { capacity: 50 }, [0, 10, 20])
   incomes: List<Amount> = [0, 0, 40, 40, 0, 0, 0, 0, 0, 0]
   expect planning.plan(device, 40, incomes).levels() == [1, 2, 2, 2, 1, 1, 1, 1, 1, 0]
@@ -103,8 +103,8 @@ test "plans with a hold have the model's levels" {
   expect changed > 300
 }
 
-// Those cases seldom leave anything for a level between the weakest and the held one.
-test "so do plans with a hold of the top level, on a store that leaks fast" {
+// `random_case` seldom leaves anything for a level between the weakest and the held one.
+test "plans with a hold of the top level have the model's levels, on a store that leaks fast" {
   scale = each(60, 1_000_000_000)
   var rng = random.new(13), changed = 0
   for _ in 0..2000 {

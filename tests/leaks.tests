@@ -12,11 +12,18 @@ test "a leaky sensor runs the higher levels that it plans, and never idles" {
   expect not levels.has(0)
 }
 
-test "a large leaky store does as much work as a small one" {
-  store = Store { capacity: each(200, 1000), losses: Losses { leak_ppm: 20_000 } }
+// Each hour brings one unit less than level 2 costs.
+fn hours_at_level_2_in_a_year(capacity: Amount) -> Int {
+  store = Store { capacity, losses: Losses { leak_ppm: 20_000 } }
   day = List.filled(24, Amount(41))
   var planner = Planner.new(Device.new(store, [2, 22, 42]), taught(day), 0, saving_nothing)
-  expect follow(edit planner, day, times: 365).count(level => level == 2) >= 6000
+  follow(edit planner, day, times: 365).count(level => level == 2)
+}
+
+test "a large leaky store does as much work as a small one" {
+  small = hours_at_level_2_in_a_year(capacity: 200)
+  expect small >= 6000
+  expect hours_at_level_2_in_a_year(capacity: 1000) >= small
 }
 
 // Whatever piles up is there for the leak to take.

@@ -158,7 +158,7 @@ test "more than the store holds is refused, and changes nothing" {
 }
 
 // This would stop compiling if these calls gained a failure, or a Plan or a Horizon a field.
-test "a program that gives no stretches builds as it did" {
+test "a caller can name every field of a plan or a horizon, and catch just OverCapacity" {
   Horizon { cycles_ahead, carry_over } = Horizon {}
   Plan { slots } = trained(110, Horizon { cycles_ahead, carry_over }).plan
   expect slots.size == 28
