@@ -26,16 +26,26 @@ None.
 - "Steadiest" means that the weakest slot is as high as it can be, and not that the level changes least often.
 - A fuller store may lower a slot other than the weakest, by raising a weaker one first.
 - A carry-over that can't be reached isn't an error. Levels that mayn't spend it then run only where they make no difference to it.
+- A carry-over that a level mayn't spend is borrowed only by the latest slots, even where that level otherwise goes to the earliest.
+- Whether a store leaks fast depends on `leak_ppm` and the plan's length alone. A planner's plan shortens through each cycle, so one that's near the line may switch back and forth. The rule doesn't look for the most work possible.
 - A forecast may be above any income that has been seen, since a lasting change is counted twice for a while. How far depends on the cycle's length. After a cycle of 100 a slot and one of 200, the next slot is forecast at 300 in a cycle of 24, and at 250 in a cycle of 4.
 - A slot's expected income counts as a whole number above 0 if it's within a millionth of a unit of it, or within a float's error for a large amount. Otherwise no unit is forecast before its parts have added up.
+- By default, a slot that was a unit off takes about 120 cycles to fade that far. Until then the forecast can be a unit low.
+- A stretch is from 0 to 1,000,000 slots, and a hold from 1 to 1,000,000.
+- Each slot of a stretch above level 0 must leave the reserve and the lower levels' cushions. Level 0's need only not run short.
+- The lean incomes start at slot 0 of a planner's cycle, or at a single plan's first slot, and are never learned or scaled. A cushion is for the start of a slot at its place, so the end of a slot is measured against the next place's.
+- If several stretches are too long, the refusal names the lowest level's.
 - A level may stop long before the end of its stretch, since rule 2 still has it leave what the lower levels are expected to need afterward.
 - A warning's amount is the cushion less what the slot leaves in the store. A shortage in that slot isn't added to it.
 - A level that the device doesn't have has a cushion of 0, and so no warnings.
 - The lean incomes are checked even if there are no stretches, or every stretch is 0.
-- A slot's level, for a hold, is what `level()` gives just before the slot is reported.
-- A rise after a drop begins a new hold, even at a lower level than the one that was held.
-- A `resume` with no missed slots is a gauge's reading, and doesn't end a hold.
+- A slot's level, for a hold, is what `level()` gives just before the slot is reported, whatever use is reported.
+- A planner's first slot begins no hold, and nor does the first after missed ones. A hold isn't saved with the forecaster.
+- A rise or a drop that's only planned neither begins nor ends a hold, and a planned rise isn't lengthened or put off for one.
+- A held slot may go higher. Any rise begins a new hold, even one that follows a drop and stays below the level that was held.
+- A gauge's reading neither ends nor restarts a hold, and a `resume` with no missed slots is such a reading.
 - A hold may outlast the plan, and then applies to all of the plan's slots.
+- A hold takes only what later slots would have spent above the weakest level, and above level 1 too if it's of a higher level. What it leaves is shared out in the usual order. Until the store has recovered from the hold, as it does when it fills up, slots at lower levels must leave the held level's floor.
 - The slots of a hold that can't be kept get no preference, even for a level in between, or for the held level after a gap.
 - A hold of level 1 may move work from later slots to its own, but only where level 1 mayn't spend the carry-over.
 - A held slot above level 1 is paid for as if it rose straight from the higher of level 1 and the weakest level. So later slots must still leave the held level's floor, even if a level in between costs the same.
