@@ -36,8 +36,7 @@ fn Problem.keep_hold(self, running: RunningHold, take usual: List<Slot>) -> List
 
   var slots = @raise_first(base, running.level, kept)
   for level in spared + 1..@device.costs.size {
-    // Each level leaves a plan that's safe to run, and that still has what the hold spared and
-    // kept.
+    // Each level leaves a plan that's safe to run, with all that the hold spared and kept.
     invariant @adds_up(slots) and @is_safe(slots) and none_above(slots, max(level, running.level))
     invariant keeps_levels(usual, slots, spared) and starts_at(slots, running.level, kept)
 

@@ -88,8 +88,8 @@ fn Problem.solve(self) -> List<Slot> {
 }
 
 // Gives `level` to each slot that can afford it. The first slots may have been raised to
-// `held_level` already, which is 0 if there's no hold. It's inline so that `goes_early` works out
-// its power once for a plan, and not for each level.
+// `held_level` already, which is 0 if there's no hold. It's inline, since a call for each level
+// adds a little to a small plan's time.
 inline fn Problem.share_out(self, edit slots: List<Slot>, level: Size, held_level: Size) {
   proved require 0 < level < @device.costs.size and held_level < @device.costs.size
   proved require @adds_up(slots) and @is_safe(slots) and none_above(slots, max(level, held_level))
@@ -125,7 +125,7 @@ inline fn Problem.share_out(self, edit slots: List<Slot>, level: Size, held_leve
   proof keeping_the_work_adds_none(self, early, slots)
 }
 
-// Work that's left to the last slots is put off again by each new plan, until the store has piled
+// A rise that's left to the last slots is put off again by each new plan, until the store has piled
 // up enough for all of them. Level 1 mustn't wait for that, and with a fast leak it may never come.
 fn Problem.goes_early(self, level: Size) -> Bool {
   level == 1 or @device.store.losses.leak_fast(@incomes.size)

@@ -203,7 +203,7 @@ test "a hold may outlast the plan" {
   expect plan_after_reading(risen(hold: 1_000_000), 22) == [2, 2, 2, 1, 1, 1]
 }
 
-test "a hold cuts the changes of level of a sensor with ten days of autonomy, and costs it no work" {
+test "a hold cuts a cushioned sensor's changes of level, and costs it no work" {
   autonomy = Autonomy.new(demo_sensor(), [0, 240], day_with_sun(5))
   var rng = random.new(1), weather = List<Amount>()
   for _ in 0..200 { weather += day_with_sun(5 + rng.below(96)) }
